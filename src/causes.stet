@@ -1,0 +1,53 @@
+// Causes, their signatures, and the table that lists them.
+
+// A fault and its signature. Names of causes and symptoms are compared exactly.
+pub data Cause {
+  name: Text,
+  // The symptoms that it produces every time, unless another cause hides them.
+  always: List<Text> = [],
+  // The symptoms that it may or may not produce.
+  sometimes: List<Text> = [],
+  // The symptoms of other causes that it can keep from showing.
+  hides: List<Text> = [],
+  // Higher is rarer. An explanation's rarity is the sum of its causes'.
+  rarity: u32 = 0,
+}
+
+pub fn Cause.can_produce(self, symptom: Str) -> Bool {
+  @always.has(symptom) or @sometimes.has(symptom)
+}
+
+pub type TableError = repeated_cause(Text) | always_and_sometimes(cause: Text, symptom: Text)
+
+TableError is Shown {
+  fn text(self) -> Text {
+    match self {
+      :repeated_cause(name) => "the cause \"{name}\" is listed twice"
+      :always_and_sometimes(cause, symptom) =>
+        "the cause \"{cause}\" lists \"{symptom}\" under both always and sometimes"
+    }
+  }
+}
+
+// The causes are Frozen, so that any number of explanations can share them.
+pub type Table { pub readonly causes: List<Frozen<Cause>>, pub readonly symptoms: Set<Text> }
+
+// `other_symptoms` names any symptoms that may be reported although no cause mentions them.
+pub fn Table.new(causes: [Cause], other_symptoms: [Text] = []) -> Table fails TableError {
+  var names = Set<Text>(), symptoms = Set<Text>()
+  for cause in causes {
+    if not names.add(cause.name) { fail :repeated_cause(cause.name) }
+
+    // There'd be no telling whether this symptom's absence should rule the cause out.
+    if cause.always.first_where(symptom => cause.sometimes.has(symptom)) is some(symptom) {
+      fail :always_and_sometimes(cause.name, symptom)
+    }
+
+    symptoms.extend(cause.always)
+    symptoms.extend(cause.sometimes)
+    symptoms.extend(cause.hides)
+  }
+
+  symptoms.extend(other_symptoms)
+  Table { causes: causes.map(cause => Frozen.of(cause)), symptoms }
+}
