@@ -1,0 +1,17 @@
+// Short ways for tests to write their inputs.
+
+import ./causes { Cause }
+import ./evidence { Evidence }
+
+pub fn seen(present: [Text], absent: [Text] = []) -> Evidence {
+  var evidence = Evidence()
+  for symptom in present { evidence.report(symptom, :present) }
+  for symptom in absent { evidence.report(symptom, :absent) }
+  evidence
+}
+
+pub fn group_of(causes: [Cause]) -> List<Frozen<Cause>> { causes.map(cause => Frozen.of(cause)) }
+
+// A leak lights a warning lamp, unless the fuse has blown.
+pub const leak = Cause { name: "leak", always: ["puddle", "lamp"], sometimes: ["smell"] }
+pub const fuse = Cause { name: "fuse", hides: ["lamp"] }
