@@ -5,6 +5,7 @@ pub module
 
 import ./src/causes
 import ./src/evidence
+import ./src/explanation
 
 pub type Cause = causes.Cause
 pub type Table = causes.Table
@@ -12,3 +13,6 @@ pub type TableError = causes.TableError
 
 pub type Evidence = evidence.Evidence
 pub type Status = evidence.Status
+
+pub type Explanation = explanation.Explanation
+pub type Role = explanation.Role

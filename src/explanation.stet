@@ -1,0 +1,108 @@
+// An explanation, what it says about each symptom, and how explanations are ranked.
+
+import ./causes { Cause }
+import ./evidence { Evidence }
+import ./rules
+
+// A group of causes that fits the evidence. A diagnosis can have very many, so they share their
+// causes and their evidence, and work out their details on request.
+pub type Explanation {
+  pub readonly causes: List<Frozen<Cause>>,
+  pub readonly evidence: Frozen<Evidence>,
+}
+  claim rules.nothing_ruled_out(@causes, @evidence.value)
+  claim rules.nothing_to_spare(@causes, @evidence.value)
+
+// The part that one cause plays in an explanation.
+pub data Role {
+  cause: Text,
+  // The present symptoms that it can produce, whether or not another cause can too.
+  explains: List<Text>,
+  // The absent symptoms that it hides, and that another of the causes always produces.
+  masks: List<Text>,
+}
+
+// Returns none if one of the causes is ruled out, or isn't needed.
+internal fn Explanation.of(
+  take causes: List<Frozen<Cause>>,
+  evidence: Frozen<Evidence>,
+) -> Explanation? {
+  claim (result is not none) == rules.is_explanation(old causes, evidence.value)
+  claim if result is some(made) {
+    made.causes == old causes and identical(made.evidence, evidence)
+  }
+
+  if not rules.is_explanation(causes, evidence.value) { return none }
+  Explanation { causes, evidence }
+}
+
+pub fn Explanation.names(self) -> List<Text> { @causes.map(cause => cause.name) }
+
+pub fn Explanation.rarity(self) -> Int {
+  claim result == @causes.sum(cause => cause.rarity)
+
+  @causes.sum(cause => Int(cause.rarity))
+}
+
+// Returns the present symptoms that none of the causes can produce.
+pub fn Explanation.unexplained(self) -> List<Text> {
+  claim every symptom: Text {
+    result.has(symptom)
+      == (@evidence.present.has(symptom) and not rules.has_source(@causes, symptom))
+  }
+
+  symptoms_where(@evidence.present, symptom => not rules.can_produce(@causes, symptom))
+}
+
+// Returns a role for each cause, in the same order.
+pub fn Explanation.roles(self) -> List<Role> {
+  claim result.size == @causes.size
+  claim every at, role in result { @is_role_of(@causes[at], role) }
+
+  @causes.map(cause => @role_of(cause))
+}
+
+spec fn Explanation.is_role_of(self, cause: Frozen<Cause>, role: Role) -> Bool {
+  role.cause == cause.name and every symptom: Text {
+    role.explains.has(symptom)
+      == (@evidence.present.has(symptom) and rules.has_source([cause], symptom))
+  }
+}
+
+fn Explanation.role_of(self, cause: Frozen<Cause>) -> Role {
+  claim @is_role_of(cause, result)
+
+  Role {
+    cause: cause.name,
+    explains: symptoms_where(@evidence.present, symptom => cause.can_produce(symptom)),
+    masks: symptoms_where(@evidence.absent, symptom => {
+      @causes.any(other => rules.can_mask(cause, other, symptom) and other.always.has(symptom))
+    }),
+  }
+}
+
+fn symptoms_where(symptoms: Set<Text>, keep: fn(Str) -> Bool) -> List<Text> {
+  symptoms.filter(symptom => keep(symptom)).into_list()
+}
+
+// Smaller explanations come first, and among those of one size, the less rare.
+pub spec fn is_ranked(explanations: [Explanation]) -> Bool {
+  every at, later in explanations {
+    every earlier in explanations[..at] {
+      earlier.causes.size < later.causes.size
+        or (earlier.causes.size == later.causes.size
+          and total_rarity(earlier) <= total_rarity(later))
+    }
+  }
+}
+
+spec fn total_rarity(explanation: Explanation) -> Int {
+  explanation.causes.sum(cause => cause.rarity)
+}
+
+// Explanations that tie stay in the order that they had.
+pub fn rank(edit explanations: List<Explanation>) {
+  claim is_ranked(explanations) and is_permutation(explanations, old explanations)
+
+  explanations.sort_by(explanation => (explanation.causes.size, explanation.rarity()))
+}
