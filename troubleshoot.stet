@@ -5,7 +5,8 @@ pub module
 
 import ./src/causes
 import ./src/evidence
-import ./src/explanation
+import ./src/explanation { as_explanation, is_ranked, rank }
+import ./src/search
 
 pub type Cause = causes.Cause
 pub type Table = causes.Table
@@ -16,3 +17,57 @@ pub type Status = evidence.Status
 
 pub type Explanation = explanation.Explanation
 pub type Role = explanation.Role
+
+// There's always at least one explanation, though it has no causes if nothing can be explained.
+pub type Diagnosis { pub readonly explanations: List<Explanation> }
+  claim is_ranked(@explanations)
+
+pub data UnknownSymptom { name: Text }
+
+UnknownSymptom is Shown {
+  fn text(self) -> Text { "the table has no symptom called \"{@name}\"" }
+}
+
+// Finds every explanation of up to `max_size` causes that accounts for all the present symptoms, or
+// if there's none, every one that accounts for as many as possible.
+pub fn diagnose(faults: Table, evidence: Evidence, max_size: Size) -> Diagnosis
+    fails UnknownSymptom {
+  claim succeeds
+    == (faults.symptoms.has_all(evidence.present) and faults.symptoms.has_all(evidence.absent))
+
+  // So the claims on Explanation are about this table's causes, and this evidence.
+  claim if succeeds {
+    every found in result.explanations { is_drawn_from(found, faults, evidence, max_size) }
+  }
+
+  // A misspelled symptom that's reported absent would otherwise fail to rule anything out, unseen.
+  require_known(evidence.present, faults)
+  require_known(evidence.absent, faults)
+
+  shared_evidence = Frozen.of(evidence)
+  var explanations = List<Explanation>()
+  for rows in search.candidates(faults.causes, evidence, max_size) {
+    group = rows.map(row => faults.causes[row])
+    if as_explanation(group, shared_evidence) is some(found) { explanations.push(found) }
+  }
+
+  rank(edit explanations)
+  Diagnosis { explanations }
+}
+
+spec fn is_drawn_from(
+  found: Explanation,
+  faults: Table,
+  evidence: Evidence,
+  max_size: Int,
+) -> Bool {
+  found.causes.size <= max_size
+    and identical(found.evidence.value, evidence)
+    and every cause in found.causes { faults.causes.has(cause) }
+}
+
+fn require_known(symptoms: Set<Text>, faults: Table) {
+  for name in symptoms {
+    if not faults.symptoms.has(name) { fail UnknownSymptom { name } }
+  }
+}

@@ -23,7 +23,7 @@ pub data Role {
 }
 
 // Returns none if one of the causes is ruled out, or isn't needed.
-internal fn Explanation.of(
+pub fn as_explanation(
   take causes: List<Frozen<Cause>>,
   evidence: Frozen<Evidence>,
 ) -> Explanation? {

@@ -2,7 +2,7 @@ import ./helpers { explanation_of, fuse, group_of, leak, seen }
 
 test "a group that breaks a rule makes no explanation" {
   evidence = Frozen.of(seen(["puddle"], absent: ["lamp"]))
-  expect Explanation.of(group_of([each(leak, fuse)]), evidence) is none
+  expect as_explanation(group_of([each(leak, fuse)]), evidence) is none
 }
 
 test "an explanation shows what each cause explains and masks, and what's left" {

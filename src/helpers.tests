@@ -2,7 +2,7 @@
 
 import ./causes { Cause }
 import ./evidence { Evidence }
-import ./explanation { Explanation }
+import ./explanation { Explanation, as_explanation }
 
 pub fn seen(present: [Text], absent: [Text] = []) -> Evidence {
   var evidence = Evidence()
@@ -14,7 +14,7 @@ pub fn seen(present: [Text], absent: [Text] = []) -> Evidence {
 pub fn group_of(causes: [Cause]) -> List<Frozen<Cause>> { causes.map(cause => Frozen.of(cause)) }
 
 pub fn explanation_of(causes: [Cause], evidence: Evidence) -> Explanation {
-  Explanation.of(group_of(causes), Frozen.of(evidence)) else panic("that isn't an explanation")
+  as_explanation(group_of(causes), Frozen.of(evidence)) else panic("that isn't an explanation")
 }
 
 // A leak lights a warning lamp, unless the fuse has blown.

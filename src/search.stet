@@ -1,0 +1,180 @@
+// The search for the groups of causes that explain the most.
+//
+// It grows a group by one cause at a time, and only to meet a need: an absent symptom that has to
+// be hidden, or else a present one that's unexplained. Once a cause has been tried for a need, it's
+// set aside while the others are tried, so no group is reached twice.
+//
+// Causes are numbered by their place in the table, and symptoms by their place among the present
+// ones or among the absent ones. Unchecked symptoms have no numbers, so they can't affect anything.
+
+import ./causes { Cause }
+import ./evidence { Evidence }
+
+// Returns the rows of some groups of up to `max_size` causes, in the table's order. Each group
+// explains as many symptoms as any can. Every explanation that does so is among them, but so are
+// some groups that have a cause to spare.
+pub fn candidates(causes: [Frozen<Cause>], evidence: Evidence, max_size: Size) -> List<List<Size>> {
+  claim all_fit(result, max_size)
+
+  var search = Search.new(causes, evidence, max_size)
+
+  // Aiming high first means never collecting groups that a later one beats. At worst the goal falls
+  // to 0, which the empty group meets.
+  for goal in reverse 0..=evidence.present.size {
+    var found = List<List<Size>>()
+    search.explore(goal, edit found)
+    if not found.is_empty() { return found.sorted() }
+  }
+
+  panic("the empty group always meets a goal of 0")
+}
+
+spec fn all_fit(groups: [List<Size>], max_size: Int) -> Bool {
+  every rows in groups { rows.size <= max_size }
+}
+
+// The part of a cause's signature that bears on the evidence.
+type Suspect {
+  // The present symptoms that it can produce.
+  explains: List<Size>,
+  // The absent symptoms that it always produces.
+  lacks: List<Size>,
+  // The absent symptoms that it hides.
+  hides: List<Size>,
+}
+
+fn Suspect.new(cause: Frozen<Cause>, evidence: Evidence) -> Suspect {
+  Suspect {
+    explains: numbers_of(cause.always + cause.sometimes, evidence.present),
+    lacks: numbers_of(cause.always, evidence.absent),
+    hides: numbers_of(cause.hides, evidence.absent),
+  }
+}
+
+// A symptom that a cause lists twice must only be counted once.
+fn numbers_of(symptoms: [Text], among: Set<Text>) -> List<Size> {
+  var numbers = List<Size>()
+  for symptom in symptoms {
+    if among.position(symptom) is some(number) { numbers.push_unique(number) }
+  }
+
+  numbers
+}
+
+type Search {
+  suspects: List<Suspect>,
+  // For each present symptom, the causes that can produce it.
+  producers: List<List<Size>>,
+  // For each absent symptom, the causes that hide it.
+  hiders: List<List<Size>>,
+  max_size: Size,
+  // The group so far.
+  chosen: List<Size> = [],
+  // For each cause, whether it may still be chosen.
+  is_free: List<Bool>,
+  // For each present symptom, how many of the chosen causes can produce it.
+  source_counts: List<Size>,
+  // How many present symptoms have a source.
+  explained: Size = 0,
+}
+
+fn Search.new(causes: [Frozen<Cause>], evidence: Evidence, max_size: Size) -> Search {
+  suspects = causes.map(cause => Suspect(cause, evidence))
+  var producers = List.filled(evidence.present.size, List<Size>())
+  var hiders = List.filled(evidence.absent.size, List<Size>())
+  for row, suspect in suspects {
+    for symptom in suspect.explains { producers[symptom].push(row) }
+    for symptom in suspect.hides { hiders[symptom].push(row) }
+  }
+
+  Search {
+    suspects,
+    producers,
+    hiders,
+    max_size,
+    is_free: List.filled(causes.size, true),
+    source_counts: List.filled(evidence.present.size, 0),
+  }
+}
+
+// Finds the ways to add free causes to the chosen ones so that `goal` symptoms are explained and no
+// cause is ruled out. It leaves the search as it was.
+fn Search.explore(edit self, goal: Size, edit found: List<List<Size>>) {
+  claim @chosen == old @chosen and @max_size == old @max_size
+  claim if @chosen.size <= @max_size and all_fit(old found, @max_size) { all_fit(found, @max_size) }
+
+  unmasked = @unmasked_symptom()
+  if unmasked is none and @explained >= goal { return found.push(@chosen.sorted()) }
+  if @chosen.size >= @max_size { return }
+
+  // A second round looks for groups that leave the first round's symptom unexplained, and so on.
+  var set_aside = List<Size>()
+  loop {
+    options = @options(unmasked)
+    if options.is_empty() { break }
+    for row in options {
+      @is_free[row] = false
+      set_aside.push(row)
+      @choose(row)
+      @explore(goal, edit found)
+      @undo_choice()
+    }
+  }
+
+  for row in set_aside { @is_free[row] = true }
+}
+
+// Returns an absent symptom that rules out a chosen cause, because no other hides it yet.
+fn Search.unmasked_symptom(self) -> Size? {
+  for row in @chosen {
+    for symptom in @suspects[row].lacks {
+      if not @is_masked(symptom, row) { return symptom }
+    }
+  }
+
+  none
+}
+
+fn Search.is_masked(self, symptom: Size, row: Size) -> Bool {
+  @chosen.any(other => other != row and @suspects[other].hides.has(symptom))
+}
+
+// Returns the free causes that can meet the next need.
+fn Search.options(self, unmasked: Size?) -> List<Size> {
+  if unmasked is some(symptom) { return @free_among(@hiders[symptom]) }
+
+  // The symptom with the fewest producers makes the fewest branches.
+  open = @open_symptoms()
+  scarcest = open.min_by(symptom => @count_free(@producers[symptom])) else return []
+  @free_among(@producers[scarcest])
+}
+
+// Returns the unexplained symptoms that a free cause can produce.
+fn Search.open_symptoms(self) -> List<Size> {
+  var open = List<Size>()
+  for symptom, rows in @producers {
+    if @source_counts[symptom] == 0 and rows.any(row => @is_free[row]) { open.push(symptom) }
+  }
+
+  open
+}
+
+fn Search.free_among(self, rows: [Size]) -> List<Size> { rows.filter(row => @is_free[row]) }
+
+fn Search.count_free(self, rows: [Size]) -> Int { rows.count(row => @is_free[row]) }
+
+fn Search.choose(edit self, row: Size) {
+  @chosen.push(row)
+  for symptom in @suspects[row].explains {
+    if @source_counts[symptom] == 0 { @explained += 1 }
+    @source_counts[symptom] += 1
+  }
+}
+
+fn Search.undo_choice(edit self) {
+  row = @chosen.pop() else panic("there's no choice to undo")
+  for symptom in @suspects[row].explains {
+    @source_counts[symptom] -= 1
+    if @source_counts[symptom] == 0 { @explained -= 1 }
+  }
+}

@@ -1,0 +1,60 @@
+import ./src/helpers { fuse, leak, seen }
+
+fn names_in(explanations: [Explanation]) -> List<Text> {
+  explanations.map(found => found.names().join(" + "))
+}
+
+const spill = Cause { name: "spill", always: ["puddle"], rarity: 2 }
+const sensor = Cause { name: "sensor", sometimes: ["lamp"], rarity: 1 }
+
+test "one rare cause comes before two common ones" {
+  faults = Table([spill, sensor, Cause { ..leak, rarity: 9 }])
+  diagnosis = diagnose(faults, seen(["puddle", "lamp"]), max_size: 3)
+  expect names_in(diagnosis.explanations) == ["leak", "spill + sensor"]
+}
+
+test "a dark lamp rules out a leak, unless there's room for the fuse that hides it" {
+  faults = Table([leak, fuse, spill])
+  dark = seen(["puddle"], absent: ["lamp"])
+  expect names_in(diagnose(faults, seen(["puddle"]), 2).explanations) == ["leak", "spill"]
+  expect names_in(diagnose(faults, dark, 1).explanations) == ["spill"]
+  expect names_in(diagnose(faults, dark, 2).explanations) == ["spill", "leak + fuse"]
+}
+
+test "a hider may need a hider of its own" {
+  faults =
+    Table([leak, Cause { ..fuse, always: ["beep"] }, Cause { name: "mute", hides: ["beep"] }])
+  diagnosis = diagnose(faults, seen(["puddle"], absent: ["lamp", "beep"]), each(3, 1 << 56))
+  expect names_in(diagnosis.explanations) == ["leak + fuse + mute"]
+}
+
+test "when nothing explains it all, each explanation says what it leaves" {
+  faults = Table([spill, sensor], other_symptoms: ["rattle"])
+  diagnosis = diagnose(faults, seen(["puddle", "lamp", "rattle"]), max_size: 1)
+  expect names_in(diagnosis.explanations) == ["sensor", "spill"]
+  expect diagnosis.explanations.map(found => found.unexplained().join(" "))
+    == ["puddle rattle", "lamp rattle"]
+}
+
+test "with no symptom present, the one explanation has no causes" {
+  expect names_in(diagnose(Table([leak]), seen([], absent: ["lamp"]), 2).explanations) == [""]
+  expect names_in(diagnose(Table([]), seen([]), 2).explanations) == [""]
+}
+
+test "with every cause ruled out, or room for none, everything is unexplained" {
+  diagnosis = diagnose(Table([leak]), seen(["puddle"], absent: ["lamp"]), each(0, 2))
+  expect names_in(diagnosis.explanations) == [""]
+  expect diagnosis.explanations[0].unexplained() == ["puddle"]
+}
+
+test "a symptom that a cause lists twice counts once" {
+  faults = Table([Cause { ..spill, always: ["puddle", "puddle"] }, sensor])
+  expect names_in(diagnose(faults, seen(["puddle", "lamp"]), 2).explanations) == ["spill + sensor"]
+}
+
+test "a misspelled symptom is refused" {
+  var misspelled = seen(["puddle"])
+  misspelled.report("Lamp", each(Status.present, Status.absent))
+  expect diagnose(Table([leak]), misspelled, 2) fails UnknownSymptom { name: "Lamp" }
+  expect UnknownSymptom { name: "Lamp" }.text() == `the table has no symptom called "Lamp"`
+}
