@@ -1,0 +1,91 @@
+// Compares the package with a model that tries every combination of causes. The model is written
+// from the spec's words, and must call nothing of the package's.
+
+import troubleshoot { Cause, Role, Status }
+import ./worlds { World, every_signature, random_world }
+
+const world_count = 20_000
+
+// A combination that has an earlier cause comes before one that doesn't, which is how ties rank.
+fn combinations(causes: [Cause]) -> List<List<Cause>> {
+  var found: List<List<Cause>> = [[]]
+  for cause in reverse causes { found = found.map(rest => [cause] + rest) + found }
+  found
+}
+
+fn produces(cause: Cause, symptom: Str) -> Bool { (cause.always + cause.sometimes).has(symptom) }
+
+fn is_possible(world: World, group: [Cause]) -> Bool {
+  for cause in group {
+    for symptom in cause.always {
+      is_hidden = group.any(other => other != cause and other.hides.has(symptom))
+      if world.statuses[symptom] == :absent and not is_hidden { return false }
+    }
+  }
+
+  true
+}
+
+fn unexplained(world: World, group: [Cause]) -> List<Text> {
+  world.symptoms(:present).filter(symptom => not group.any(cause => produces(cause, symptom)))
+}
+
+fn explanations(world: World) -> List<List<Cause>> {
+  possible = combinations(world.causes)
+    .filter(group => group.size <= world.max_size and is_possible(world, group))
+  fewest = possible.map(group => unexplained(world, group).size).min()
+  best = possible.filter(group => unexplained(world, group).size == fewest)
+  minimal = best.filter(group => {
+    not best.any(other => other.size < group.size and other.all(cause => group.has(cause)))
+  })
+
+  minimal.sorted_by(group => (group.size, group.sum(cause => Int(cause.rarity))))
+}
+
+fn role(world: World, group: [Cause], cause: Cause) -> Role {
+  due_from_others = group.filter(other => other != cause).flat_map(other => other.always)
+  Role {
+    cause: cause.name,
+    explains: world.symptoms(:present).filter(symptom => produces(cause, symptom)),
+    masks: world.symptoms(:absent)
+      .filter(symptom => cause.hides.has(symptom) and due_from_others.has(symptom)),
+  }
+}
+
+fn expect_agreement(world: World) {
+  diagnosis = world.diagnosis()
+  groups = explanations(world)
+  expect diagnosis.explanations.map(found => found.names())
+    == groups.map(group => group.map(cause => cause.name))
+
+  for at, group in groups {
+    expect diagnosis.explanations[at].unexplained() == unexplained(world, group)
+    expect diagnosis.explanations[at].roles() == group.map(cause => role(world, group, cause))
+  }
+}
+
+test "it agrees with the model on every table of two causes and two symptoms" {
+  set_time_limit(120s)
+  statuses = Map<Text, Status>.of_pairs([("x", each(Status.all)), ("y", each(Status.all))])
+  for first in every_signature("first", ["x", "y"]) {
+    for second in every_signature("second", ["x", "y"]) {
+      for max_size in 0..=2 {
+        expect_agreement(World { causes: [first, second], statuses, max_size })
+      }
+    }
+  }
+}
+
+test "it agrees with the model on random tables of up to eight causes" {
+  set_time_limit(120s)
+  for seed in 0..world_count { expect_agreement(random_world(u64(seed))) }
+}
+
+test "the random tables reach the hard cases" {
+  found = List
+    .filled_by(world_count, seed => random_world(u64(seed)))
+    .flat_map(world => world.diagnosis().explanations)
+  expect found.count(each => each.causes.size >= 4) >= 200
+  expect found.count(each => each.roles().any(part => part.explains.is_empty())) >= 1000
+  expect found.count(each => each.causes.size >= 2 and not each.unexplained().is_empty()) >= 1000
+}

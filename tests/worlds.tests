@@ -1,0 +1,55 @@
+// Tables and evidence to try the package on.
+
+import random
+import troubleshoot { Cause, Diagnosis, Evidence, Status, Table, diagnose }
+
+pub data World { causes: List<Cause>, statuses: Map<Text, Status>, max_size: Size }
+
+pub fn World.diagnosis(self) -> Diagnosis {
+  var evidence = Evidence()
+  for symptom, status in @statuses { evidence.report(symptom, status) }
+  diagnose(Table(@causes, other_symptoms: @statuses.keys()), evidence, @max_size)
+}
+
+pub fn World.symptoms(self, wanted: Status) -> List<Text> {
+  @statuses.keys().filter(symptom => @statuses[symptom] == wanted)
+}
+
+// Each world has its own density, so that some are sparse and others are thick with masking.
+pub fn random_world(seed: u64) -> World {
+  var rng = random.new(seed), statuses = Map<Text, Status>(), causes = List<Cause>()
+  for number in 0..2 + rng.below(9) { statuses["s{number}"] = Status.all[rng.below(3)] }
+
+  (always_odds, sometimes_odds, hiding_odds) =
+    (2 + rng.below(5), 2 + rng.below(9), 2 + rng.below(7))
+  for number in 0..1 + rng.below(8) {
+    var cause = Cause { name: "c{number}", rarity: u32(rng.below(3)) }
+    for symptom, _ in statuses {
+      if rng.below(always_odds) == 0 {
+        cause.always.push(symptom)
+      } else if rng.below(sometimes_odds) == 0 {
+        cause.sometimes.push(symptom)
+      }
+
+      if rng.below(hiding_odds) == 0 { cause.hides.push(symptom) }
+    }
+
+    causes.push(cause)
+  }
+
+  rng.shuffle(edit causes)
+  World { causes, statuses, max_size: rng.below(6) }
+}
+
+// Returns a cause for each signature that's possible with these symptoms.
+pub fn every_signature(name: Text, symptoms: [Text]) -> List<Cause> {
+  var causes: List<Cause> = [Cause { name }]
+  for symptom in symptoms {
+    causes = causes
+      + causes.map(cause => Cause { ..cause, always: cause.always + [symptom] })
+      + causes.map(cause => Cause { ..cause, sometimes: cause.sometimes + [symptom] })
+    causes += causes.map(cause => Cause { ..cause, hides: cause.hides + [symptom] })
+  }
+
+  causes
+}
