@@ -58,3 +58,29 @@ test "a misspelled symptom is refused" {
   expect diagnose(Table([leak]), misspelled, 2) fails UnknownSymptom { name: "Lamp" }
   expect UnknownSymptom { name: "Lamp" }.text() == `the table has no symptom called "Lamp"`
 }
+
+fn numbered(count: Size) -> List<Text> { List.filled_by(count, number => "s{number}") }
+
+// There are some 8 * 10^12 groups of five here, so this only ends if the search skips nearly all.
+test "five broad causes are found among a thousand narrow ones" {
+  symptoms = numbered(50)
+  narrow = List.filled_by(1000, n => Cause { name: "narrow {n}", always: [symptoms[n % 50]] })
+  broad = List.filled_by(5, n => Cause { name: "b{n}", sometimes: symptoms[n * 10..n * 10 + 8] })
+  diagnosis = diagnose(Table(narrow + broad), seen(symptoms), max_size: 5)
+  expect names_in(diagnosis.explanations) == ["b0 + b1 + b2 + b3 + b4"]
+  expect diagnosis.explanations[0].unexplained().size == 10
+}
+
+test "a chain of a hundred hiders is followed to its end" {
+  symptoms = numbered(101)
+  hiders = List.filled_by(100, n => Cause {
+    name: "h{n}",
+    always: [symptoms[n + 1]],
+    hides: [symptoms[n]],
+  })
+
+  faults = Table(hiders + [Cause { name: "root", always: ["noise", "s0"] }])
+  silence = seen(["noise"], absent: symptoms[..100])
+  expect diagnose(faults, silence, 101).explanations.map(found => found.causes.size) == [101]
+  expect diagnose(faults, silence, 100).explanations.map(found => found.causes.size) == [0]
+}

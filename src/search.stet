@@ -92,7 +92,8 @@ fn Search.new(causes: [Frozen<Cause>], evidence: Evidence, max_size: Size) -> Se
     producers,
     hiders,
     max_size,
-    is_free: List.filled(causes.size, true),
+    // A cause is out from the start if it lacks a symptom that nothing can hide.
+    is_free: suspects.map(suspect => suspect.lacks.all(symptom => not hiders[symptom].is_empty())),
     source_counts: List.filled(evidence.present.size, 0),
   }
 }
@@ -103,6 +104,7 @@ fn Search.explore(edit self, goal: Size, edit found: List<List<Size>>) {
   claim @chosen == old @chosen and @max_size == old @max_size
   claim if @chosen.size <= @max_size and all_fit(old found, @max_size) { all_fit(found, @max_size) }
 
+  if @chosen.any(row => @is_idle(row)) { return }
   unmasked = @unmasked_symptom()
   if unmasked is none and @explained >= goal { return found.push(@chosen.sorted()) }
   if @chosen.size >= @max_size { return }
@@ -110,18 +112,30 @@ fn Search.explore(edit self, goal: Size, edit found: List<List<Size>>) {
   // A second round looks for groups that leave the first round's symptom unexplained, and so on.
   var set_aside = List<Size>()
   loop {
-    options = @options(unmasked)
-    if options.is_empty() { break }
+    open = @open_symptoms()
+    options = @options(unmasked, open)
+    if options.is_empty() or @explained + open.size < goal { break }
+
+    later_gain = @best_total_gain(@max_size - @chosen.size - 1, open)
     for row in options {
       @is_free[row] = false
       set_aside.push(row)
+      if @explained + @gain(row) + later_gain < goal { continue }
       @choose(row)
+
+      // allow(may-not-terminate): each level chooses another of the table's causes, up to max_size.
       @explore(goal, edit found)
       @undo_choice()
     }
   }
 
   for row in set_aside { @is_free[row] = true }
+}
+
+// Whether a chosen cause adds nothing, and can't come to be needed as a hider.
+fn Search.is_idle(self, row: Size) -> Bool {
+  suspect = @suspects[row]
+  suspect.hides.is_empty() and suspect.explains.all(symptom => @source_counts[symptom] > 1)
 }
 
 // Returns an absent symptom that rules out a chosen cause, because no other hides it yet.
@@ -140,11 +154,10 @@ fn Search.is_masked(self, symptom: Size, row: Size) -> Bool {
 }
 
 // Returns the free causes that can meet the next need.
-fn Search.options(self, unmasked: Size?) -> List<Size> {
+fn Search.options(self, unmasked: Size?, open: [Size]) -> List<Size> {
   if unmasked is some(symptom) { return @free_among(@hiders[symptom]) }
 
   // The symptom with the fewest producers makes the fewest branches.
-  open = @open_symptoms()
   scarcest = open.min_by(symptom => @count_free(@producers[symptom])) else return []
   @free_among(@producers[scarcest])
 }
@@ -157,6 +170,34 @@ fn Search.open_symptoms(self) -> List<Size> {
   }
 
   open
+}
+
+// Returns how many more symptoms would be explained if this cause were chosen.
+fn Search.gain(self, row: Size) -> Int {
+  @suspects[row].explains.count(symptom => @source_counts[symptom] == 0)
+}
+
+// No `count` free causes can explain more new symptoms than this between them.
+fn Search.best_total_gain(self, count: Size, open: [Size]) -> Int {
+  if count == 0 { return 0 }
+
+  var best = List<Int>()  // Largest first.
+  for symptom in open {
+    for row in @producers[symptom] {
+      // A cause is counted just once, under the first new symptom that it explains.
+      if not @is_free[row] or @first_new_symptom(row) != symptom { continue }
+      gain = @gain(row)
+      if best.size == count and gain <= best[count - 1] { continue }
+      best.insert(best.partition_point(other => other >= gain), gain)
+      best.truncate(count)
+    }
+  }
+
+  best.sum()
+}
+
+fn Search.first_new_symptom(self, row: Size) -> Size? {
+  @suspects[row].explains.first_where(symptom => @source_counts[symptom] == 0)
 }
 
 fn Search.free_among(self, rows: [Size]) -> List<Size> { rows.filter(row => @is_free[row]) }
