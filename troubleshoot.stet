@@ -4,6 +4,7 @@
 pub module
 
 import ./src/causes
+import ./src/checks { are_checks_for, separating_checks }
 import ./src/evidence
 import ./src/explanation { as_explanation, is_ranked, rank }
 import ./src/search
@@ -17,10 +18,13 @@ pub type Status = evidence.Status
 
 pub type Explanation = explanation.Explanation
 pub type Role = explanation.Role
+pub type Prediction = explanation.Prediction
+pub type Check = checks.Check
 
 // There's always at least one explanation, though it has no causes if nothing can be explained.
-pub type Diagnosis { pub readonly explanations: List<Explanation> }
+pub type Diagnosis { pub readonly explanations: List<Explanation>, evidence: Frozen<Evidence> }
   claim is_ranked(@explanations)
+  claim every found in @explanations { identical(found.evidence, @evidence) }
 
 pub data UnknownSymptom { name: Text }
 
@@ -52,7 +56,7 @@ pub fn diagnose(faults: Table, evidence: Evidence, max_size: Size) -> Diagnosis
   }
 
   rank(edit explanations)
-  Diagnosis { explanations }
+  Diagnosis { explanations, evidence: shared_evidence }
 }
 
 spec fn is_drawn_from(
@@ -70,4 +74,29 @@ fn require_known(symptoms: Set<Text>, faults: Table) {
   for name in symptoms {
     if not faults.symptoms.has(name) { fail UnknownSymptom { name } }
   }
+}
+
+// Returns the explanations that have the fewest causes, however rare those are.
+pub fn Diagnosis.leaders(self) -> [Explanation] {
+  claim result.is_prefix_of(@explanations)
+  claim every at, found in @explanations {
+    (at < result.size) == every other in @explanations { found.causes.size <= other.causes.size }
+  }
+
+  first_larger = @explanations.find_where(found => found.causes.size > @explanations[0].causes.size)
+  @explanations[..first_larger else @explanations.size]
+}
+
+// Returns the checks that would separate the leaders, with the most useful first.
+pub fn Diagnosis.checks(self) -> List<Check> {
+  claim are_checks_for(result, @leaders(), @evidence.value)
+
+  separating_checks(@leaders(), @evidence.value)
+}
+
+// Does the same for the first `count` explanations, as when a lone leader has a close runner-up.
+pub fn Diagnosis.checks_for_first(self, count: Size) -> List<Check> {
+  claim are_checks_for(result, @explanations.first_items(count), @evidence.value)
+
+  separating_checks(@explanations.first_items(count), @evidence.value)
 }

@@ -59,6 +59,26 @@ test "a misspelled symptom is refused" {
   expect UnknownSymptom { name: "Lamp" }.text() == `the table has no symptom called "Lamp"`
 }
 
+test "the leaders are the smallest explanations, and a check settles between them" {
+  faults = Table([
+    leak,
+    spill,
+    sensor,
+    Cause { name: "flood", always: ["puddle", "lamp", "mud"], rarity: 7 },
+  ])
+  var findings = seen(["puddle", "lamp"])
+  before = diagnose(faults, findings, 2)
+  expect names_in(before.leaders()) == ["leak", "flood"]
+  expect before.checks().map(check => check.symptom) == ["mud", "smell"]
+
+  findings.report("mud", :absent)
+  after = diagnose(faults, findings, 2)
+  expect names_in(after.leaders()) == ["leak"]
+  expect after.checks().is_empty()
+  expect after.checks_for_first(each(2, 99))
+    == [Check { symptom: "smell", present: 0, absent: 1, either: 1 }]
+}
+
 fn numbered(count: Size) -> List<Text> { List.filled_by(count, number => "s{number}") }
 
 // There are some 8 * 10^12 groups of five here, so this only ends if the search skips nearly all.

@@ -22,6 +22,10 @@ pub data Role {
   masks: List<Text>,
 }
 
+// What an explanation expects of a symptom. It's `either` if the causes only sometimes produce the
+// symptom, or if one of them may be hiding it.
+pub type Prediction = present | absent | either
+
 // Returns none if one of the causes is ruled out, or isn't needed.
 pub fn as_explanation(
   take causes: List<Frozen<Cause>>,
@@ -79,6 +83,42 @@ fn Explanation.role_of(self, cause: Frozen<Cause>) -> Role {
       @causes.any(other => rules.can_mask(cause, other, symptom) and other.always.has(symptom))
     }),
   }
+}
+
+pub fn Explanation.predict(self, symptom: Str) -> Prediction {
+  claim (result == :absent) == not rules.has_source(@causes, symptom)
+
+  // Finding the symptom absent would rule this explanation out exactly when it's predicted present.
+  claim every later: Evidence {
+    if adds_absence(@evidence.value, later, symptom) {
+      (result == :present) == not rules.nothing_ruled_out(@causes, later)
+    }
+  }
+
+  must_show = @causes.any(cause => {
+    cause.always.has(symptom) and not @causes.any(other => rules.can_mask(other, cause, symptom))
+  })
+
+  if must_show { :present } else if rules.can_produce(@causes, symptom) { :either } else { :absent }
+}
+
+spec fn adds_absence(earlier: Evidence, later: Evidence, symptom: Str) -> Bool {
+  every other: Text {
+    later.absent.has(other) == (other == symptom or earlier.absent.has(other))
+  }
+}
+
+// Returns every symptom that the causes can produce, whether or not it has been checked.
+pub fn Explanation.possible_symptoms(self) -> Set<Text> {
+  claim every symptom: Text { result.has(symptom) == rules.has_source(@causes, symptom) }
+
+  var symptoms = Set<Text>()
+  for cause in @causes {
+    symptoms.extend(cause.always)
+    symptoms.extend(cause.sometimes)
+  }
+
+  symptoms
 }
 
 fn symptoms_where(symptoms: Set<Text>, keep: fn(Str) -> Bool) -> List<Text> {

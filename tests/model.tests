@@ -1,7 +1,7 @@
 // Compares the package with a model that tries every combination of causes. The model is written
 // from the spec's words, and must call nothing of the package's.
 
-import troubleshoot { Cause, Role, Status }
+import troubleshoot { Cause, Check, Prediction, Role, Status }
 import ./worlds { World, every_signature, random_world }
 
 const world_count = 20_000
@@ -52,6 +52,26 @@ fn role(world: World, group: [Cause], cause: Cause) -> Role {
   }
 }
 
+// Tries both outcomes of checking a symptom.
+fn prediction(world: World, group: [Cause], symptom: Str) -> Prediction {
+  if not is_possible(world.after_finding(symptom, :absent), group) { return :present }
+  if unexplained(world.after_finding(symptom, :present), group).has(symptom) { return :absent }
+  :either
+}
+
+fn checks_by_name(world: World, leaders: [List<Cause>]) -> List<Check> {
+  world.symptoms(:unchecked).sorted().filter_map(symptom => {
+    predictions = leaders.map(group => prediction(world, group, symptom))
+    if Set.of(predictions).size < 2 { return none }
+    Check {
+      symptom,
+      present: predictions.count(each => each == :present),
+      absent: predictions.count(each => each == :absent),
+      either: predictions.count(each => each == :either),
+    }
+  })
+}
+
 fn expect_agreement(world: World) {
   diagnosis = world.diagnosis()
   groups = explanations(world)
@@ -62,6 +82,10 @@ fn expect_agreement(world: World) {
     expect diagnosis.explanations[at].unexplained() == unexplained(world, group)
     expect diagnosis.explanations[at].roles() == group.map(cause => role(world, group, cause))
   }
+
+  leaders = groups.filter(group => group.size == groups[0].size)
+  expect diagnosis.leaders().size == leaders.size
+  expect diagnosis.checks().sorted_by(check => check.symptom) == checks_by_name(world, leaders)
 }
 
 test "it agrees with the model on every table of two causes and two symptoms" {

@@ -15,6 +15,11 @@ pub fn World.symptoms(self, wanted: Status) -> List<Text> {
   @statuses.keys().filter(symptom => @statuses[symptom] == wanted)
 }
 
+pub fn World.after_finding(take self, symptom: Str, status: Status) -> World {
+  @statuses[symptom] = status
+  self
+}
+
 // Each world has its own density, so that some are sparse and others are thick with masking.
 pub fn random_world(seed: u64) -> World {
   var rng = random.new(seed), statuses = Map<Text, Status>(), causes = List<Cause>()
