@@ -7,6 +7,7 @@ import ./src/causes
 import ./src/checks { are_checks_for, separating_checks }
 import ./src/evidence
 import ./src/explanation { as_explanation, is_ranked, rank }
+import ./src/lookalikes { find_lookalikes }
 import ./src/search
 
 pub type Cause = causes.Cause
@@ -20,6 +21,7 @@ pub type Explanation = explanation.Explanation
 pub type Role = explanation.Role
 pub type Prediction = explanation.Prediction
 pub type Check = checks.Check
+pub type Lookalikes = lookalikes.Lookalikes
 
 // There's always at least one explanation, though it has no causes if nothing can be explained.
 pub type Diagnosis { pub readonly explanations: List<Explanation>, evidence: Frozen<Evidence> }
@@ -99,4 +101,9 @@ pub fn Diagnosis.checks_for_first(self, count: Size) -> List<Check> {
   claim are_checks_for(result, @explanations.first_items(count), @evidence.value)
 
   separating_checks(@explanations.first_items(count), @evidence.value)
+}
+
+// Returns the sets of causes that this evidence can't tell apart.
+pub fn Diagnosis.lookalikes(self) -> List<Lookalikes> {
+  find_lookalikes(@explanations, @evidence.value)
 }

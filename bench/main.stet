@@ -54,11 +54,17 @@ fn time_diagnosis(shape: Shape) {
 
   start = Clock.monotonic()
   diagnosis = diagnose(faults, evidence, shape.max_size)
-  took = Clock.monotonic() - start
+  searched = Clock.monotonic()
+  (checks, lookalikes) = (diagnosis.checks(), diagnosis.lookalikes())
+  end = Clock.monotonic()
+
   left = diagnosis.explanations[0].unexplained().size
   Console.print("{shape}")
   Console.print("  {evidence.present.size} symptoms present, and {left} unexplained")
-  Console.print("  {diagnosis.explanations.size} explanations in {took}")
+  Console.print("  {diagnosis.explanations.size} explanations in {searched - start}")
+  Console.print(
+    "  {checks.size} checks and {lookalikes.size} sets of lookalikes in {end - searched}"
+  )
   _ = Stdout.flush()
 }
 

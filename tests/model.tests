@@ -1,7 +1,7 @@
 // Compares the package with a model that tries every combination of causes. The model is written
 // from the spec's words, and must call nothing of the package's.
 
-import troubleshoot { Cause, Check, Prediction, Role, Status }
+import troubleshoot { Cause, Check, Lookalikes, Prediction, Role, Status }
 import ./worlds { World, every_signature, random_world }
 
 const world_count = 20_000
@@ -72,6 +72,43 @@ fn checks_by_name(world: World, leaders: [List<Cause>]) -> List<Check> {
   })
 }
 
+fn can_replace(world: World, groups: [List<Cause>], out: Cause, substitute: Cause) -> Bool {
+  groups.filter(group => group.has(out)).all(group => {
+    swapped = group.map(cause => if cause == out { substitute } else { cause })
+    groups.any(other => other.size == swapped.size and Set.of(other) == Set.of(swapped))
+      and unexplained(world, swapped) == unexplained(world, group)
+  })
+}
+
+fn treat_alike(one: Cause, other: Cause, symptom: Str) -> Bool {
+  one.always.has(symptom) == other.always.has(symptom)
+    and one.sometimes.has(symptom) == other.sometimes.has(symptom)
+    and one.hides.has(symptom) == other.hides.has(symptom)
+}
+
+// Returns each set of two or more causes that are related to each other.
+fn families(causes: [Cause], are_related: fn(Cause, Cause) -> Bool) -> List<List<Cause>> {
+  relatives = causes.map(one => causes.filter(other => are_related(one, other)))
+  Set.of(relatives).keys().filter(family => family.size > 1)
+}
+
+fn lookalikes(world: World, groups: [List<Cause>]) -> List<Lookalikes> {
+  unchecked = world.symptoms(:unchecked).sorted()
+  named = Set.of(groups.flat_map(group => group)).keys()
+  alike =
+    families(named, (a, b) => can_replace(world, groups, a, b) and can_replace(world, groups, b, a))
+  alike.map(family => {
+    twins = families(family, (a, b) => unchecked.all(symptom => treat_alike(a, b, symptom)))
+    Lookalikes {
+      causes: family.map(cause => cause.name),
+      differ_on: unchecked.filter(
+        symptom => family.any(cause => not treat_alike(cause, family[0], symptom))
+      ),
+      inseparable: twins.map(causes => causes.map(cause => cause.name)),
+    }
+  })
+}
+
 fn expect_agreement(world: World) {
   diagnosis = world.diagnosis()
   groups = explanations(world)
@@ -86,6 +123,7 @@ fn expect_agreement(world: World) {
   leaders = groups.filter(group => group.size == groups[0].size)
   expect diagnosis.leaders().size == leaders.size
   expect diagnosis.checks().sorted_by(check => check.symptom) == checks_by_name(world, leaders)
+  expect diagnosis.lookalikes() == lookalikes(world, groups)
 }
 
 test "it agrees with the model on every table of two causes and two symptoms" {

@@ -1,0 +1,31 @@
+import troubleshoot { Cause, Lookalikes, Table, diagnose }
+import ../src/helpers { fuse, leak, seen }
+
+const spill = Cause { name: "spill", always: ["puddle"] }
+
+test "lookalikes come with what could still separate them, and those that nothing could" {
+  crack = Cause { ..leak, name: "crack", always: ["lamp", "puddle", "lamp"], rarity: 3 }
+  expect diagnose(Table([crack, leak, spill]), seen(["puddle"]), 1).lookalikes() == [
+    Lookalikes {
+      causes: ["leak", "spill", "crack"],
+      differ_on: ["lamp", "smell"],
+      inseparable: [["leak", "crack"]],
+    },
+  ]
+}
+
+test "two causes look alike when a third masks the symptom that would tell them apart" {
+  faults = Table([leak, Cause { ..fuse, always: ["dark"] }, spill])
+  expect diagnose(faults, seen(["puddle", "dark"], absent: ["lamp"]), 2).lookalikes()
+    == [Lookalikes { causes: ["leak", "spill"], differ_on: ["smell"], inseparable: [] }]
+}
+
+test "a cause that needs an extra hider doesn't look like one that doesn't" {
+  diagnosis = diagnose(Table([leak, fuse, spill]), seen(["puddle"], absent: ["lamp"]), 2)
+  expect diagnosis.lookalikes().is_empty()
+}
+
+test "causes of different symptoms don't look alike, apart or together" {
+  faults = Table([spill, Cause { name: "bolt", always: ["rattle"] }])
+  expect diagnose(faults, seen(["puddle", "rattle"]), each(1, 2)).lookalikes().is_empty()
+}
