@@ -34,6 +34,8 @@ pub type Table { pub readonly causes: List<Frozen<Cause>>, pub readonly symptoms
 
 // `other_symptoms` names any symptoms that may be reported although no cause mentions them.
 pub fn Table.new(causes: [Cause], other_symptoms: [Text] = []) -> Table fails TableError {
+  claim if succeeds { result.causes.map(cause => cause.value) == causes }
+
   var names = Set<Text>(), symptoms = Set<Text>()
   for cause in causes {
     if not names.add(cause.name) { fail :repeated_cause(cause.name) }

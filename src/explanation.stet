@@ -40,7 +40,11 @@ pub fn as_explanation(
   Explanation { causes, evidence }
 }
 
-pub fn Explanation.names(self) -> List<Text> { @causes.map(cause => cause.name) }
+pub fn Explanation.names(self) -> List<Text> {
+  claim result.size == @causes.size and every at, name in result { name == @causes[at].name }
+
+  @causes.map(cause => cause.name)
+}
 
 pub fn Explanation.rarity(self) -> Int {
   claim result == @causes.sum(cause => cause.rarity)

@@ -34,7 +34,8 @@ fn vacancies_by_cause(explanations: [Explanation]) -> Map<Frozen<Cause>, List<Si
     names = explanation.names()  // These are in the table's order, so equal sets are equal lists.
     unexplained = explanation.unexplained()
     for cause in explanation.causes {
-      vacancy = Vacancy { others: names.filter(name => name != cause.name), unexplained }
+      others = names.filter(name => name != cause.name)
+      vacancy = Vacancy { others, unexplained: copy unexplained }
       number = numbers.get_or_insert(vacancy, numbers.size)
       filled.get_or_insert(cause, []).push(number)
     }
