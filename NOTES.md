@@ -13,3 +13,14 @@
 5. Smaller explanations come first, and among those of one size, the less rare.
 6. Each symptom that I saw is either credited to a cause that can produce it, or listed as unexplained.
 7. I'm only sent to check a symptom that's unchecked, and that the leaders disagree about.
+
+## Other rules
+- Names are compared exactly, so "Lamp" and "lamp" are different symptoms.
+- A later report of a symptom replaces an earlier one, and reporting it unchecked takes it back.
+- A cause may both produce and hide a symptom. It then hides it only for other causes.
+- Two causes may each hide the other's symptoms.
+- A symptom that's repeated in one of a cause's lists counts once.
+- A symptom that several of an explanation's causes can produce is credited to each.
+- Explained, masked and unexplained symptoms are in the order of their latest reports.
+- Checks are ranked by how many leaders their less helpful outcome contradicts, then by how many pairs of leaders predict differently, then by name.
+- A cause that's in no explanation is never named as a lookalike, and rarity doesn't tell causes apart.
