@@ -35,6 +35,8 @@ pub fn separating_checks(leaders: [Explanation], evidence: Evidence) -> List<Che
   claim are_checks_for(result, leaders, evidence)
 
   var checks = tally(leaders)
+
+  // Two leaders disagree exactly when two of the predictions have votes.
   prove every check in checks {
     is_disputed(check.symptom, leaders) == not check.is_unanimous()
   } by {
@@ -66,6 +68,7 @@ fn tally(leaders: [Explanation]) -> List<Check> {
     add_votes(edit counts, leader)
   }
 
+  // The leaders that weren't counted for a symptom are those that predict it absent.
   prove every symptom: Text { all_vote(leaders, symptom) } by { votes_add_up(leaders, symptom) }
   counts.map((symptom, count) => {
     absent = leaders.size - count.present - count.either

@@ -89,7 +89,6 @@ fn survivors(group: [Frozen<Cause>], evidence: Evidence) -> List<Frozen<Cause>> 
   var left = copy group
   while left.find_where(cause => is_ruled_out(cause, left, evidence)) is some(at) {
     decreases left.size
-    invariant is_within(left, group)
     invariant every fewer: List<Frozen<Cause>> {
       if is_within(fewer, group) and nothing_ruled_out(fewer, evidence) { is_within(fewer, left) }
     }
