@@ -31,13 +31,29 @@ TableError is Shown {
 
 // The causes are Frozen, so that any number of explanations can share them.
 pub type Table { pub readonly causes: List<Frozen<Cause>>, pub readonly symptoms: Set<Text> }
+  // The rules tell "another cause" by its name.
+  claim @causes.all_distinct(cause => cause.name)
 
 // `other_symptoms` names any symptoms that may be reported although no cause mentions them.
 pub fn Table.new(causes: [Cause], other_symptoms: [Text] = []) -> Table fails TableError {
+  claim succeeds
+    == (causes.all_distinct(cause => cause.name) and every cause in causes { is_clear(cause) })
   claim if succeeds { result.causes.map(cause => cause.value) == causes }
+  claim if succeeds {
+    every symptom: Text {
+      result.symptoms.has(symptom) == (is_mentioned(symptom, causes) or other_symptoms.has(symptom))
+    }
+  }
 
   var names = Set<Text>(), symptoms = Set<Text>()
-  for cause in causes {
+  for at, cause in causes {
+    invariant every name: Text {
+      names.has(name) == any earlier in causes[..at] { earlier.name == name }
+    }
+
+    invariant causes[..at].all_distinct(earlier => earlier.name)
+    invariant every symptom: Text { symptoms.has(symptom) == is_mentioned(symptom, causes[..at]) }
+
     if not names.add(cause.name) { fail :repeated_cause(cause.name) }
 
     // There'd be no telling whether this symptom's absence should rule the cause out.
@@ -52,4 +68,14 @@ pub fn Table.new(causes: [Cause], other_symptoms: [Text] = []) -> Table fails Ta
 
   symptoms.extend(other_symptoms)
   Table { causes: causes.map(cause => Frozen.of(cause)), symptoms }
+}
+
+spec fn is_clear(cause: Cause) -> Bool {
+  every symptom in cause.always { not cause.sometimes.has(symptom) }
+}
+
+spec fn is_mentioned(symptom: Str, causes: [Cause]) -> Bool {
+  any cause in causes {
+    cause.always.has(symptom) or cause.sometimes.has(symptom) or cause.hides.has(symptom)
+  }
 }

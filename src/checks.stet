@@ -6,12 +6,32 @@ import ./explanation { Explanation, Prediction }
 // A symptom to check, and how many of the leaders make each prediction about it.
 pub data Check { symptom: Text, present: Size, absent: Size, either: Size }
 
-// The checks are exactly the unchecked symptoms that the leaders disagree about.
+// The checks are exactly the unchecked symptoms that the leaders disagree about, each once, with
+// the most useful first.
 pub spec fn are_checks_for(checks: [Check], leaders: [Explanation], evidence: Evidence) -> Bool {
-  (every check in checks { is_tally_of(check, leaders) }) and every symptom: Text {
-    checks.any(check => check.symptom == symptom)
-      == (evidence.status(symptom) == :unchecked and is_disputed(symptom, leaders))
-  }
+  checks.all_distinct(check => check.symptom)
+    and checks.sorted((one, other) => comes_before(one, other))
+    and (every check in checks { is_tally_of(check, leaders) })
+    and every symptom: Text {
+      checks.any(check => check.symptom == symptom)
+        == (evidence.status(symptom) == :unchecked and is_disputed(symptom, leaders))
+    }
+}
+
+spec fn comes_before(one: Check, other: Check) -> Bool {
+  if worst_case(one) != worst_case(other) { return worst_case(one) > worst_case(other) }
+  if split_pairs(one) != split_pairs(other) { return split_pairs(one) > split_pairs(other) }
+  one.symptom < other.symptom
+}
+
+// Finding a symptom absent contradicts the leaders that predict it present, and the reverse.
+spec fn worst_case(check: Check) -> Int {
+  if check.present < check.absent { check.present } else { check.absent }
+}
+
+// How many pairs of leaders predict differently.
+spec fn split_pairs(check: Check) -> Int {
+  check.present * check.absent + check.present * check.either + check.absent * check.either
 }
 
 spec fn is_disputed(symptom: Str, leaders: [Explanation]) -> Bool {
@@ -53,6 +73,7 @@ pub fn separating_checks(leaders: [Explanation], evidence: Evidence) -> List<Che
 // Returns a check for each symptom that some leader can produce. Going by each leader's own
 // symptoms is far quicker than asking every leader about every symptom.
 fn tally(leaders: [Explanation]) -> List<Check> {
+  claim result.all_distinct(check => check.symptom)
   claim every check in result { is_tally_of(check, leaders) }
   claim every symptom: Text {
     if is_disputed(symptom, leaders) { result.any(check => check.symptom == symptom) }

@@ -67,14 +67,30 @@ pub fn Explanation.roles(self) -> List<Role> {
   claim result.size == @causes.size
   claim every at, role in result { @is_role_of(@causes[at], role) }
 
+  // A user who misses a symptom that a cause always produces is told which other cause masks it.
+  claim every cause in @causes {
+    every symptom in cause.always {
+      if @evidence.absent.has(symptom) {
+        any role in result { role.cause != cause.name and role.masks.has(symptom) }
+      }
+    }
+  }
+
   @causes.map(cause => @role_of(cause))
 }
 
 spec fn Explanation.is_role_of(self, cause: Frozen<Cause>, role: Role) -> Bool {
   role.cause == cause.name and every symptom: Text {
     role.explains.has(symptom)
-      == (@evidence.present.has(symptom) and rules.has_source([cause], symptom))
+        == (@evidence.present.has(symptom) and rules.has_source([cause], symptom))
+      and role.masks.has(symptom)
+        == (@evidence.absent.has(symptom) and @is_masked_by(cause, symptom))
   }
+}
+
+spec fn Explanation.is_masked_by(self, hider: Frozen<Cause>, symptom: Str) -> Bool {
+  hider.hides.has(symptom)
+    and any other in @causes { other.name != hider.name and other.always.has(symptom) }
 }
 
 fn Explanation.role_of(self, cause: Frozen<Cause>) -> Role {
