@@ -59,17 +59,27 @@ fn prediction(world: World, group: [Cause], symptom: Str) -> Prediction {
   :either
 }
 
-fn checks_by_name(world: World, leaders: [List<Cause>]) -> List<Check> {
-  world.symptoms(:unchecked).sorted().filter_map(symptom => {
+fn checks(world: World, leaders: [List<Cause>]) -> List<Check> {
+  var ranked = List<(Int, Int, Check)>()
+  for symptom in world.symptoms(:unchecked).sorted() {
     predictions = leaders.map(group => prediction(world, group, symptom))
-    if Set.of(predictions).size < 2 { return none }
-    Check {
+    disagreements = predictions.sum(one => predictions.count(other => other != one))
+    if disagreements == 0 { continue }
+
+    check = Check {
       symptom,
       present: predictions.count(each => each == :present),
       absent: predictions.count(each => each == :absent),
       either: predictions.count(each => each == :either),
     }
-  })
+
+    // The leaders that are left standing by the less helpful outcome.
+    standing =
+      max(predictions.count(each => each != :absent), predictions.count(each => each != :present))
+    ranked.push((standing, -disagreements, check))
+  }
+
+  ranked.sorted_by(entry => (entry.0, entry.1)).map(entry => entry.2)
 }
 
 fn can_replace(world: World, groups: [List<Cause>], out: Cause, substitute: Cause) -> Bool {
@@ -122,7 +132,11 @@ fn expect_agreement(world: World) {
 
   leaders = groups.filter(group => group.size == groups[0].size)
   expect diagnosis.leaders().size == leaders.size
-  expect diagnosis.checks().sorted_by(check => check.symptom) == checks_by_name(world, leaders)
+  expect diagnosis.checks() == checks(world, leaders)
+  for count in [0, 2, leaders.size + 1, groups.size + 1] {
+    expect diagnosis.checks_for_first(count) == checks(world, groups.first_items(count))
+  }
+
   expect diagnosis.lookalikes() == lookalikes(world, groups)
 }
 
