@@ -2,14 +2,21 @@
 // from the spec's words, and must call nothing of the package's.
 
 import troubleshoot { Cause, Check, Lookalikes, Prediction, Role, Status }
-import ./worlds { World, every_signature, random_world }
+import ./worlds { World, every_signature, large_world, random_world }
 
 const world_count = 20_000
+const large_world_count = 200
 
 // A combination that has an earlier cause comes before one that doesn't, which is how ties rank.
-fn combinations(causes: [Cause]) -> List<List<Cause>> {
-  var found: List<List<Cause>> = [[]]
-  for cause in reverse causes { found = found.map(rest => [cause] + rest) + found }
+fn combinations(causes: [Cause], max_size: Size) -> List<List<Cause>> {
+  var found = List<List<Cause>>()
+  if max_size > 0 {
+    for at, first in causes {
+      for rest in combinations(causes[at + 1..], max_size - 1) { found.push([first] + rest) }
+    }
+  }
+
+  found.push([])
   found
 }
 
@@ -31,8 +38,7 @@ fn unexplained(world: World, group: [Cause]) -> List<Text> {
 }
 
 fn explanations(world: World) -> List<List<Cause>> {
-  possible = combinations(world.causes)
-    .filter(group => group.size <= world.max_size and is_possible(world, group))
+  possible = combinations(world.causes, world.max_size).filter(group => is_possible(world, group))
   fewest = possible.map(group => unexplained(world, group).size).min()
   best = possible.filter(group => unexplained(world, group).size == fewest)
   minimal = best.filter(group => {
@@ -155,6 +161,20 @@ test "it agrees with the model on every table of two causes and two symptoms" {
 test "it agrees with the model on random tables of up to eight causes" {
   set_time_limit(120s)
   for seed in 0..world_count { expect_agreement(random_world(u64(seed))) }
+}
+
+test "it agrees with the model on random tables of up to forty causes" {
+  set_time_limit(120s)
+  for seed in 0..large_world_count { expect_agreement(large_world(u64(seed))) }
+}
+
+// The search skips the most where several causes are needed, and still can't explain everything.
+test "the large tables reach the hard cases" {
+  firsts =
+    List.filled_by(large_world_count, seed => large_world(u64(seed)).diagnosis().explanations[0])
+  expect firsts.count(each => each.causes.size >= 3 and not each.unexplained().is_empty()) >= 100
+  expect firsts.count(each => each.causes.size >= 5) >= 40
+  expect firsts.count(each => each.roles().any(part => not part.masks.is_empty())) >= 40
 }
 
 test "the random tables reach the hard cases" {

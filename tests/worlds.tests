@@ -46,6 +46,28 @@ pub fn random_world(seed: u64) -> World {
   World { causes, statuses, max_size: rng.below(6) }
 }
 
+// Each cause has few of the symptoms, so the search has to pick the best several of many. The more
+// causes there are, the smaller the groups, so that a model can still try them all.
+pub fn large_world(seed: u64) -> World {
+  var rng = random.new(seed), statuses = Map<Text, Status>(), causes = List<Cause>()
+  var symptoms = List.filled_by(12 + rng.below(20), number => "s{number}")
+  for symptom in symptoms {
+    statuses[symptom] = [Status.present, :present, :absent, :unchecked][rng.below(4)]
+  }
+
+  (cause_count, max_size) = [(12, 7), (16, 5), (22, 4), (40, 3)][rng.below(4)]
+  for number in 0..cause_count {
+    rng.shuffle(edit symptoms)
+    always = copy symptoms[..rng.below(4)]
+    sometimes = copy symptoms[4..4 + rng.below(5)]
+    rng.shuffle(edit symptoms)
+    hides = copy symptoms[..rng.below(2) * rng.below(6)]
+    causes.push(Cause { name: "c{number}", always, sometimes, hides, rarity: u32(rng.below(3)) })
+  }
+
+  World { causes, statuses, max_size }
+}
+
 // Returns a cause for each signature that's possible with these symptoms.
 pub fn every_signature(name: Text, symptoms: [Text]) -> List<Cause> {
   var causes: List<Cause> = [Cause { name }]
