@@ -3,12 +3,10 @@
 // It grows a group by one cause at a time, and only to meet a need: an absent symptom that has to
 // be hidden, or else a present one that's unexplained. Once a cause has been tried for a need, it's
 // set aside while the others are tried, so no group is reached twice.
-//
-// Causes are numbered by their place in the table, and symptoms by their place among the present
-// ones or among the absent ones. Unchecked symptoms have no numbers, so they can't affect anything.
 
 import ./causes { Cause }
 import ./evidence { Evidence }
+import ./index { Index }
 
 // Returns the rows of some groups of up to `max_size` causes, in the table's order. Each group
 // explains as many symptoms as any can. Every explanation that does so is among them, but so are
@@ -16,7 +14,7 @@ import ./evidence { Evidence }
 pub fn candidates(causes: [Frozen<Cause>], evidence: Evidence, max_size: Size) -> List<List<Size>> {
   claim all_fit(result, max_size)
 
-  var search = Search.new(causes, evidence, max_size)
+  var search = Search(Index(causes, evidence), max_size)
 
   // Aiming high first means never collecting groups that a later one beats. At worst the goal falls
   // to 0, which the empty group meets.
@@ -33,40 +31,8 @@ spec fn all_fit(groups: [List<Size>], max_size: Int) -> Bool {
   every rows in groups { rows.size <= max_size }
 }
 
-// The part of a cause's signature that bears on the evidence.
-type Suspect {
-  // The present symptoms that it can produce.
-  explains: List<Size>,
-  // The absent symptoms that it always produces.
-  lacks: List<Size>,
-  // The absent symptoms that it hides.
-  hides: List<Size>,
-}
-
-fn Suspect.new(cause: Frozen<Cause>, evidence: Evidence) -> Suspect {
-  Suspect {
-    explains: numbers_of(cause.always + cause.sometimes, evidence.present),
-    lacks: numbers_of(cause.always, evidence.absent),
-    hides: numbers_of(cause.hides, evidence.absent),
-  }
-}
-
-// A symptom that a cause lists twice must only be counted once.
-fn numbers_of(symptoms: [Text], among: Set<Text>) -> List<Size> {
-  var numbers = List<Size>()
-  for symptom in symptoms {
-    if among.position(symptom) is some(number) { numbers.push_unique(number) }
-  }
-
-  numbers
-}
-
 type Search {
-  suspects: List<Suspect>,
-  // For each present symptom, the causes that can produce it.
-  producers: List<List<Size>>,
-  // For each absent symptom, the causes that hide it.
-  hiders: List<List<Size>>,
+  index: Index,
   max_size: Size,
   // The group so far.
   chosen: List<Size> = [],
@@ -78,24 +44,13 @@ type Search {
   explained: Size = 0,
 }
 
-fn Search.new(causes: [Frozen<Cause>], evidence: Evidence, max_size: Size) -> Search {
-  suspects = causes.map(cause => Suspect(cause, evidence))
-  var producers = List.filled(evidence.present.size, List<Size>())
-  var hiders = List.filled(evidence.absent.size, List<Size>())
-  for row, suspect in suspects {
-    for symptom in suspect.explains { producers[symptom].push(row) }
-    for symptom in suspect.hides { hiders[symptom].push(row) }
-  }
-
-  Search {
-    suspects,
-    producers,
-    hiders,
-    max_size,
-    // A cause is out from the start if it lacks a symptom that nothing can hide.
-    is_free: suspects.map(suspect => suspect.lacks.all(symptom => not hiders[symptom].is_empty())),
-    source_counts: List.filled(evidence.present.size, 0),
-  }
+fn Search.new(take index: Index, max_size: Size) -> Search {
+  // A cause is out from the start if it lacks a symptom that nothing can hide.
+  is_free = index.suspects.map(
+    suspect => suspect.lacks.all(symptom => not index.hiders[symptom].is_empty())
+  )
+  source_counts: List<Size> = List.filled(index.producers.size, 0)
+  Search { index, max_size, is_free, source_counts }
 }
 
 // Finds the ways to add free causes to the chosen ones so that `goal` symptoms are explained and no
@@ -134,14 +89,14 @@ fn Search.explore(edit self, goal: Size, edit found: List<List<Size>>) {
 
 // Whether a chosen cause adds nothing, and can't come to be needed as a hider.
 fn Search.is_idle(self, row: Size) -> Bool {
-  suspect = @suspects[row]
+  suspect = @index.suspects[row]
   suspect.hides.is_empty() and suspect.explains.all(symptom => @source_counts[symptom] > 1)
 }
 
 // Returns an absent symptom that rules out a chosen cause, because no other hides it yet.
 fn Search.unmasked_symptom(self) -> Size? {
   for row in @chosen {
-    for symptom in @suspects[row].lacks {
+    for symptom in @index.suspects[row].lacks {
       if not @is_masked(symptom, row) { return symptom }
     }
   }
@@ -150,22 +105,22 @@ fn Search.unmasked_symptom(self) -> Size? {
 }
 
 fn Search.is_masked(self, symptom: Size, row: Size) -> Bool {
-  @chosen.any(other => other != row and @suspects[other].hides.has(symptom))
+  @chosen.any(other => other != row and @index.suspects[other].hides.has(symptom))
 }
 
 // Returns the free causes that can meet the next need.
 fn Search.options(self, unmasked: Size?, open: [Size]) -> List<Size> {
-  if unmasked is some(symptom) { return @free_among(@hiders[symptom]) }
+  if unmasked is some(symptom) { return @free_among(@index.hiders[symptom]) }
 
   // The symptom with the fewest producers makes the fewest branches.
-  scarcest = open.min_by(symptom => @count_free(@producers[symptom])) else return []
-  @free_among(@producers[scarcest])
+  scarcest = open.min_by(symptom => @count_free(@index.producers[symptom])) else return []
+  @free_among(@index.producers[scarcest])
 }
 
 // Returns the unexplained symptoms that a free cause can produce.
 fn Search.open_symptoms(self) -> List<Size> {
   var open = List<Size>()
-  for symptom, rows in @producers {
+  for symptom, rows in @index.producers {
     if @source_counts[symptom] == 0 and rows.any(row => @is_free[row]) { open.push(symptom) }
   }
 
@@ -174,7 +129,7 @@ fn Search.open_symptoms(self) -> List<Size> {
 
 // Returns how many more symptoms would be explained if this cause were chosen.
 fn Search.gain(self, row: Size) -> Int {
-  @suspects[row].explains.count(symptom => @source_counts[symptom] == 0)
+  @index.suspects[row].explains.count(symptom => @source_counts[symptom] == 0)
 }
 
 // No `count` free causes can explain more new symptoms than this between them.
@@ -183,7 +138,7 @@ fn Search.best_total_gain(self, count: Size, open: [Size]) -> Int {
 
   var best = List<Int>()  // Largest first.
   for symptom in open {
-    for row in @producers[symptom] {
+    for row in @index.producers[symptom] {
       // A cause is counted just once, under the first new symptom that it explains.
       if not @is_free[row] or @first_new_symptom(row) != symptom { continue }
       gain = @gain(row)
@@ -197,7 +152,7 @@ fn Search.best_total_gain(self, count: Size, open: [Size]) -> Int {
 }
 
 fn Search.first_new_symptom(self, row: Size) -> Size? {
-  @suspects[row].explains.first_where(symptom => @source_counts[symptom] == 0)
+  @index.suspects[row].explains.first_where(symptom => @source_counts[symptom] == 0)
 }
 
 fn Search.free_among(self, rows: [Size]) -> List<Size> { rows.filter(row => @is_free[row]) }
@@ -206,7 +161,7 @@ fn Search.count_free(self, rows: [Size]) -> Int { rows.count(row => @is_free[row
 
 fn Search.choose(edit self, row: Size) {
   @chosen.push(row)
-  for symptom in @suspects[row].explains {
+  for symptom in @index.suspects[row].explains {
     if @source_counts[symptom] == 0 { @explained += 1 }
     @source_counts[symptom] += 1
   }
@@ -214,7 +169,7 @@ fn Search.choose(edit self, row: Size) {
 
 fn Search.undo_choice(edit self) {
   row = @chosen.pop() else panic("there's no choice to undo")
-  for symptom in @suspects[row].explains {
+  for symptom in @index.suspects[row].explains {
     @source_counts[symptom] -= 1
     if @source_counts[symptom] == 0 { @explained -= 1 }
   }

@@ -1,0 +1,120 @@
+// A table and some evidence, put into numbers for the search.
+//
+// Causes are numbered by their row in the table, and symptoms by their place among the present ones
+// or among the absent ones. Unchecked symptoms have no numbers, so they can't affect anything.
+
+import ./causes { Cause }
+import ./evidence { Evidence }
+
+// The part of a cause's signature that bears on the evidence.
+pub data Suspect {
+  // The present symptoms that it can produce.
+  explains: List<Size>,
+  // The absent symptoms that it always produces.
+  lacks: List<Size>,
+  // The absent symptoms that it hides.
+  hides: List<Size>,
+}
+
+pub type Index {
+  pub readonly suspects: List<Suspect>,
+  // For each present symptom, the causes that can produce it.
+  pub readonly producers: List<List<Size>>,
+  // For each absent symptom, the causes that hide it.
+  pub readonly hiders: List<List<Size>>,
+}
+  claim every suspect in @suspects {
+    are_numbers(suspect.explains, @producers.size)
+      and are_numbers(suspect.lacks, @hiders.size)
+      and are_numbers(suspect.hides, @hiders.size)
+  }
+  claim is_inverse(@producers, @suspects.map(suspect => suspect.explains))
+  claim is_inverse(@hiders, @suspects.map(suspect => suspect.hides))
+
+// They all differ, and are below the limit.
+pub spec fn are_numbers(numbers: [Size], limit: Int) -> Bool {
+  numbers.all_distinct(number => number) and every number in numbers { number < limit }
+}
+
+// Each symptom lists just the rows that list it.
+spec fn is_inverse(by_symptom: [List<Size>], by_row: [List<Size>]) -> Bool {
+  every symptom, rows in by_symptom {
+    are_numbers(rows, by_row.size)
+      and every row, symptoms in by_row { rows.has(row) == symptoms.has(symptom) }
+  }
+}
+
+pub fn Index.new(causes: [Frozen<Cause>], evidence: Evidence) -> Index {
+  claim result.describes(causes, evidence)
+
+  suspects = causes.map(cause => Suspect(cause, evidence))
+  var producers = List.filled(evidence.present.size, List<Size>())
+  var hiders = List.filled(evidence.absent.size, List<Size>())
+  for row, suspect in suspects {
+    invariant producers.size == evidence.present.size and hiders.size == evidence.absent.size
+    invariant is_inverse(producers, suspects[..row].map(suspect => suspect.explains))
+    invariant is_inverse(hiders, suspects[..row].map(suspect => suspect.hides))
+
+    add_row(edit producers, row, suspect.explains)
+    add_row(edit hiders, row, suspect.hides)
+  }
+
+  Index { suspects, producers, hiders }
+}
+
+fn add_row(edit by_symptom: List<List<Size>>, row: Size, symptoms: [Size]) {
+  proved require are_numbers(symptoms, by_symptom.size)
+  claim by_symptom.size == old by_symptom.size
+  claim every symptom, rows in by_symptom {
+    rows
+      == if symptoms.has(symptom) {
+        (old by_symptom)[symptom] + [row]
+      } else {
+        (old by_symptom)[symptom]
+      }
+  }
+
+  for symptom in symptoms { by_symptom[symptom].push(row) }
+}
+
+pub spec fn Index.describes(self, causes: [Frozen<Cause>], evidence: Evidence) -> Bool {
+  @suspects.size == causes.size
+    and @producers.size == evidence.present.size
+    and @hiders.size == evidence.absent.size
+    and every row, suspect in @suspects { suspect.describes(causes[row], evidence) }
+}
+
+spec fn Suspect.describes(self, cause: Frozen<Cause>, evidence: Evidence) -> Bool {
+  are_numbers_of(@explains, cause.always + cause.sometimes, evidence.present)
+    and are_numbers_of(@lacks, cause.always, evidence.absent)
+    and are_numbers_of(@hides, cause.hides, evidence.absent)
+}
+
+spec fn are_numbers_of(numbers: [Size], symptoms: [Text], among: Set<Text>) -> Bool {
+  are_numbers(numbers, among.size)
+    and every number, symptom in among.keys() { numbers.has(number) == symptoms.has(symptom) }
+}
+
+fn Suspect.new(cause: Frozen<Cause>, evidence: Evidence) -> Suspect {
+  claim result.describes(cause, evidence)
+
+  Suspect {
+    explains: numbers_of(cause.always + cause.sometimes, evidence.present),
+    lacks: numbers_of(cause.always, evidence.absent),
+    hides: numbers_of(cause.hides, evidence.absent),
+  }
+}
+
+// A symptom that a cause lists twice must only be counted once.
+fn numbers_of(symptoms: [Text], among: Set<Text>) -> List<Size> {
+  claim are_numbers_of(result, symptoms, among)
+
+  var numbers = List<Size>()
+  for at, symptom in symptoms {
+    invariant are_numbers_of(numbers, symptoms[..at], among)
+
+    if among.position(symptom) is some(number) { numbers.push_unique(number) }
+  }
+
+  numbers
+}
