@@ -38,6 +38,7 @@ UnknownSymptom is Shown {
 // if there's none, every one that accounts for as many as possible.
 pub fn diagnose(faults: Table, evidence: Evidence, max_size: Size) -> Diagnosis
     fails UnknownSymptom {
+  claim terminates
   claim succeeds
     == (faults.symptoms.has_all(evidence.present) and faults.symptoms.has_all(evidence.absent))
 

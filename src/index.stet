@@ -77,6 +77,10 @@ fn add_row(edit by_symptom: List<List<Size>>, row: Size, symptoms: [Size]) {
   for symptom in symptoms { by_symptom[symptom].push(row) }
 }
 
+pub spec fn Index.explains(self, row: Int, symptom: Int) -> Bool {
+  0 <= row < @suspects.size and @suspects[row].explains.has(symptom)
+}
+
 pub spec fn Index.describes(self, causes: [Frozen<Cause>], evidence: Evidence) -> Bool {
   @suspects.size == causes.size
     and @producers.size == evidence.present.size

@@ -6,12 +6,13 @@
 
 import ./causes { Cause }
 import ./evidence { Evidence }
-import ./index { Index }
+import ./index { Index, are_numbers }
 
 // Returns the rows of some groups of up to `max_size` causes, in the table's order. Each group
 // explains as many symptoms as any can. Every explanation that does so is among them, but so are
 // some groups that have a cause to spare.
 pub fn candidates(causes: [Frozen<Cause>], evidence: Evidence, max_size: Size) -> List<List<Size>> {
+  claim terminates
   claim all_fit(result, max_size)
 
   var search = Search(Index(causes, evidence), max_size)
@@ -43,6 +44,13 @@ type Search {
   // How many present symptoms have a source.
   explained: Size = 0,
 }
+  claim @is_free.size == @index.suspects.size and @source_counts.size == @index.producers.size
+  claim @chosen.size <= @max_size and are_numbers(@chosen, @is_free.size)
+  claim every row in @chosen { not @is_free[row] }
+  claim every symptom, count in @source_counts {
+    count == @chosen.count(row => @index.explains(row, symptom))
+  }
+  claim @explained == @source_counts.count(count => count > 0)
 
 fn Search.new(take index: Index, max_size: Size) -> Search {
   // A cause is out from the start if it lacks a symptom that nothing can hide.
@@ -56,8 +64,11 @@ fn Search.new(take index: Index, max_size: Size) -> Search {
 // Finds the ways to add free causes to the chosen ones so that `goal` symptoms are explained and no
 // cause is ruled out. It leaves the search as it was.
 fn Search.explore(edit self, goal: Size, edit found: List<List<Size>>) {
-  claim @chosen == old @chosen and @max_size == old @max_size
-  claim if @chosen.size <= @max_size and all_fit(old found, @max_size) { all_fit(found, @max_size) }
+  decreases @max_size - @chosen.size
+  claim terminates
+  claim @chosen == old @chosen and @is_free == old @is_free
+  claim @max_size == old @max_size and identical(@index, old @index)
+  claim if all_fit(old found, @max_size) { all_fit(found, @max_size) }
 
   if @chosen.any(row => @is_idle(row)) { return }
   unmasked = @unmasked_symptom()
@@ -67,24 +78,51 @@ fn Search.explore(edit self, goal: Size, edit found: List<List<Size>>) {
   // A second round looks for groups that leave the first round's symptom unexplained, and so on.
   var set_aside = List<Size>()
   loop {
+    decreases @is_free.count(is_free => is_free)
+    invariant @is_as_before(old self, set_aside)
+    invariant if all_fit(old found, @max_size) { all_fit(found, @max_size) }
+
     open = @open_symptoms()
     options = @options(unmasked, open)
     if options.is_empty() or @explained + open.size < goal { break }
 
     later_gain = @best_total_gain(@max_size - @chosen.size - 1, open)
-    for row in options {
+    spec free_count = @is_free.count(is_free => is_free)
+    for at, row in options {
+      invariant @is_as_before(old self, set_aside)
+      invariant if all_fit(old found, @max_size) { all_fit(found, @max_size) }
+      invariant every later in options[at..] { @is_free[later] }
+      invariant @is_free.count(is_free => is_free) == free_count - at
+
       @is_free[row] = false
       set_aside.push(row)
       if @explained + @gain(row) + later_gain < goal { continue }
       @choose(row)
-
-      // allow(may-not-terminate): each level chooses another of the table's causes, up to max_size.
       @explore(goal, edit found)
       @undo_choice()
     }
   }
 
-  for row in set_aside { @is_free[row] = true }
+  @free_again(set_aside)
+}
+
+// Nothing has changed, except that some causes that were free have been set aside.
+spec fn Search.is_as_before(self, before: Search, set_aside: [Size]) -> Bool {
+  @chosen == before.chosen
+    and @max_size == before.max_size
+    and identical(@index, before.index)
+    and @is_free.size == before.is_free.size
+    and (every row in set_aside { row < @is_free.size and before.is_free[row] })
+    and every row, is_free in @is_free {
+      is_free == (before.is_free[row] and not set_aside.has(row))
+    }
+}
+
+fn Search.free_again(edit self, rows: [Size]) {
+  proved require every row in rows { row < @is_free.size and not @chosen.has(row) }
+  claim every row, is_free in @is_free { is_free == ((old @is_free)[row] or rows.has(row)) }
+
+  for row in rows { @is_free[row] = true }
 }
 
 // Whether a chosen cause adds nothing, and can't come to be needed as a hider.
@@ -110,6 +148,8 @@ fn Search.is_masked(self, symptom: Size, row: Size) -> Bool {
 
 // Returns the free causes that can meet the next need.
 fn Search.options(self, unmasked: Size?, open: [Size]) -> List<Size> {
+  claim are_numbers(result, @is_free.size) and every row in result { @is_free[row] }
+
   if unmasked is some(symptom) { return @free_among(@index.hiders[symptom]) }
 
   // The symptom with the fewest producers makes the fewest branches.
@@ -160,16 +200,41 @@ fn Search.free_among(self, rows: [Size]) -> List<Size> { rows.filter(row => @is_
 fn Search.count_free(self, rows: [Size]) -> Int { rows.count(row => @is_free[row]) }
 
 fn Search.choose(edit self, row: Size) {
+  proved require row < @is_free.size
+    and not @is_free[row]
+    and not @chosen.has(row)
+    and @chosen.size < @max_size
+  claim @chosen == old @chosen + [row]
+
   @chosen.push(row)
-  for symptom in @index.suspects[row].explains {
+  symptoms = @index.suspects[row].explains
+  for at, symptom in symptoms {
+    invariant @source_counts.size == old @source_counts.size
+    invariant every other, count in @source_counts {
+      count == (old @source_counts)[other] + Int(symptoms[..at].has(other))
+    }
+
+    invariant @explained == @source_counts.count(count => count > 0)
+
     if @source_counts[symptom] == 0 { @explained += 1 }
     @source_counts[symptom] += 1
   }
 }
 
 fn Search.undo_choice(edit self) {
+  proved require not @chosen.is_empty()
+  claim @chosen == (old @chosen)[..old @chosen.size - 1]
+
   row = @chosen.pop() else panic("there's no choice to undo")
-  for symptom in @index.suspects[row].explains {
+  symptoms = @index.suspects[row].explains
+  for at, symptom in symptoms {
+    invariant @source_counts.size == old @source_counts.size
+    invariant every other, count in @source_counts {
+      count == (old @source_counts)[other] - Int(symptoms[..at].has(other))
+    }
+
+    invariant @explained == @source_counts.count(count => count > 0)
+
     @source_counts[symptom] -= 1
     if @source_counts[symptom] == 0 { @explained -= 1 }
   }
