@@ -78,7 +78,45 @@ fn add_row(edit by_symptom: List<List<Size>>, row: Size, symptoms: [Size]) {
 }
 
 pub spec fn Index.explains(self, row: Int, symptom: Int) -> Bool {
-  0 <= row < @suspects.size and @suspects[row].explains.has(symptom)
+  0 <= row < @suspects.size and any each in @suspects[row].explains { each == symptom }
+}
+
+pub spec fn Index.covers(self, rows: [Size], symptom: Int) -> Bool {
+  any row in rows { @explains(row, symptom) }
+}
+
+// How many present symptoms a group explains.
+pub spec fn Index.coverage(self, rows: [Size]) -> Int {
+  range_list(0, @producers.size).count(symptom => @covers(rows, symptom))
+}
+
+// No cause in the group is ruled out.
+pub spec fn Index.is_viable(self, rows: [Size]) -> Bool {
+  every row in rows {
+    row < @suspects.size and every symptom in @suspects[row].lacks { @masks(rows, row, symptom) }
+  }
+}
+
+pub spec fn Index.masks(self, rows: [Size], row: Size, symptom: Size) -> Bool {
+  any other in rows {
+    other != row and other < @suspects.size and @suspects[other].hides.has(symptom)
+  }
+}
+
+// The group is in the table's order, is small enough and viable, and explains `goal` symptoms or
+// more.
+pub spec fn Index.meets(self, rows: [Size], goal: Int, max_size: Int) -> Bool {
+  is_ascending(rows) and rows.size <= max_size and @is_viable(rows) and @coverage(rows) >= goal
+}
+
+pub spec fn is_ascending(rows: [Size]) -> Bool {
+  every later in 0..rows.size {
+    every earlier in 0..later { rows[earlier] < rows[later] }
+  }
+}
+
+pub spec fn is_subset(some_rows: [Size], rows: [Size]) -> Bool {
+  every row in some_rows { rows.has(row) }
 }
 
 pub spec fn Index.describes(self, causes: [Frozen<Cause>], evidence: Evidence) -> Bool {

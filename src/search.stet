@@ -4,9 +4,11 @@
 // be hidden, or else a present one that's unexplained. Once a cause has been tried for a need, it's
 // set aside while the others are tried, so no group is reached twice.
 
+part proofs/search
+
 import ./causes { Cause }
 import ./evidence { Evidence }
-import ./index { Index, are_numbers }
+import ./index { Index, are_numbers, is_ascending, is_subset }
 
 // Returns the rows of some groups of up to `max_size` causes, in the table's order. Each group
 // explains as many symptoms as any can. Every explanation that does so is among them, but so are
@@ -14,12 +16,15 @@ import ./index { Index, are_numbers }
 pub fn candidates(causes: [Frozen<Cause>], evidence: Evidence, max_size: Size) -> List<List<Size>> {
   claim terminates
   claim all_fit(result, max_size)
+  claim result.all_distinct(rows => rows)
 
   var search = Search(Index(causes, evidence), max_size)
 
   // Aiming high first means never collecting groups that a later one beats. At worst the goal falls
   // to 0, which the empty group meets.
   for goal in reverse 0..=evidence.present.size {
+    invariant search.chosen.is_empty() and search.max_size == max_size
+
     var found = List<List<Size>>()
     search.explore(goal, edit found)
     if not found.is_empty() { return found.sorted() }
@@ -65,14 +70,21 @@ fn Search.new(take index: Index, max_size: Size) -> Search {
 // cause is ruled out. It leaves the search as it was.
 fn Search.explore(edit self, goal: Size, edit found: List<List<Size>>) {
   decreases @max_size - @chosen.size
+  proved require @is_fresh(found)
   claim terminates
   claim @chosen == old @chosen and @is_free == old @is_free
   claim @max_size == old @max_size and identical(@index, old @index)
-  claim if all_fit(old found, @max_size) { all_fit(found, @max_size) }
+  claim found.all_distinct(rows => rows)
+  claim @has_added(old found, found, goal)
 
   if @chosen.any(row => @is_idle(row)) { return }
   unmasked = @unmasked_symptom()
-  if unmasked is none and @explained >= goal { return found.push(@chosen.sorted()) }
+  if unmasked is none and @explained >= goal {
+    rows = @chosen.sorted()
+    proof chosen_meets(self, rows, goal)
+    return found.push(rows)
+  }
+
   if @chosen.size >= @max_size { return }
 
   // A second round looks for groups that leave the first round's symptom unexplained, and so on.
@@ -80,7 +92,7 @@ fn Search.explore(edit self, goal: Size, edit found: List<List<Size>>) {
   loop {
     decreases @is_free.count(is_free => is_free)
     invariant @is_as_before(old self, set_aside)
-    invariant if all_fit(old found, @max_size) { all_fit(found, @max_size) }
+    invariant @is_fresh(found) and (old self).has_added(old found, found, goal)
 
     open = @open_symptoms()
     options = @options(unmasked, open)
@@ -90,7 +102,7 @@ fn Search.explore(edit self, goal: Size, edit found: List<List<Size>>) {
     spec free_count = @is_free.count(is_free => is_free)
     for at, row in options {
       invariant @is_as_before(old self, set_aside)
-      invariant if all_fit(old found, @max_size) { all_fit(found, @max_size) }
+      invariant @is_fresh(found) and (old self).has_added(old found, found, goal)
       invariant every later in options[at..] { @is_free[later] }
       invariant @is_free.count(is_free => is_free) == free_count - at
 
@@ -98,24 +110,14 @@ fn Search.explore(edit self, goal: Size, edit found: List<List<Size>>) {
       set_aside.push(row)
       if @explained + @gain(row) + later_gain < goal { continue }
       @choose(row)
+
+      // allow(deep-input): each level chooses another of the table's causes, up to max_size.
       @explore(goal, edit found)
       @undo_choice()
     }
   }
 
   @free_again(set_aside)
-}
-
-// Nothing has changed, except that some causes that were free have been set aside.
-spec fn Search.is_as_before(self, before: Search, set_aside: [Size]) -> Bool {
-  @chosen == before.chosen
-    and @max_size == before.max_size
-    and identical(@index, before.index)
-    and @is_free.size == before.is_free.size
-    and (every row in set_aside { row < @is_free.size and before.is_free[row] })
-    and every row, is_free in @is_free {
-      is_free == (before.is_free[row] and not set_aside.has(row))
-    }
 }
 
 fn Search.free_again(edit self, rows: [Size]) {
@@ -133,6 +135,8 @@ fn Search.is_idle(self, row: Size) -> Bool {
 
 // Returns an absent symptom that rules out a chosen cause, because no other hides it yet.
 fn Search.unmasked_symptom(self) -> Size? {
+  claim (result is none) == @index.is_viable(@chosen)
+
   for row in @chosen {
     for symptom in @index.suspects[row].lacks {
       if not @is_masked(symptom, row) { return symptom }
