@@ -90,6 +90,12 @@ pub spec fn Index.coverage(self, rows: [Size]) -> Int {
   range_list(0, @producers.size).count(symptom => @covers(rows, symptom))
 }
 
+// How many more it would explain with this cause.
+pub spec fn Index.gain(self, rows: [Size], row: Size) -> Int {
+  range_list(0, @producers.size)
+    .count(symptom => @explains(row, symptom) and not @covers(rows, symptom))
+}
+
 // No cause in the group is ruled out.
 pub spec fn Index.is_viable(self, rows: [Size]) -> Bool {
   every row in rows {

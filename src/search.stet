@@ -4,7 +4,7 @@
 // be hidden, or else a present one that's unexplained. Once a cause has been tried for a need, it's
 // set aside while the others are tried, so no group is reached twice.
 
-part proofs/search
+part proofs/bounds, proofs/search
 
 import ./causes { Cause }
 import ./evidence { Evidence }
@@ -163,6 +163,8 @@ fn Search.options(self, unmasked: Size?, open: [Size]) -> List<Size> {
 
 // Returns the unexplained symptoms that a free cause can produce.
 fn Search.open_symptoms(self) -> List<Size> {
+  claim @are_open(result)
+
   var open = List<Size>()
   for symptom, rows in @index.producers {
     if @source_counts[symptom] == 0 and rows.any(row => @is_free[row]) { open.push(symptom) }
@@ -173,29 +175,68 @@ fn Search.open_symptoms(self) -> List<Size> {
 
 // Returns how many more symptoms would be explained if this cause were chosen.
 fn Search.gain(self, row: Size) -> Int {
+  proved require row < @is_free.size
+  claim result == @index.gain(@chosen, row)
+
+  proof gain_is_counted(self, row)
   @index.suspects[row].explains.count(symptom => @source_counts[symptom] == 0)
 }
 
 // No `count` free causes can explain more new symptoms than this between them.
 fn Search.best_total_gain(self, count: Size, open: [Size]) -> Int {
+  proved require @are_open(open)
+  claim @bounds_gains(count, result)
+
   if count == 0 { return 0 }
 
   var best = List<Int>()  // Largest first.
-  for symptom in open {
-    for row in @index.producers[symptom] {
+  spec var counted: List<Size> = []
+  for done, symptom in open {
+    invariant @are_best_gains(best, count, counted)
+    invariant every earlier in open[..done] {
+      @has_counted(counted, earlier, @index.producers[earlier])
+    }
+
+    for at, row in @index.producers[symptom] {
+      invariant @are_best_gains(best, count, counted)
+      invariant every earlier in open[..done] {
+        @has_counted(counted, earlier, @index.producers[earlier])
+      }
+
+      invariant @has_counted(counted, symptom, @index.producers[symptom][..at])
+
       // A cause is counted just once, under the first new symptom that it explains.
       if not @is_free[row] or @first_new_symptom(row) != symptom { continue }
-      gain = @gain(row)
-      if best.size == count and gain <= best[count - 1] { continue }
-      best.insert(best.partition_point(other => other >= gain), gain)
-      best.truncate(count)
+      spec before = best
+      keep_largest(edit best, @gain(row), count)
+      proof counts_one_more(self, before, best, count, counted, row)
+      spec counted += [row]
     }
   }
 
+  proof all_are_counted(self, best, count, counted, open)
   best.sum()
 }
 
+// Adds a gain to the `count` largest so far, if it's one of them.
+inline fn keep_largest(edit best: List<Int>, gain: Int, count: Size) {
+  proved require is_ranking(best, count) and count > 0 and gain >= 0
+  claim is_ranking(best, count) and allows_for(best, old best, gain, count)
+
+  if best.size == count and gain <= best[count - 1] {
+    proof small_gain_is_allowed_for(best, gain)
+    return
+  }
+
+  at = best.partition_point(other => other >= gain)
+  best.insert(at, gain)
+  best.truncate(count)
+  proof insertion_allows_for(best, old best, gain, count, at)
+}
+
 fn Search.first_new_symptom(self, row: Size) -> Size? {
+  claim result == @first_uncovered(row)
+
   @index.suspects[row].explains.first_where(symptom => @source_counts[symptom] == 0)
 }
 

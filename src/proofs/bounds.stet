@@ -1,0 +1,165 @@
+// Why the search's two bounds never understate what a group can explain.
+
+part of search
+
+spec fn Search.is_open(self, symptom: Int) -> Bool {
+  not @index.covers(@chosen, symptom)
+    and any row, is_free in @is_free { is_free and @index.explains(row, symptom) }
+}
+
+spec fn Search.are_open(self, open: [Size]) -> Bool {
+  (every symptom in open { symptom < @source_counts.size and @is_open(symptom) })
+    and every symptom in 0..@source_counts.size {
+      if @is_open(symptom) { open.has(symptom) }
+    }
+}
+
+spec fn Search.total_gain(self, rows: [Size]) -> Int { rows.sum(row => @index.gain(@chosen, row)) }
+
+spec fn Search.bounds_gains(self, count: Int, bound: Int) -> Bool {
+  every rows: List<Size> {
+    if rows.size <= count
+        and are_numbers(rows, @is_free.size)
+        and (every row in rows { @is_free[row] }) {
+      @total_gain(rows) <= bound
+    }
+  }
+}
+
+spec fn is_ranking(best: [Int], count: Int) -> Bool {
+  best.size <= count and best.sorted((a, b) => a > b) and every gain in best { gain >= 0 }
+}
+
+spec fn top(best: [Int], count: Int) -> Int { best[..max(0, min(count, best.size))].sum() }
+
+// The top few now are at least the top few before, or the new gain and one fewer of those.
+spec fn allows_for(best: [Int], before: [Int], gain: Int, count: Int) -> Bool {
+  every few in 1..=count {
+    top(best, few) >= top(before, few) and top(best, few) >= top(before, few - 1) + gain
+  }
+}
+
+proof fn small_gain_is_allowed_for(best: [Int], gain: Int) {
+  require every other in best { other >= gain }
+  claim allows_for(best, best, gain, best.size)
+}
+
+proof fn insertion_allows_for(best: [Int], before: [Int], gain: Int, count: Int, at: Int) {
+  require is_ranking(before, count), gain >= 0, 0 <= at <= before.size, at < count
+  require every place, other in before { (other >= gain) == (place < at) }
+  require best == (before[..at] + [gain] + before[at..])[..min(count, before.size + 1)]
+  claim is_ranking(best, count) and allows_for(best, before, gain, count)
+}
+
+// No few of the counted causes gain more than the top few of `best`.
+spec fn Search.are_best_gains(self, best: [Int], count: Int, counted: [Size]) -> Bool {
+  is_ranking(best, count) and every rows: List<Size> {
+    if rows.size <= count and rows.all_distinct(row => row) and is_subset(rows, counted) {
+      @total_gain(rows) <= top(best, rows.size)
+    }
+  }
+}
+
+spec fn Search.first_uncovered(self, row: Size) -> Size? {
+  suspect = @index.suspects.get(row) else return none
+  suspect.explains.first_where(symptom => @source_counts.get(symptom) == 0)
+}
+
+spec fn Search.has_counted(self, counted: [Size], symptom: Size, rows: [Size]) -> Bool {
+  every row in rows {
+    if @is_free[row] and @first_uncovered(row) == symptom { counted.has(row) }
+  }
+}
+
+proof fn counts_one_more(
+  search: Search,
+  before: [Int],
+  best: [Int],
+  count: Int,
+  counted: [Size],
+  row: Size,
+) {
+  require search.are_best_gains(before, count, counted), is_ranking(best, count)
+  require allows_for(best, before, search.index.gain(search.chosen, row), count)
+  claim search.are_best_gains(best, count, counted + [row])
+
+  prove every rows: List<Size> {
+    if rows.size <= count and rows.all_distinct(each => each) and is_subset(rows, counted + [row]) {
+      search.total_gain(rows) <= top(best, rows.size)
+    }
+  } by {
+    if rows.find(row) is some(at) {
+      rest = rows.without(at)
+      distinct_without(rows, at, each => each)
+      sum_without(rows, at, each => search.index.gain(search.chosen, each))
+      prove is_subset(rest, counted)
+      prove search.total_gain(rest) <= top(before, rest.size)
+    } else {
+      prove is_subset(rows, counted)
+      prove search.total_gain(rows) <= top(before, rows.size)
+    }
+  }
+}
+
+// A free cause that wasn't counted has no new symptom, so it gains nothing.
+proof fn all_are_counted(search: Search, best: [Int], count: Int, counted: [Size], open: [Size]) {
+  require search.are_best_gains(best, count, counted), search.are_open(open)
+  require every symptom in open {
+    search.has_counted(counted, symptom, search.index.producers[symptom])
+  }
+
+  claim search.bounds_gains(count, best.sum())
+
+  prove every row, is_free in search.is_free {
+    if is_free and not counted.has(row) { search.index.gain(search.chosen, row) == 0 }
+  } by {
+    gain_is_counted(search, row)
+    if search.first_uncovered(row) is some(symptom) {
+      prove search.is_open(symptom)
+      prove search.index.producers[symptom].has(row)
+    }
+  }
+
+  prove every rows: List<Size> {
+    if rows.size <= count
+        and are_numbers(rows, search.is_free.size)
+        and (every row in rows { search.is_free[row] }) {
+      search.total_gain(rows) <= best.sum()
+    }
+  } by {
+    useful = rows.filter(row => counted.has(row))
+    prove search.total_gain(rows) == search.total_gain(useful)
+    prove useful.all_distinct(row => row) and is_subset(useful, counted)
+    prove search.total_gain(useful) <= top(best, useful.size)
+    prove top(best, useful.size) <= best.sum()
+  }
+}
+
+proof fn gain_is_counted(search: Search, row: Size) {
+  require row < search.index.suspects.size
+  claim search.index.gain(search.chosen, row)
+    == search.index.suspects[row].explains.count(symptom => search.source_counts[symptom] == 0)
+
+  count_by_range(
+    search.index.suspects[row].explains,
+    search.source_counts.size,
+    symptom => not search.index.covers(search.chosen, symptom),
+  )
+}
+
+proof fn count_by_range(numbers: [Size], limit: Int, test: fn(Int) -> Bool) {
+  require are_numbers(numbers, limit), limit >= 0
+  claim numbers.count(number => test(number)) == range_list(0, limit)
+    .count(number => (any each in numbers { each == number }) and test(number))
+
+  if numbers.last() is some(last) {
+    rest = numbers[..numbers.size - 1]
+    count_by_range(rest, limit, test)
+    count_differs_at(
+      range_list(0, limit),
+      last,
+      number => (any each in numbers { each == number }) and test(number),
+      number => (any each in rest { each == number }) and test(number),
+    )
+  }
+}
