@@ -7,6 +7,7 @@ import ./src/causes
 import ./src/checks { are_checks_for, separating_checks }
 import ./src/evidence
 import ./src/explanation { as_explanation, is_ranked, rank }
+import ./src/index { Index }
 import ./src/lookalikes { find_lookalikes }
 import ./src/search
 
@@ -53,7 +54,7 @@ pub fn diagnose(faults: Table, evidence: Evidence, max_size: Size) -> Diagnosis
 
   shared_evidence = Frozen.of(evidence)
   var explanations = List<Explanation>()
-  for rows in search.candidates(faults.causes, evidence, max_size) {
+  for rows in search.candidates(Index(faults.causes, evidence), max_size) {
     group = rows.map(row => faults.causes[row])
     if as_explanation(group, shared_evidence) is some(found) { explanations.push(found) }
   }

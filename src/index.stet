@@ -115,6 +115,29 @@ pub spec fn Index.meets(self, rows: [Size], goal: Int, max_size: Int) -> Bool {
   is_ascending(rows) and rows.size <= max_size and @is_viable(rows) and @coverage(rows) >= goal
 }
 
+// The group meets the goal, and no part of it does.
+pub spec fn Index.just_meets(self, rows: [Size], goal: Int, max_size: Int) -> Bool {
+  @meets(rows, goal, max_size) and every fewer: List<Size> {
+    if is_subset(fewer, rows) and not is_subset(rows, fewer) and @is_viable(fewer) {
+      @coverage(fewer) < goal
+    }
+  }
+}
+
+// The group is viable and small enough, and no other such group explains more.
+pub spec fn Index.is_best(self, rows: [Size], max_size: Int) -> Bool {
+  @meets(rows, 0, max_size) and @is_out_of_reach(@coverage(rows) + 1, max_size)
+}
+
+pub spec fn Index.is_out_of_reach(self, goal: Int, max_size: Int) -> Bool {
+  every rows: List<Size> { not @meets(rows, goal, max_size) }
+}
+
+// The group is one of the best, and no part of it does as well.
+pub spec fn Index.is_answer(self, rows: [Size], max_size: Int) -> Bool {
+  @is_best(rows, max_size) and @just_meets(rows, @coverage(rows), max_size)
+}
+
 pub spec fn is_ascending(rows: [Size]) -> Bool {
   every later in 0..rows.size {
     every earlier in 0..later { rows[earlier] < rows[later] }

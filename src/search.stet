@@ -6,35 +6,43 @@
 
 part proofs/bounds, proofs/search
 
-import ./causes { Cause }
-import ./evidence { Evidence }
 import ./index { Index, are_numbers, is_ascending, is_subset }
 
 // Returns the rows of some groups of up to `max_size` causes, in the table's order. Each group
 // explains as many symptoms as any can. Every explanation that does so is among them, but so are
 // some groups that have a cause to spare.
-pub fn candidates(causes: [Frozen<Cause>], evidence: Evidence, max_size: Size) -> List<List<Size>> {
+pub fn candidates(take index: Index, max_size: Size) -> List<List<Size>> {
   claim terminates
-  claim all_fit(result, max_size)
-  claim result.all_distinct(rows => rows)
+  claim are_candidates(result, old index, max_size)
 
-  var search = Search(Index(causes, evidence), max_size)
+  symptom_count = index.producers.size
+  var search = Search(index, max_size)
 
   // Aiming high first means never collecting groups that a later one beats. At worst the goal falls
   // to 0, which the empty group meets.
-  for goal in reverse 0..=evidence.present.size {
-    invariant search.chosen.is_empty() and search.max_size == max_size
+  for goal in reverse 0..symptom_count + 1 {
+    invariant search.is_at_start(old index, max_size)
+    invariant (old index).is_out_of_reach(goal, max_size)
 
     var found = List<List<Size>>()
+    spec start = search
     search.explore(goal, edit found)
+    proof round_is_decisive(start, found, goal)
     if not found.is_empty() { return found.sorted() }
   }
 
+  // The other claims would allow a panic, so this shows that there's none here.
+  prove false by { prove (old index).meets([], 0, max_size) }
   panic("the empty group always meets a goal of 0")
 }
 
-spec fn all_fit(groups: [List<Size>], max_size: Int) -> Bool {
-  every rows in groups { rows.size <= max_size }
+pub spec fn are_candidates(groups: [List<Size>], index: Index, max_size: Int) -> Bool {
+  groups.all_distinct(rows => rows)
+    and (every rows in groups { index.is_best(rows, max_size) })
+    and (any rows in groups { index.is_answer(rows, max_size) })
+    and every rows: List<Size> {
+      if index.is_answer(rows, max_size) { groups.has(rows) }
+    }
 }
 
 type Search {
@@ -58,6 +66,8 @@ type Search {
   claim @explained == @source_counts.count(count => count > 0)
 
 fn Search.new(take index: Index, max_size: Size) -> Search {
+  claim result.is_at_start(old index, max_size)
+
   // A cause is out from the start if it lacks a symptom that nothing can hide.
   is_free = index.suspects.map(
     suspect => suspect.lacks.all(symptom => not index.hiders[symptom].is_empty())
@@ -76,16 +86,25 @@ fn Search.explore(edit self, goal: Size, edit found: List<List<Size>>) {
   claim @max_size == old @max_size and identical(@index, old @index)
   claim found.all_distinct(rows => rows)
   claim @has_added(old found, found, goal)
+  claim @misses_nothing(found, goal)
 
-  if @chosen.any(row => @is_idle(row)) { return }
+  if @chosen.any(row => @is_idle(row)) {
+    proof idle_is_dead_end(self, goal)
+    return
+  }
+
   unmasked = @unmasked_symptom()
   if unmasked is none and @explained >= goal {
     rows = @chosen.sorted()
     proof chosen_meets(self, rows, goal)
+    proof more_is_needless(self, rows, goal)
     return found.push(rows)
   }
 
-  if @chosen.size >= @max_size { return }
+  if @chosen.size >= @max_size {
+    proof full_is_dead_end(self, goal)
+    return
+  }
 
   // A second round looks for groups that leave the first round's symptom unexplained, and so on.
   var set_aside = List<Size>()
@@ -93,27 +112,39 @@ fn Search.explore(edit self, goal: Size, edit found: List<List<Size>>) {
     decreases @is_free.count(is_free => is_free)
     invariant @is_as_before(old self, set_aside)
     invariant @is_fresh(found) and (old self).has_added(old found, found, goal)
+    invariant @has_lost_nothing(old self, found, goal)
 
     open = @open_symptoms()
     options = @options(unmasked, open)
-    if options.is_empty() or @explained + open.size < goal { break }
+    if options.is_empty() or @explained + open.size < goal {
+      proof open_bounds_coverage(self, open)
+      prove @is_dead_end(goal)
+      break
+    }
 
     later_gain = @best_total_gain(@max_size - @chosen.size - 1, open)
+    proof gains_bound_coverage(self, later_gain)
     spec free_count = @is_free.count(is_free => is_free)
     for at, row in options {
       invariant @is_as_before(old self, set_aside)
       invariant @is_fresh(found) and (old self).has_added(old found, found, goal)
+      invariant @has_lost_nothing(old self, found, goal) and @bounds_coverage(later_gain)
       invariant every later in options[at..] { @is_free[later] }
       invariant @is_free.count(is_free => is_free) == free_count - at
 
+      spec before = self
       @is_free[row] = false
       set_aside.push(row)
       if @explained + @gain(row) + later_gain < goal { continue }
       @choose(row)
 
+      // The groups that have this cause are dealt with now, and those that lack it are left.
+      prove @reaches_part_of(before, row, having: true)
+
       // allow(deep-input): each level chooses another of the table's causes, up to max_size.
       @explore(goal, edit found)
       @undo_choice()
+      prove @reaches_part_of(before, row, having: false)
     }
   }
 
@@ -136,6 +167,7 @@ fn Search.is_idle(self, row: Size) -> Bool {
 // Returns an absent symptom that rules out a chosen cause, because no other hides it yet.
 fn Search.unmasked_symptom(self) -> Size? {
   claim (result is none) == @index.is_viable(@chosen)
+  claim if result is some(symptom) { @needs_hider(symptom) }
 
   for row in @chosen {
     for symptom in @index.suspects[row].lacks {
@@ -152,7 +184,15 @@ fn Search.is_masked(self, symptom: Size, row: Size) -> Bool {
 
 // Returns the free causes that can meet the next need.
 fn Search.options(self, unmasked: Size?, open: [Size]) -> List<Size> {
+  proved require @are_open(open) and if unmasked is some(symptom) { @needs_hider(symptom) }
   claim are_numbers(result, @is_free.size) and every row in result { @is_free[row] }
+  claim if result.is_empty() {
+    if unmasked is none {
+      open.is_empty()
+    } else {
+      every rows: List<Size> { not (@can_reach(rows) and @index.is_viable(rows)) }
+    }
+  }
 
   if unmasked is some(symptom) { return @free_among(@index.hiders[symptom]) }
 

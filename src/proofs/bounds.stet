@@ -163,3 +163,102 @@ proof fn count_by_range(numbers: [Size], limit: Int, test: fn(Int) -> Bool) {
     )
   }
 }
+
+proof fn open_bounds_coverage(search: Search, open: [Size]) {
+  require search.are_open(open)
+  claim every rows: List<Size> {
+    if search.can_reach(rows) { search.index.coverage(rows) <= search.explained + open.size }
+  } by {
+    explained_is_coverage(search)
+    symptoms = range_list(0, search.source_counts.size)
+    count_either(
+      symptoms,
+      symptom => search.index.covers(rows, symptom),
+      symptom => search.index.covers(search.chosen, symptom),
+      symptom => search.is_open(symptom),
+    )
+    pigeonhole(
+      symptoms.filter(symptom => search.is_open(symptom)),
+      symptom => symptom,
+      open.map(symptom => Int(symptom)),
+    )
+  }
+}
+
+// Whichever cause is chosen next, the rest of the group can't gain more than `later_gain`.
+spec fn Search.bounds_coverage(self, later_gain: Int) -> Bool {
+  every rows: List<Size> {
+    if @can_reach(rows) and is_ascending(rows) and rows.size <= @max_size {
+      every row in rows {
+        @chosen.has(row)
+          or @index.coverage(rows) <= @explained + @index.gain(@chosen, row) + later_gain
+      }
+    }
+  }
+}
+
+proof fn gains_bound_coverage(search: Search, later_gain: Int) {
+  require search.bounds_gains(search.max_size - search.chosen.size - 1, later_gain)
+  claim search.bounds_coverage(later_gain)
+
+  prove every rows: List<Size> {
+    if search.can_reach(rows) and is_ascending(rows) and rows.size <= search.max_size {
+      every row in rows {
+        search.chosen.has(row)
+          or search.index.coverage(rows)
+            <= search.explained + search.index.gain(search.chosen, row) + later_gain
+      }
+    }
+  } by {
+    prove every row in rows {
+      if not search.chosen.has(row) {
+        search.index.coverage(rows)
+          <= search.explained + search.index.gain(search.chosen, row) + later_gain
+      }
+    } by {
+      rest = rows.filter(other => other != row and not search.chosen.has(other))
+      prove rest.all_distinct(each => each)
+      pigeonhole(search.chosen + [row] + rest, each => each, rows)
+      prove search.total_gain(rest) <= later_gain
+      explained_is_coverage(search)
+      gains_add_up(search, rest + [row])
+      coverage_grows(search.index, rows, search.chosen + (rest + [row]))
+    }
+  }
+}
+
+// Causes may overlap, so together they gain no more than the sum of what each would alone.
+proof fn gains_add_up(search: Search, rows: [Size]) {
+  claim search.index.coverage(search.chosen + rows)
+    <= search.index.coverage(search.chosen) + search.total_gain(rows)
+
+  if rows.last() is some(last) {
+    rest = rows[..rows.size - 1]
+    gains_add_up(search, rest)
+    count_either(
+      range_list(0, search.index.producers.size),
+      symptom => search.index.covers(search.chosen + rows, symptom),
+      symptom => search.index.covers(search.chosen + rest, symptom),
+      symptom => search.index.explains(last, symptom)
+        and not search.index.covers(search.chosen, symptom),
+    )
+  }
+}
+
+proof fn coverage_grows(index: Index, fewer: [Size], rows: [Size]) {
+  require is_subset(fewer, rows)
+  claim index.coverage(fewer) <= index.coverage(rows)
+}
+
+proof fn count_either(
+  items: [Int],
+  test: fn(Int) -> Bool,
+  one: fn(Int) -> Bool,
+  other: fn(Int) -> Bool,
+) {
+  require every item in items {
+    if test(item) { one(item) or other(item) }
+  }
+
+  claim items.count(test) <= items.count(one) + items.count(other)
+}

@@ -20,6 +20,12 @@ spec fn Search.can_reach(self, rows: [Size]) -> Bool {
     and every row in rows { row < @is_free.size and (@chosen.has(row) or @is_free[row]) }
 }
 
+spec fn Search.reaches_part_of(self, before: Search, row: Size, having: Bool) -> Bool {
+  every rows: List<Size> {
+    @can_reach(rows) == (before.can_reach(rows) and rows.has(row) == having)
+  }
+}
+
 // No group has been found twice, or can be found again from here.
 spec fn Search.is_fresh(self, found: [List<Size>]) -> Bool {
   found.all_distinct(rows => rows) and every rows in found { not @can_reach(rows) }
@@ -42,4 +48,155 @@ proof fn chosen_meets(search: Search, rows: [Size], goal: Int) {
   claim search.can_reach(rows) and search.index.meets(rows, goal, search.max_size)
 
   explained_is_coverage(search)
+}
+
+// Nothing is chosen yet, and every viable group can be reached.
+spec fn Search.is_at_start(self, index: Index, max_size: Int) -> Bool {
+  @chosen.is_empty()
+    and identical(@index, index)
+    and @max_size == max_size
+    and every rows: List<Size> {
+      if index.is_viable(rows) { @can_reach(rows) }
+    }
+}
+
+spec fn Search.needs_hider(self, symptom: Size) -> Bool {
+  any row in @chosen {
+    @index.suspects[row].lacks.has(symptom) and not @index.masks(@chosen, row, symptom)
+  }
+}
+
+// The group can be reached from here, and just meets the goal.
+spec fn Search.should_find(self, rows: [Size], goal: Int) -> Bool {
+  @can_reach(rows) and @index.just_meets(rows, goal, @max_size)
+}
+
+spec fn Search.misses_nothing(self, found: [List<Size>], goal: Int) -> Bool {
+  every rows: List<Size> {
+    if @should_find(rows, goal) { found.has(rows) }
+  }
+}
+
+spec fn Search.is_dead_end(self, goal: Int) -> Bool {
+  every rows: List<Size> { not @should_find(rows, goal) }
+}
+
+// Each group that was to be found has been, or can still be reached.
+spec fn Search.has_lost_nothing(self, before: Search, found: [List<Size>], goal: Int) -> Bool {
+  every rows: List<Size> {
+    if before.should_find(rows, goal) { found.has(rows) or @can_reach(rows) }
+  }
+}
+
+// Any group with an idle cause would do as well without it.
+proof fn idle_is_dead_end(search: Search, goal: Int) {
+  require any row in search.chosen { search.is_idle(row) }
+  claim search.is_dead_end(goal)
+
+  if search.chosen.first_where(row => search.is_idle(row)) is some(idle) {
+    prove every rows: List<Size> {
+      if search.should_find(rows, goal) { false }
+    } by {
+      fewer = rows.filter(row => row != idle)
+      prove search.index.is_viable(fewer)
+      prove every symptom in search.index.suspects[idle].explains {
+        search.index.covers(fewer, symptom)
+      } by {
+        has_another(search.chosen, idle, row => search.index.explains(row, symptom))
+      }
+
+      prove search.index.coverage(fewer) >= search.index.coverage(rows)
+      prove is_subset(fewer, rows) and not is_subset(rows, fewer)
+    }
+  }
+}
+
+proof fn has_another(rows: [Size], one: Size, test: fn(Size) -> Bool) {
+  require rows.all_distinct(row => row), rows.count(test) > 1
+  claim any row in rows { row != one and test(row) }
+}
+
+proof fn more_is_needless(search: Search, sorted: [Size], goal: Int) {
+  require is_permutation(sorted, search.chosen), search.index.meets(sorted, goal, search.max_size)
+  claim every rows: List<Size> {
+    if search.should_find(rows, goal) { rows == sorted }
+  } by {
+    prove is_subset(sorted, rows)
+    prove is_subset(rows, sorted)
+    same_members_sorted(rows, sorted, (a, b) => a < b)
+  }
+}
+
+proof fn full_is_dead_end(search: Search, goal: Int) {
+  require search.chosen.size >= search.max_size
+  require not search.index.is_viable(search.chosen) or search.explained < goal
+  claim search.is_dead_end(goal)
+
+  prove every rows: List<Size> {
+    if search.should_find(rows, goal) { false }
+  } by {
+    pigeonhole(search.chosen, row => row, rows)
+    prove is_subset(rows, search.chosen)
+    coverage_grows(search.index, rows, search.chosen)
+    explained_is_coverage(search)
+  }
+}
+
+// Once every higher goal is out of reach, a round either finds the answers or rules this goal out.
+proof fn round_is_decisive(start: Search, found: [List<Size>], goal: Int) {
+  spec index = start.index
+  spec max_size = start.max_size
+
+  require start.is_at_start(index, max_size), goal >= 0, index.is_out_of_reach(goal + 1, max_size)
+  require found.all_distinct(rows => rows),
+    start.has_added([], found, goal),
+    start.misses_nothing(found, goal)
+
+  claim if found.is_empty() {
+    index.is_out_of_reach(goal, max_size)
+  } else {
+    are_candidates(found, index, max_size)
+  }
+
+  prove every rows: List<Size> {
+    if index.meets(rows, goal, max_size) {
+      any part in found { index.just_meets(part, goal, max_size) }
+    }
+  } by {
+    some_part_just_meets(index, rows, goal, max_size)
+  }
+
+  prove every rows in found {
+    index.meets(rows, goal, max_size) and index.coverage(rows) == goal
+  }
+
+  if not found.is_empty() {
+    prove index.meets(found[0], goal, max_size)
+    prove every rows: List<Size> {
+      if index.is_answer(rows, max_size) { index.coverage(rows) == goal }
+    }
+  }
+}
+
+proof fn some_part_just_meets(index: Index, rows: [Size], goal: Int, max_size: Int) {
+  require index.meets(rows, goal, max_size), rows.size <= 1 << 48
+  decreases rows.size
+  claim any part: List<Size> { index.just_meets(part, goal, max_size) }
+
+  prove every fewer: List<Size> {
+    if is_subset(fewer, rows)
+        and not is_subset(rows, fewer)
+        and index.is_viable(fewer)
+        and index.coverage(fewer) >= goal {
+      any part: List<Size> { index.just_meets(part, goal, max_size) }
+    }
+  } by {
+    ordered = rows.filter(row => fewer.has(row))
+    coverage_grows(index, fewer, ordered)
+    prove ordered.size < rows.size and is_ascending(ordered) and index.is_viable(ordered)
+    some_part_just_meets(index, ordered, goal, max_size)
+  }
+
+  prove index.just_meets(rows, goal, max_size)
+    or any part: List<Size> { index.just_meets(part, goal, max_size) }
 }
