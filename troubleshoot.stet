@@ -6,10 +6,11 @@ pub module
 import ./src/causes
 import ./src/checks { are_checks_for, separating_checks }
 import ./src/evidence
-import ./src/explanation { as_explanation, is_ranked, rank }
-import ./src/index { Index }
+import ./src/explain {
+  explains_most, find_explanations, is_in_table_order, misses_none, repeats_none,
+}
+import ./src/explanation { is_ranked }
 import ./src/lookalikes { find_lookalikes }
-import ./src/search
 
 pub type Cause = causes.Cause
 pub type Table = causes.Table
@@ -26,7 +27,7 @@ pub type Lookalikes = lookalikes.Lookalikes
 
 // There's always at least one explanation, though it has no causes if nothing can be explained.
 pub type Diagnosis { pub readonly explanations: List<Explanation>, evidence: Frozen<Evidence> }
-  claim is_ranked(@explanations)
+  claim not @explanations.is_empty() and is_ranked(@explanations) and repeats_none(@explanations)
   claim every found in @explanations { identical(found.evidence, @evidence) }
 
 pub data UnknownSymptom { name: Text }
@@ -48,18 +49,19 @@ pub fn diagnose(faults: Table, evidence: Evidence, max_size: Size) -> Diagnosis
     every found in result.explanations { is_drawn_from(found, faults, evidence, max_size) }
   }
 
+  // Each explanation explains as much as any group could, and none is missed.
+  claim if succeeds {
+    every found in result.explanations { explains_most(found.causes, faults, evidence, max_size) }
+  }
+
+  claim if succeeds { misses_none(result.explanations, faults, evidence, max_size) }
+
   // A misspelled symptom that's reported absent would otherwise fail to rule anything out, unseen.
   require_known(evidence.present, faults)
   require_known(evidence.absent, faults)
 
   shared_evidence = Frozen.of(evidence)
-  var explanations = List<Explanation>()
-  for rows in search.candidates(Index(faults.causes, evidence), max_size) {
-    group = rows.map(row => faults.causes[row])
-    if as_explanation(group, shared_evidence) is some(found) { explanations.push(found) }
-  }
-
-  rank(edit explanations)
+  explanations = find_explanations(faults, shared_evidence, max_size)
   Diagnosis { explanations, evidence: shared_evidence }
 }
 
@@ -71,7 +73,7 @@ spec fn is_drawn_from(
 ) -> Bool {
   found.causes.size <= max_size
     and identical(found.evidence.value, evidence)
-    and every cause in found.causes { faults.causes.has(cause) }
+    and is_in_table_order(found.causes, faults)
 }
 
 fn require_known(symptoms: Set<Text>, faults: Table) {

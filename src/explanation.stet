@@ -10,6 +10,7 @@ pub type Explanation {
   pub readonly causes: List<Frozen<Cause>>,
   pub readonly evidence: Frozen<Evidence>,
 }
+  claim @causes.all_distinct(cause => cause.name)
   claim rules.nothing_ruled_out(@causes, @evidence.value)
   claim rules.nothing_to_spare(@causes, @evidence.value)
 
@@ -31,6 +32,7 @@ pub fn as_explanation(
   take causes: List<Frozen<Cause>>,
   evidence: Frozen<Evidence>,
 ) -> Explanation? {
+  proved require causes.all_distinct(cause => cause.name)
   claim (result is not none) == rules.is_explanation(old causes, evidence.value)
   claim if result is some(made) {
     made.causes == old causes and identical(made.evidence, evidence)

@@ -8,7 +8,7 @@ pub spec fn nothing_ruled_out(group: [Frozen<Cause>], evidence: Evidence) -> Boo
   every cause in group { is_excused(cause, group, evidence) }
 }
 
-spec fn is_excused(cause: Frozen<Cause>, group: [Frozen<Cause>], evidence: Evidence) -> Bool {
+pub spec fn is_excused(cause: Frozen<Cause>, group: [Frozen<Cause>], evidence: Evidence) -> Bool {
   every symptom in cause.always {
     if evidence.absent.has(symptom) {
       any other in group { other.name != cause.name and other.hides.has(symptom) }
@@ -26,11 +26,15 @@ pub spec fn nothing_to_spare(group: [Frozen<Cause>], evidence: Evidence) -> Bool
   }
 }
 
-spec fn is_within(some_causes: [Frozen<Cause>], group: [Frozen<Cause>]) -> Bool {
+pub spec fn is_within(some_causes: [Frozen<Cause>], group: [Frozen<Cause>]) -> Bool {
   every cause in some_causes { group.has(cause) }
 }
 
-spec fn explains_less(fewer: [Frozen<Cause>], group: [Frozen<Cause>], evidence: Evidence) -> Bool {
+pub spec fn explains_less(
+  fewer: [Frozen<Cause>],
+  group: [Frozen<Cause>],
+  evidence: Evidence,
+) -> Bool {
   any symptom in evidence.present {
     has_source(group, symptom) and not has_source(fewer, symptom)
   }

@@ -1,0 +1,121 @@
+// Finds a table's explanations of some evidence. The search proposes groups, and the rules decide.
+
+part proofs/explain
+
+import ./causes { Cause, Table }
+import ./evidence { Evidence }
+import ./explanation { Explanation, as_explanation, is_ranked, rank }
+import ./index { Index, is_ascending, is_subset }
+import ./rules {
+  explains_less, has_source, is_excused, is_within, nothing_ruled_out, nothing_to_spare,
+}
+import ./search
+
+// The group has up to `max_size` of the table's causes, and none of them is ruled out.
+pub spec fn is_possible(
+  group: [Frozen<Cause>],
+  faults: Table,
+  evidence: Evidence,
+  max_size: Int,
+) -> Bool {
+  group.size <= max_size and is_within(group, faults.causes) and nothing_ruled_out(group, evidence)
+}
+
+// The group is possible, and no other that's possible explains more of the present symptoms.
+pub spec fn explains_most(
+  group: [Frozen<Cause>],
+  faults: Table,
+  evidence: Evidence,
+  max_size: Int,
+) -> Bool {
+  is_possible(group, faults, evidence, max_size) and every other: List<Frozen<Cause>> {
+    if is_possible(other, faults, evidence, max_size) {
+      explained_count(other, evidence) <= explained_count(group, evidence)
+    }
+  }
+}
+
+spec fn explained_count(group: [Frozen<Cause>], evidence: Evidence) -> Int {
+  evidence.present.keys().count(symptom => has_source(group, symptom))
+}
+
+// Each group that explains the most, and has no cause to spare, is among the explanations.
+pub spec fn misses_none(
+  explanations: [Explanation],
+  faults: Table,
+  evidence: Evidence,
+  max_size: Int,
+) -> Bool {
+  every group: List<Frozen<Cause>> {
+    if explains_most(group, faults, evidence, max_size) and nothing_to_spare(group, evidence) {
+      any found in explanations { have_same_causes(found.causes, group) }
+    }
+  }
+}
+
+pub spec fn repeats_none(explanations: [Explanation]) -> Bool {
+  every at, later in explanations {
+    every earlier in explanations[..at] { not have_same_causes(earlier.causes, later.causes) }
+  }
+}
+
+spec fn have_same_causes(one: [Frozen<Cause>], other: [Frozen<Cause>]) -> Bool {
+  is_within(one, other) and is_within(other, one)
+}
+
+// The group has only the table's causes, each once, and in the table's order.
+pub spec fn is_in_table_order(group: [Frozen<Cause>], faults: Table) -> Bool {
+  group == faults.causes.filter(cause => group.has(cause))
+}
+
+pub fn find_explanations(
+  faults: Table,
+  evidence: Frozen<Evidence>,
+  max_size: Size,
+) -> List<Explanation> {
+  claim terminates
+  claim not result.is_empty() and is_ranked(result) and repeats_none(result)
+  claim misses_none(result, faults, evidence.value, max_size)
+  claim every found in result {
+    identical(found.evidence, evidence)
+      and is_in_table_order(found.causes, faults)
+      and explains_most(found.causes, faults, evidence.value, max_size)
+  }
+
+  numbered = Index(faults.causes, evidence.value)
+  spec index = numbered
+  candidates = search.candidates(numbered, max_size)
+  var explanations = List<Explanation>()
+  for at, rows in candidates {
+    invariant explanations.all_distinct(found => found.causes)
+    invariant every found in explanations {
+      identical(found.evidence, evidence)
+        and is_in_table_order(found.causes, faults)
+        and explains_most(found.causes, faults, evidence.value, max_size)
+        and any earlier in candidates[..at] { are_rows_of(earlier, found.causes, faults) }
+    }
+
+    invariant every earlier in candidates[..at] {
+      if index.is_answer(earlier, max_size) {
+        any found in explanations { are_rows_of(earlier, found.causes, faults) }
+      }
+    }
+
+    group = rows.map(row => faults.causes[row])
+    proof picking_keeps_order(rows, group, faults)
+    proof best_agrees(index, faults, evidence.value, max_size, rows, group)
+    proof answer_agrees(index, faults, evidence.value, max_size, rows, group)
+    prove every earlier in candidates[..at] { not are_rows_of(earlier, group, faults) } by {
+      rows_are_unique(earlier, rows, group, faults)
+    }
+
+    if as_explanation(group, evidence) is some(found) { explanations.push(found) }
+  }
+
+  proof answers_are_all(index, faults, evidence.value, max_size, explanations)
+  spec unranked = explanations
+  rank(edit explanations)
+  proof permutation_distinct(explanations, unranked, found => found.causes)
+  proof order_makes_unique(explanations, faults)
+  explanations
+}
