@@ -61,7 +61,14 @@ pub fn Explanation.unexplained(self) -> List<Text> {
       == (@evidence.present.has(symptom) and not rules.has_source(@causes, symptom))
   }
 
+  claim result == left_unexplained(@causes, @evidence.value)
+
   symptoms_where(@evidence.present, symptom => not rules.can_produce(@causes, symptom))
+}
+
+// The evidence keeps its symptoms in the order of their latest reports.
+pub spec fn left_unexplained(group: [Frozen<Cause>], evidence: Evidence) -> [Text] {
+  evidence.present.keys().filter(symptom => not rules.has_source(group, symptom))
 }
 
 // Returns a role for each cause, in the same order.
@@ -82,12 +89,10 @@ pub fn Explanation.roles(self) -> List<Role> {
 }
 
 spec fn Explanation.is_role_of(self, cause: Frozen<Cause>, role: Role) -> Bool {
-  role.cause == cause.name and every symptom: Text {
-    role.explains.has(symptom)
-        == (@evidence.present.has(symptom) and rules.has_source([cause], symptom))
-      and role.masks.has(symptom)
-        == (@evidence.absent.has(symptom) and @is_masked_by(cause, symptom))
-  }
+  role.cause == cause.name
+    and role.explains
+      == @evidence.present.keys().filter(symptom => rules.has_source([cause], symptom))
+    and role.masks == @evidence.absent.keys().filter(symptom => @is_masked_by(cause, symptom))
 }
 
 spec fn Explanation.is_masked_by(self, hider: Frozen<Cause>, symptom: Str) -> Bool {
@@ -144,7 +149,9 @@ pub fn Explanation.possible_symptoms(self) -> Set<Text> {
 }
 
 fn symptoms_where(symptoms: Set<Text>, keep: fn(Str) -> Bool) -> List<Text> {
-  symptoms.filter(symptom => keep(symptom)).into_list()
+  claim result == symptoms.keys().filter(symptom => keep(symptom))
+
+  symptoms.filter_map(symptom => if keep(symptom) { symptom } else { none })
 }
 
 // Smaller explanations come first, and among those of one size, the less rare.
