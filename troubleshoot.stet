@@ -10,7 +10,7 @@ import ./src/explain {
   explains_most, find_explanations, is_in_table_order, misses_none, repeats_none,
 }
 import ./src/explanation { is_ranked }
-import ./src/lookalikes { find_lookalikes }
+import ./src/lookalikes { are_lookalikes, find_lookalikes }
 
 pub type Cause = causes.Cause
 pub type Table = causes.Table
@@ -26,9 +26,14 @@ pub type Check = checks.Check
 pub type Lookalikes = lookalikes.Lookalikes
 
 // There's always at least one explanation, though it has no causes if nothing can be explained.
-pub type Diagnosis { pub readonly explanations: List<Explanation>, evidence: Frozen<Evidence> }
+pub type Diagnosis {
+  pub readonly explanations: List<Explanation>,
+  evidence: Frozen<Evidence>,
+  faults: ProofOnly<Table>,
+}
   claim not @explanations.is_empty() and is_ranked(@explanations) and repeats_none(@explanations)
   claim every found in @explanations { identical(found.evidence, @evidence) }
+  claim every found in @explanations { is_in_table_order(found.causes, @faults) }
 
 pub data UnknownSymptom { name: Text }
 
@@ -44,7 +49,8 @@ pub fn diagnose(faults: Table, evidence: Evidence, max_size: Size) -> Diagnosis
   claim succeeds
     == (faults.symptoms.has_all(evidence.present) and faults.symptoms.has_all(evidence.absent))
 
-  // So the claims on Explanation are about this table's causes, and this evidence.
+  // So the claims on Diagnosis and Explanation are about this table, and this evidence.
+  claim if succeeds { identical(result.faults, faults) }
   claim if succeeds {
     every found in result.explanations { is_drawn_from(found, faults, evidence, max_size) }
   }
@@ -62,7 +68,7 @@ pub fn diagnose(faults: Table, evidence: Evidence, max_size: Size) -> Diagnosis
 
   shared_evidence = Frozen.of(evidence)
   explanations = find_explanations(faults, shared_evidence, max_size)
-  Diagnosis { explanations, evidence: shared_evidence }
+  Diagnosis { explanations, evidence: shared_evidence, faults: proof_only(faults) }
 }
 
 spec fn is_drawn_from(
@@ -109,5 +115,7 @@ pub fn Diagnosis.checks_for_first(self, count: Size) -> List<Check> {
 
 // Returns the sets of causes that this evidence can't tell apart.
 pub fn Diagnosis.lookalikes(self) -> List<Lookalikes> {
-  find_lookalikes(@explanations, @evidence.value)
+  claim are_lookalikes(result, @explanations, @faults)
+
+  find_lookalikes(@explanations, @evidence.value, @faults)
 }

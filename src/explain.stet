@@ -59,7 +59,7 @@ pub spec fn repeats_none(explanations: [Explanation]) -> Bool {
   }
 }
 
-spec fn have_same_causes(one: [Frozen<Cause>], other: [Frozen<Cause>]) -> Bool {
+pub spec fn have_same_causes(one: [Frozen<Cause>], other: [Frozen<Cause>]) -> Bool {
   is_within(one, other) and is_within(other, one)
 }
 

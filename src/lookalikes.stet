@@ -1,8 +1,11 @@
 // Causes that the evidence can't tell apart.
 
-import ./causes { Cause }
+part proofs/lookalikes
+
+import ./causes { Cause, Table }
 import ./evidence { Evidence }
-import ./explanation { Explanation }
+import ./explain { have_same_causes, is_in_table_order, repeats_none }
+import ./explanation { Explanation, left_unexplained }
 
 // Two or more causes, any of which can take another's place in every explanation that has it, and
 // leave the same symptoms unexplained.
@@ -15,36 +18,192 @@ pub data Lookalikes {
   inseparable: List<List<Text>>,
 }
 
+// Two causes are named together exactly when each can replace the other, and none is named twice.
+pub spec fn are_lookalikes(sets: [Lookalikes], explanations: [Explanation], faults: Table) -> Bool {
+  are_families(sets.map(set => set.causes), faults.causes) and every one in faults.causes {
+    every other in faults.causes {
+      if one != other {
+        (any set in sets { set.causes.has(one.name) and set.causes.has(other.name) })
+          == look_alike(one, other, explanations)
+      }
+    }
+  }
+}
+
+// Each family names two or more of these causes, and no name comes twice.
+spec fn are_families(families: [List<Text>], causes: [Frozen<Cause>]) -> Bool {
+  every at, names in families {
+    names.size >= 2 and names.all_distinct(name => name) and every name in names {
+      (any cause in causes { cause.name == name })
+        and every earlier in families[..at] { not earlier.has(name) }
+    }
+  }
+}
+
+spec fn look_alike(one: Frozen<Cause>, other: Frozen<Cause>, explanations: [Explanation]) -> Bool {
+  is_named(one, explanations)
+    and can_replace(one, other, explanations)
+    and can_replace(other, one, explanations)
+}
+
+spec fn is_named(cause: Frozen<Cause>, explanations: [Explanation]) -> Bool {
+  any found in explanations { found.causes.has(cause) }
+}
+
+spec fn can_replace(
+  out: Frozen<Cause>,
+  substitute: Frozen<Cause>,
+  explanations: [Explanation],
+) -> Bool {
+  every found in explanations {
+    if found.causes.has(out) {
+      any swapped in explanations { is_swap(found, out, swapped, substitute) }
+    }
+  }
+}
+
+// `swapped` has the substitute in place of `out`, and leaves the same symptoms unexplained.
+spec fn is_swap(
+  found: Explanation,
+  out: Frozen<Cause>,
+  swapped: Explanation,
+  substitute: Frozen<Cause>,
+) -> Bool {
+  swapped.causes.has(substitute)
+    and have_same_causes(
+      found.causes.filter(cause => cause != out),
+      swapped.causes.filter(cause => cause != substitute),
+    )
+    and left_unexplained(found.causes, found.evidence.value)
+      == left_unexplained(swapped.causes, swapped.evidence.value)
+}
+
+// The explanations all come from this table, and differ.
+pub spec fn are_from(explanations: [Explanation], faults: Table) -> Bool {
+  repeats_none(explanations)
+    and every found in explanations { is_in_table_order(found.causes, faults) }
+}
+
 // Comparing signatures wouldn't be enough, since a third cause may mask the difference between two.
-pub fn find_lookalikes(explanations: [Explanation], evidence: Evidence) -> List<Lookalikes> {
-  alike = vacancies_by_cause(explanations).entry_list().group_by(entry => entry.value.sorted())
-  alike.filter_map((_, entries) => {
-    if entries.size < 2 { return none }
-    describe(entries.map(entry => entry.key), evidence)
-  })
+pub fn find_lookalikes(
+  explanations: [Explanation],
+  evidence: Evidence,
+  faults: ProofOnly<Table>,
+) -> List<Lookalikes> {
+  proved require are_from(explanations, faults)
+  claim are_lookalikes(result, explanations, faults)
+
+  groups = alike_groups(explanations, faults)
+  sets = groups.map(causes => describe(causes, evidence))
+  proof naming_keeps_groups(sets, groups, explanations, faults)
+  sets
+}
+
+fn alike_groups(
+  explanations: [Explanation],
+  faults: ProofOnly<Table>,
+) -> List<List<Frozen<Cause>>> {
+  proved require are_from(explanations, faults)
+  claim are_alike_groups(result, explanations)
+
+  filled = vacancies_by_cause(explanations, faults)
+  var alike = Map<List<Size>, List<Frozen<Cause>>>()
+  for cause, vacancies in filled {
+    invariant every key, group in alike {
+      group.all_distinct(member => member) and every member in group {
+        filled.has(member) and not _rest.has(member) and sorts_to(filled[member], key)
+      }
+    }
+
+    invariant every member, _ in filled {
+      _rest.has(member) or any _, group in alike { group.has(member) }
+    }
+
+    alike.get_or_insert(vacancies.sorted(), []).push(cause)
+  }
+
+  proof grouping_finds_alike(alike, filled, explanations)
+  alike.values().filter(causes => causes.size > 1)
 }
 
 // An explanation with one of its causes taken out.
 type Vacancy { others: List<Text>, unexplained: List<Text> }
 
 // Numbers the vacancies, and returns those that each cause fills.
-fn vacancies_by_cause(explanations: [Explanation]) -> Map<Frozen<Cause>, List<Size>> {
+fn vacancies_by_cause(
+  explanations: [Explanation],
+  faults: ProofOnly<Table>,
+) -> Map<Frozen<Cause>, List<Size>> {
+  proved require are_from(explanations, faults)
+  claim shows_replacements(result, explanations)
+
   var numbers = Map<Vacancy, Size>(), filled = Map<Frozen<Cause>, List<Size>>()
-  for explanation in explanations {
+  for done, explanation in explanations {
+    invariant is_numbering(numbers)
+    invariant every cause: Frozen<Cause> {
+      lists_vacancies(filled, cause, explanations[..done], numbers)
+    }
+
     names = explanation.names()  // These are in the table's order, so equal sets are equal lists.
     unexplained = explanation.unexplained()
-    for cause in explanation.causes {
+    for at, cause in explanation.causes {
+      invariant is_numbering(numbers)
+      invariant every other: Frozen<Cause> {
+        lists_vacancies(
+          filled,
+          other,
+          explanations[..done + Int(explanation.causes[..at].has(other))],
+          numbers,
+        )
+      }
+
       others = names.filter(name => name != cause.name)
       vacancy = Vacancy { others, unexplained: copy unexplained }
+      prove fills(explanation, cause, vacancy)
+      prove not explanation.causes[..at].has(cause)
+      proof vacancy_is_new(explanations, done, cause, vacancy, faults)
+      spec (numbers_before, filled_before, vacant) = (numbers, filled, vacancy)
       number = numbers.get_or_insert(vacancy, numbers.size)
       filled.get_or_insert(cause, []).push(number)
+      proof one_more_is_listed(
+        filled_before,
+        numbers_before,
+        filled,
+        numbers,
+        explanations[..done + 1],
+        cause,
+        vacant,
+        number,
+      )
+      prove every other: Frozen<Cause> {
+        if other != cause {
+          lists_vacancies(
+            filled,
+            other,
+            explanations[..done + Int(explanation.causes[..at].has(other))],
+            numbers,
+          )
+        }
+      } by {
+        others_stay_listed(
+          filled_before,
+          numbers_before,
+          filled,
+          numbers,
+          explanations[..done + Int(explanation.causes[..at].has(other))],
+          other,
+        )
+      }
     }
   }
 
+  proof vacancies_show_replacements(filled, numbers, explanations, faults)
   filled
 }
 
 fn describe(causes: [Frozen<Cause>], evidence: Evidence) -> Lookalikes {
+  claim result.causes == causes.map(cause => cause.name)
+
   by_signature = causes.group_by(cause => unchecked_signature(cause, evidence))
 
   var sharers = Map<Effect, Int>()
