@@ -10,7 +10,7 @@ import ./src/explain {
   explains_most, find_explanations, is_in_table_order, misses_none, repeats_none,
 }
 import ./src/explanation { is_ranked }
-import ./src/lookalikes { are_lookalikes, find_lookalikes }
+import ./src/lookalikes { are_described, are_lookalikes, find_lookalikes }
 
 pub type Cause = causes.Cause
 pub type Table = causes.Table
@@ -116,6 +116,7 @@ pub fn Diagnosis.checks_for_first(self, count: Size) -> List<Check> {
 // Returns the sets of causes that this evidence can't tell apart.
 pub fn Diagnosis.lookalikes(self) -> List<Lookalikes> {
   claim are_lookalikes(result, @explanations, @faults)
+  claim are_described(result, @faults, @evidence.value)
 
   find_lookalikes(@explanations, @evidence.value, @faults)
 }

@@ -1,6 +1,6 @@
 // Causes that the evidence can't tell apart.
 
-part proofs/lookalikes
+part proofs/lookalikes, proofs/signatures
 
 import ./causes { Cause, Table }
 import ./evidence { Evidence }
@@ -78,6 +78,53 @@ spec fn is_swap(
       == left_unexplained(swapped.causes, swapped.evidence.value)
 }
 
+// Each set says truly what a check could still tell apart, and what none could.
+pub spec fn are_described(sets: [Lookalikes], faults: Table, evidence: Evidence) -> Bool {
+  every set in sets {
+    describes(set, faults.causes.filter(cause => set.causes.has(cause.name)), evidence)
+  }
+}
+
+spec fn describes(set: Lookalikes, causes: [Frozen<Cause>], evidence: Evidence) -> Bool {
+  are_differences(set.differ_on, causes, evidence) and are_twins(set.inseparable, causes, evidence)
+}
+
+spec fn are_differences(symptoms: [Text], causes: [Frozen<Cause>], evidence: Evidence) -> Bool {
+  symptoms.strictly_sorted((one, other) => one < other) and every symptom: Text {
+    symptoms.has(symptom) == any one in causes {
+      any other in causes { differ_on(one, other, symptom, evidence) }
+    }
+  }
+}
+
+spec fn are_twins(families: [List<Text>], causes: [Frozen<Cause>], evidence: Evidence) -> Bool {
+  are_families(families, causes) and every one in causes {
+    every other in causes {
+      if one != other {
+        (any names in families { names.has(one.name) and names.has(other.name) })
+          == are_inseparable(one, other, evidence)
+      }
+    }
+  }
+}
+
+spec fn are_inseparable(one: Frozen<Cause>, other: Frozen<Cause>, evidence: Evidence) -> Bool {
+  every symptom: Text { not differ_on(one, other, symptom, evidence) }
+}
+
+// The symptom is unchecked, and their signatures treat it differently.
+spec fn differ_on(
+  one: Frozen<Cause>,
+  other: Frozen<Cause>,
+  symptom: Str,
+  evidence: Evidence,
+) -> Bool {
+  evidence.status(symptom) == :unchecked
+    and (one.always.has(symptom) != other.always.has(symptom)
+      or one.sometimes.has(symptom) != other.sometimes.has(symptom)
+      or one.hides.has(symptom) != other.hides.has(symptom))
+}
+
 // The explanations all come from this table, and differ.
 pub spec fn are_from(explanations: [Explanation], faults: Table) -> Bool {
   repeats_none(explanations)
@@ -91,11 +138,18 @@ pub fn find_lookalikes(
   faults: ProofOnly<Table>,
 ) -> List<Lookalikes> {
   proved require are_from(explanations, faults)
-  claim are_lookalikes(result, explanations, faults)
+  claim are_lookalikes(result, explanations, faults) and are_described(result, faults, evidence)
 
   groups = alike_groups(explanations, faults)
+  proof groups_are_from_table(groups, explanations, faults)
   sets = groups.map(causes => describe(causes, evidence))
   proof naming_keeps_groups(sets, groups, explanations, faults)
+  prove every at, set in sets {
+    describes(set, faults.causes.filter(cause => set.causes.has(cause.name)), evidence)
+  } by {
+    order_is_ignored(set, groups[at], faults, evidence)
+  }
+
   sets
 }
 
@@ -202,23 +256,61 @@ fn vacancies_by_cause(
 }
 
 fn describe(causes: [Frozen<Cause>], evidence: Evidence) -> Lookalikes {
+  proved require causes.all_distinct(cause => cause.name)
   claim result.causes == causes.map(cause => cause.name)
+  claim describes(result, causes, evidence)
 
-  by_signature = causes.group_by(cause => unchecked_signature(cause, evidence))
+  var by_signature = Map<List<Effect>, List<Frozen<Cause>>>()
+  for at, cause in causes {
+    invariant is_by_signature(by_signature, causes[..at], evidence)
 
-  var sharers = Map<Effect, Int>()
-  for signature, _ in by_signature {
-    for effect in signature { sharers.increment(effect) }
+    by_signature.get_or_insert(unchecked_signature(cause, evidence), []).push(cause)
   }
 
-  differences = sharers.filter((_, count) => count < by_signature.size)
-  Lookalikes {
+  set = Lookalikes {
     causes: names_of(causes),
-    differ_on: Set.of(differences.map((effect, _) => effect.symptom)).keys().sorted(),
+    differ_on: disputed_symptoms(by_signature.keys()),
     inseparable: by_signature.values()
       .filter(twins => twins.size > 1)
       .map(twins => names_of(twins)),
   }
+
+  proof signatures_show_differences(set.differ_on, by_signature, causes, evidence)
+  proof signatures_show_twins(set.inseparable, by_signature, causes, evidence)
+  set
+}
+
+// Returns the symptoms of the effects that some signatures have and others lack.
+fn disputed_symptoms(signatures: [List<Effect>]) -> List<Text> {
+  proved require every signature in signatures { signature.all_distinct(effect => effect) }
+  claim result.strictly_sorted((one, other) => one < other)
+  claim every symptom: Text { result.has(symptom) == is_disputed(symptom, signatures) }
+
+  var sharers = Map<Effect, Int>()
+  for done, signature in signatures {
+    invariant every effect: Effect {
+      is_count(sharers.get(effect), signatures[..done].count(each => each.has(effect)))
+    }
+
+    for at, effect in signature {
+      invariant every other: Effect {
+        is_count(
+          sharers.get(other),
+          signatures[..done].count(each => each.has(other)) + Int(signature[..at].has(other)),
+        )
+      }
+
+      sharers.increment(effect)
+    }
+  }
+
+  differences = sharers.filter((_, count) => count < signatures.size)
+  prove every effect: Effect {
+    differences.has(effect)
+      == (signatures.any(each => each.has(effect)) and signatures.any(each => not each.has(effect)))
+  }
+
+  sorted_once(differences.map((effect, _) => effect.symptom))
 }
 
 // What a cause does to one symptom.
@@ -226,13 +318,24 @@ type Effect { symptom: Text, always: Bool, sometimes: Bool, hides: Bool }
 
 // The result doesn't depend on the order of the cause's lists, or on repeats in them.
 fn unchecked_signature(cause: Frozen<Cause>, evidence: Evidence) -> List<Effect> {
-  mentioned = Set.of(cause.always + cause.sometimes + cause.hides).keys().sorted()
+  claim is_signature(result, cause, evidence)
+
+  mentioned = sorted_once(cause.always + cause.sometimes + cause.hides)
   mentioned.filter(symptom => evidence.status(symptom) == :unchecked).map(symptom => Effect {
     symptom,
     always: cause.always.has(symptom),
     sometimes: cause.sometimes.has(symptom),
     hides: cause.hides.has(symptom),
   })
+}
+
+fn sorted_once(take symptoms: List<Text>) -> List<Text> {
+  claim result.strictly_sorted((one, other) => one < other)
+  claim every symptom: Text { result.has(symptom) == (old symptoms).has(symptom) }
+
+  symptoms.sort()
+  symptoms.dedup()
+  symptoms
 }
 
 fn names_of(causes: [Frozen<Cause>]) -> List<Text> { causes.map(cause => cause.name) }

@@ -446,3 +446,16 @@ proof fn sorts_one_way(list: [Size], one: [Size], other: [Size]) {
     permutation_sorted(one, other, (a, b) => a < b)
   }
 }
+
+proof fn groups_are_from_table(
+  groups: [List<Frozen<Cause>>],
+  explanations: [Explanation],
+  faults: Table,
+) {
+  require are_from(explanations, faults), are_alike_groups(groups, explanations)
+  claim every group in groups {
+    every cause in group { faults.causes.has(cause) }
+  }
+
+  claim every group in groups { group.all_distinct(cause => cause.name) }
+}

@@ -1,0 +1,229 @@
+// Why comparing signatures shows what a check could tell apart.
+
+part of lookalikes
+
+spec fn has_effect(cause: Frozen<Cause>, effect: Effect, evidence: Evidence) -> Bool {
+  evidence.status(effect.symptom) == :unchecked
+    and (effect.always or effect.sometimes or effect.hides)
+    and effect.always == cause.always.has(effect.symptom)
+    and effect.sometimes == cause.sometimes.has(effect.symptom)
+    and effect.hides == cause.hides.has(effect.symptom)
+}
+
+spec fn is_signature(effects: [Effect], cause: Frozen<Cause>, evidence: Evidence) -> Bool {
+  effects.strictly_sorted((one, other) => one.symptom < other.symptom)
+    and (every effect in effects { has_effect(cause, effect, evidence) })
+    and every symptom in cause.always + cause.sometimes + cause.hides {
+      if evidence.status(symptom) == :unchecked {
+        any effect in effects { effect.symptom == symptom }
+      }
+    }
+}
+
+// Each cause is listed once, under its signature.
+spec fn is_by_signature(
+  groups: Map<List<Effect>, List<Frozen<Cause>>>,
+  causes: [Frozen<Cause>],
+  evidence: Evidence,
+) -> Bool {
+  (every cause in causes {
+    any _, group in groups { group.has(cause) }
+  })
+    and every signature, group in groups {
+      not group.is_empty() and group.all_distinct(cause => cause.name) and every cause in group {
+        causes.has(cause) and is_signature(signature, cause, evidence)
+      }
+    }
+}
+
+// A map of counts leaves out the zeros.
+spec fn is_count(entry: Int?, count: Int) -> Bool {
+  if entry is some(kept) { kept == count and count > 0 } else { count == 0 }
+}
+
+spec fn has_extra(one: [Effect], other: [Effect], symptom: Str) -> Bool {
+  any effect in one { effect.symptom == symptom and not other.has(effect) }
+}
+
+spec fn is_disputed(symptom: Str, signatures: [List<Effect>]) -> Bool {
+  any one in signatures {
+    any other in signatures { has_extra(one, other, symptom) }
+  }
+}
+
+proof fn effects_show_difference(
+  effects: [Effect],
+  one: Frozen<Cause>,
+  its_effects: [Effect],
+  other: Frozen<Cause>,
+  symptom: Text,
+  evidence: Evidence,
+) {
+  require is_signature(effects, one, evidence), is_signature(its_effects, other, evidence)
+  claim differ_on(one, other, symptom, evidence)
+    == (has_extra(effects, its_effects, symptom) or has_extra(its_effects, effects, symptom))
+}
+
+proof fn twins_share_signature(
+  effects: [Effect],
+  one: Frozen<Cause>,
+  its_effects: [Effect],
+  other: Frozen<Cause>,
+  evidence: Evidence,
+) {
+  require is_signature(effects, one, evidence), is_signature(its_effects, other, evidence)
+  claim are_inseparable(one, other, evidence) == (effects == its_effects)
+
+  prove every symptom: Text {
+    differ_on(one, other, symptom, evidence)
+      == (has_extra(effects, its_effects, symptom) or has_extra(its_effects, effects, symptom))
+  } by {
+    effects_show_difference(effects, one, its_effects, other, symptom, evidence)
+  }
+
+  if are_inseparable(one, other, evidence) {
+    prove every effect in effects { its_effects.has(effect) } by {
+      prove not differ_on(one, other, effect.symptom, evidence)
+    }
+
+    prove every effect in its_effects { effects.has(effect) } by {
+      prove not differ_on(one, other, effect.symptom, evidence)
+    }
+
+    same_members_sorted(effects, its_effects, (a, b) => a.symptom < b.symptom)
+  }
+}
+
+proof fn signatures_show_differences(
+  symptoms: [Text],
+  groups: Map<List<Effect>, List<Frozen<Cause>>>,
+  causes: [Frozen<Cause>],
+  evidence: Evidence,
+) {
+  require is_by_signature(groups, causes, evidence),
+    symptoms.strictly_sorted((one, other) => one < other)
+  require every symptom: Text { symptoms.has(symptom) == is_disputed(symptom, groups.keys()) }
+  claim are_differences(symptoms, causes, evidence)
+
+  prove every symptom: Text {
+    symptoms.has(symptom) == any one in causes {
+      any other in causes { differ_on(one, other, symptom, evidence) }
+    }
+  } by {
+    dispute_is_difference(symptom, groups, causes, evidence)
+  }
+}
+
+proof fn dispute_is_difference(
+  symptom: Text,
+  groups: Map<List<Effect>, List<Frozen<Cause>>>,
+  causes: [Frozen<Cause>],
+  evidence: Evidence,
+) {
+  require is_by_signature(groups, causes, evidence)
+  claim is_disputed(symptom, groups.keys()) == any one in causes {
+    any other in causes { differ_on(one, other, symptom, evidence) }
+  }
+
+  prove every effects, group in groups {
+    every its_effects, its_group in groups {
+      every one in group {
+        every other in its_group {
+          differ_on(one, other, symptom, evidence)
+            == (has_extra(effects, its_effects, symptom)
+              or has_extra(its_effects, effects, symptom))
+        }
+      }
+    }
+  } by {
+    effects_show_difference(effects, one, its_effects, other, symptom, evidence)
+  }
+
+  prove every effects, group in groups {
+    every its_effects, its_group in groups {
+      if has_extra(effects, its_effects, symptom) {
+        causes.has(group[0])
+          and causes.has(its_group[0])
+          and differ_on(group[0], its_group[0], symptom, evidence)
+      }
+    }
+  }
+}
+
+proof fn signatures_show_twins(
+  families: [List<Text>],
+  groups: Map<List<Effect>, List<Frozen<Cause>>>,
+  causes: [Frozen<Cause>],
+  evidence: Evidence,
+) {
+  require is_by_signature(groups, causes, evidence), causes.all_distinct(cause => cause.name)
+  require families
+    == groups.values().filter(twins => twins.size > 1).map(twins => twins.map(cause => cause.name))
+  claim are_twins(families, causes, evidence)
+
+  prove every effects, group in groups {
+    every its_effects, its_group in groups {
+      every one in group {
+        every other in its_group {
+          are_inseparable(one, other, evidence) == (effects == its_effects)
+        }
+      }
+    }
+  } by {
+    twins_share_signature(effects, one, its_effects, other, evidence)
+  }
+
+  prove every cause in causes { are_inseparable(cause, cause, evidence) }
+
+  larger = groups.values().filter(twins => twins.size > 1)
+  prove every at, group in groups.values() {
+    every earlier in groups.values()[..at] {
+      every cause in group { not earlier.has(cause) }
+    }
+  }
+
+  prove every at, group in larger {
+    every earlier in larger[..at] {
+      every cause in group { not earlier.has(cause) }
+    }
+  }
+
+  prove every at, names in families {
+    every cause in causes { names.has(cause.name) == larger[at].has(cause) }
+  }
+
+  prove are_families(families, causes)
+  prove every group in groups.values() {
+    every one in group {
+      every other in group {
+        if one != other { larger.has(group) }
+      }
+    }
+  }
+
+  prove every one in causes {
+    every other in causes {
+      if one != other {
+        (any group in larger { group.has(one) and group.has(other) })
+          == are_inseparable(one, other, evidence)
+      }
+    }
+  }
+}
+
+proof fn order_is_ignored(
+  set: Lookalikes,
+  causes: [Frozen<Cause>],
+  faults: Table,
+  evidence: Evidence,
+) {
+  spec named = faults.causes.filter(cause => set.causes.has(cause.name))
+
+  require describes(set, causes, evidence), set.causes == causes.map(cause => cause.name)
+  require every cause in causes { faults.causes.has(cause) }
+
+  claim describes(set, named, evidence)
+
+  prove have_same_causes(causes, named)
+  prove are_differences(set.differ_on, named, evidence)
+}
