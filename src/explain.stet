@@ -68,6 +68,7 @@ pub spec fn is_in_table_order(group: [Frozen<Cause>], faults: Table) -> Bool {
   group == faults.causes.filter(cause => group.has(cause))
 }
 
+// Returns them ranked.
 pub fn find_explanations(
   faults: Table,
   evidence: Frozen<Evidence>,
@@ -87,7 +88,6 @@ pub fn find_explanations(
   candidates = search.candidates(numbered, max_size)
   var explanations = List<Explanation>()
   for at, rows in candidates {
-    invariant explanations.all_distinct(found => found.causes)
     invariant every found in explanations {
       identical(found.evidence, evidence)
         and is_in_table_order(found.causes, faults)
@@ -113,9 +113,7 @@ pub fn find_explanations(
   }
 
   proof answers_are_all(index, faults, evidence.value, max_size, explanations)
-  spec unranked = explanations
   rank(edit explanations)
-  proof permutation_distinct(explanations, unranked, found => found.causes)
   proof order_makes_unique(explanations, faults)
   explanations
 }

@@ -103,6 +103,7 @@ pub spec fn Index.is_viable(self, rows: [Size]) -> Bool {
   }
 }
 
+// Another cause in the group hides this absent symptom.
 pub spec fn Index.masks(self, rows: [Size], row: Size, symptom: Size) -> Bool {
   any other in rows {
     other != row and other < @suspects.size and @suspects[other].hides.has(symptom)
@@ -148,6 +149,7 @@ pub spec fn is_subset(some_rows: [Size], rows: [Size]) -> Bool {
   every row in some_rows { rows.has(row) }
 }
 
+// The numbers say just what the causes' signatures say about this evidence.
 pub spec fn Index.describes(self, causes: [Frozen<Cause>], evidence: Evidence) -> Bool {
   @suspects.size == causes.size
     and @producers.size == evidence.present.size
@@ -181,9 +183,7 @@ fn numbers_of(symptoms: [Text], among: Set<Text>) -> List<Size> {
   claim are_numbers_of(result, symptoms, among)
 
   var numbers = List<Size>()
-  for at, symptom in symptoms {
-    invariant are_numbers_of(numbers, symptoms[..at], among)
-
+  for symptom in symptoms {
     if among.position(symptom) is some(number) { numbers.push_unique(number) }
   }
 

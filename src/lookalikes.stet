@@ -288,10 +288,6 @@ fn disputed_symptoms(signatures: [List<Effect>]) -> List<Text> {
 
   var sharers = Map<Effect, Int>()
   for done, signature in signatures {
-    invariant every effect: Effect {
-      is_count(sharers.get(effect), signatures[..done].count(each => each.has(effect)))
-    }
-
     for at, effect in signature {
       invariant every other: Effect {
         is_count(

@@ -22,6 +22,8 @@ pub fn candidates(take index: Index, max_size: Size) -> List<List<Size>> {
   // to 0, which the empty group meets.
   for goal in reverse 0..symptom_count + 1 {
     invariant search.is_at_start(old index, max_size)
+
+    // No group meets any of the goals that have been tried.
     invariant (old index).is_out_of_reach(goal, max_size)
 
     var found = List<List<Size>>()
@@ -135,6 +137,9 @@ fn Search.explore(edit self, goal: Size, edit found: List<List<Size>>) {
       spec before = self
       @is_free[row] = false
       set_aside.push(row)
+
+      // Setting a cause aside can only lower what the rest can gain.
+      proof bound_still_holds(self, before, row, later_gain)
       if @explained + @gain(row) + later_gain < goal { continue }
       @choose(row)
 
@@ -145,6 +150,9 @@ fn Search.explore(edit self, goal: Size, edit found: List<List<Size>>) {
       @explore(goal, edit found)
       @undo_choice()
       prove @reaches_part_of(before, row, having: false)
+
+      // And the search comes back from the choice as it was.
+      proof bound_still_holds(self, before, row, later_gain)
     }
   }
 
@@ -233,9 +241,6 @@ fn Search.best_total_gain(self, count: Size, open: [Size]) -> Int {
   spec var counted: List<Size> = []
   for done, symptom in open {
     invariant @are_best_gains(best, count, counted)
-    invariant every earlier in open[..done] {
-      @has_counted(counted, earlier, @index.producers[earlier])
-    }
 
     for at, row in @index.producers[symptom] {
       invariant @are_best_gains(best, count, counted)
@@ -263,10 +268,7 @@ inline fn keep_largest(edit best: List<Int>, gain: Int, count: Size) {
   proved require is_ranking(best, count) and count > 0 and gain >= 0
   claim is_ranking(best, count) and allows_for(best, old best, gain, count)
 
-  if best.size == count and gain <= best[count - 1] {
-    proof small_gain_is_allowed_for(best, gain)
-    return
-  }
+  if best.size == count and gain <= best[count - 1] { return }
 
   at = best.partition_point(other => other >= gain)
   best.insert(at, gain)
@@ -294,12 +296,9 @@ fn Search.choose(edit self, row: Size) {
   @chosen.push(row)
   symptoms = @index.suspects[row].explains
   for at, symptom in symptoms {
-    invariant @source_counts.size == old @source_counts.size
     invariant every other, count in @source_counts {
       count == (old @source_counts)[other] + Int(symptoms[..at].has(other))
     }
-
-    invariant @explained == @source_counts.count(count => count > 0)
 
     if @source_counts[symptom] == 0 { @explained += 1 }
     @source_counts[symptom] += 1
@@ -313,7 +312,6 @@ fn Search.undo_choice(edit self) {
   row = @chosen.pop() else panic("there's no choice to undo")
   symptoms = @index.suspects[row].explains
   for at, symptom in symptoms {
-    invariant @source_counts.size == old @source_counts.size
     invariant every other, count in @source_counts {
       count == (old @source_counts)[other] - Int(symptoms[..at].has(other))
     }

@@ -2,6 +2,7 @@
 
 part of search
 
+// The symptom is unexplained, and a free cause can produce it.
 spec fn Search.is_open(self, symptom: Int) -> Bool {
   not @index.covers(@chosen, symptom)
     and any row, is_free in @is_free { is_free and @index.explains(row, symptom) }
@@ -16,6 +17,7 @@ spec fn Search.are_open(self, open: [Size]) -> Bool {
 
 spec fn Search.total_gain(self, rows: [Size]) -> Int { rows.sum(row => @index.gain(@chosen, row)) }
 
+// No `count` free causes have gains that add up to more than the bound.
 spec fn Search.bounds_gains(self, count: Int, bound: Int) -> Bool {
   every rows: List<Size> {
     if rows.size <= count
@@ -26,10 +28,12 @@ spec fn Search.bounds_gains(self, count: Int, bound: Int) -> Bool {
   }
 }
 
+// There are up to `count` gains, with the largest first.
 spec fn is_ranking(best: [Int], count: Int) -> Bool {
   best.size <= count and best.sorted((a, b) => a > b) and every gain in best { gain >= 0 }
 }
 
+// The sum of the first `count` gains, or of them all if there are fewer.
 spec fn top(best: [Int], count: Int) -> Int { best[..max(0, min(count, best.size))].sum() }
 
 // The top few now are at least the top few before, or the new gain and one fewer of those.
@@ -37,11 +41,6 @@ spec fn allows_for(best: [Int], before: [Int], gain: Int, count: Int) -> Bool {
   every few in 1..=count {
     top(best, few) >= top(before, few) and top(best, few) >= top(before, few - 1) + gain
   }
-}
-
-proof fn small_gain_is_allowed_for(best: [Int], gain: Int) {
-  require every other in best { other >= gain }
-  claim allows_for(best, best, gain, best.size)
 }
 
 proof fn insertion_allows_for(best: [Int], before: [Int], gain: Int, count: Int, at: Int) {
@@ -65,6 +64,7 @@ spec fn Search.first_uncovered(self, row: Size) -> Size? {
   suspect.explains.first_where(symptom => @source_counts.get(symptom) == 0)
 }
 
+// Of these causes, the free ones that are to be counted under this symptom have been.
 spec fn Search.has_counted(self, counted: [Size], symptom: Size, rows: [Size]) -> Bool {
   every row in rows {
     if @is_free[row] and @first_uncovered(row) == symptom { counted.has(row) }
@@ -91,12 +91,7 @@ proof fn counts_one_more(
     if rows.find(row) is some(at) {
       rest = rows.without(at)
       distinct_without(rows, at, each => each)
-      sum_without(rows, at, each => search.index.gain(search.chosen, each))
       prove is_subset(rest, counted)
-      prove search.total_gain(rest) <= top(before, rest.size)
-    } else {
-      prove is_subset(rows, counted)
-      prove search.total_gain(rows) <= top(before, rows.size)
     }
   }
 }
@@ -219,12 +214,19 @@ proof fn gains_bound_coverage(search: Search, later_gain: Int) {
       rest = rows.filter(other => other != row and not search.chosen.has(other))
       prove rest.all_distinct(each => each)
       pigeonhole(search.chosen + [row] + rest, each => each, rows)
-      prove search.total_gain(rest) <= later_gain
       explained_is_coverage(search)
       gains_add_up(search, rest + [row])
       coverage_grows(search.index, rows, search.chosen + (rest + [row]))
     }
   }
+}
+
+proof fn bound_still_holds(search: Search, before: Search, row: Size, later_gain: Int) {
+  require before.bounds_coverage(later_gain), search.is_as_before(before, [row])
+  claim search.bounds_coverage(later_gain)
+
+  explained_is_coverage(search)
+  explained_is_coverage(before)
 }
 
 // Causes may overlap, so together they gain no more than the sum of what each would alone.
@@ -235,13 +237,6 @@ proof fn gains_add_up(search: Search, rows: [Size]) {
   if rows.last() is some(last) {
     rest = rows[..rows.size - 1]
     gains_add_up(search, rest)
-    count_either(
-      range_list(0, search.index.producers.size),
-      symptom => search.index.covers(search.chosen + rows, symptom),
-      symptom => search.index.covers(search.chosen + rest, symptom),
-      symptom => search.index.explains(last, symptom)
-        and not search.index.covers(search.chosen, symptom),
-    )
   }
 }
 

@@ -46,8 +46,6 @@ proof fn picking_keeps_order(rows: [Size], group: [Frozen<Cause>], faults: Table
   claim are_rows_of(rows, group, faults) and is_in_table_order(group, faults)
   claim group.all_distinct(cause => cause.name)
 
-  prove are_rows_of(rows, group, faults)
-
   has_rows(group, faults)
   rows_are_unique(rows, rows_of(group, faults), group, faults)
   filter_by_rows(faults.causes, cause => group.has(cause))
@@ -64,10 +62,6 @@ proof fn filter_by_rows(causes: [Frozen<Cause>], keep: fn(Frozen<Cause>) -> Bool
     filter_same(range_list(0, last), row => keep(rest[row]), row => keep(causes[row]))
     kept = range_list(0, last).filter(row => keep(causes[row]))
     prove kept.map(row => rest[row]) == kept.map(row => causes[row])
-    prove range_list(0, causes.size).filter(row => keep(causes[row]))
-      == if keep(causes[last]) { kept + [last] } else { kept }
-    prove causes.filter(keep)
-      == if keep(causes[last]) { rest.filter(keep) + [causes[last]] } else { rest.filter(keep) }
   }
 }
 
@@ -140,7 +134,6 @@ proof fn best_agrees(
     rows.size <= group.size <= max_size
   claim index.is_best(rows, max_size) == explains_most(group, faults, evidence, max_size)
 
-  viability_agrees(index, faults, evidence, rows, group)
   coverage_agrees(index, faults, evidence, rows, group)
   if index.is_best(rows, max_size) {
     prove every other: List<Frozen<Cause>> {
@@ -151,18 +144,13 @@ proof fn best_agrees(
       other_rows = rows_of(other, faults)
       has_rows(other, faults)
       viability_agrees(index, faults, evidence, other_rows, other)
-      coverage_agrees(index, faults, evidence, other_rows, other)
-      prove not index.meets(other_rows, index.coverage(rows) + 1, max_size)
     }
   } else if explains_most(group, faults, evidence, max_size) {
     prove every other_rows: List<Size> {
       if index.meets(other_rows, 0, max_size) { index.coverage(other_rows) <= index.coverage(rows) }
     } by {
       other = other_rows.map(row => faults.causes[row])
-      prove stand_for(other_rows, other, faults)
       viability_agrees(index, faults, evidence, other_rows, other)
-      coverage_agrees(index, faults, evidence, other_rows, other)
-      prove is_possible(other, faults, evidence, max_size)
     }
   }
 }
@@ -247,7 +235,6 @@ proof fn answers_are_all(
     has_rows(group, faults)
     best_agrees(index, faults, evidence, max_size, rows, group)
     answer_agrees(index, faults, evidence, max_size, rows, group)
-    prove index.is_answer(rows, max_size)
     prove any found in explanations { are_rows_of(rows, found.causes, faults) }
   }
 }

@@ -80,7 +80,6 @@ proof fn one_more_is_listed(
   claim lists_vacancies(filled, cause, explanations, numbers)
 
   prove has_number(explanations[last], cause, number, numbers)
-  prove every found in explanations[..last] { not has_number(found, cause, number, numbers_before) }
   prove every found in explanations[..last] {
     every each in list_for(filled_before, cause) {
       if has_number(found, cause, each, numbers_before) { has_number(found, cause, each, numbers) }
@@ -129,12 +128,7 @@ proof fn names_tell_causes(
   if have_same_causes(rest, swapped_rest) {
     filter_same(faults.causes, cause => rest.has(cause), cause => swapped_rest.has(cause))
   } else if other_names(found, out) == other_names(swapped, substitute) {
-    prove rest.size == swapped_rest.size
-    prove every at, cause in rest { cause == swapped_rest[at] } by {
-      prove cause.name == swapped_rest[at].name
-        and faults.causes.has(cause)
-        and faults.causes.has(swapped_rest[at])
-    }
+    prove every at, cause in rest { cause == swapped_rest[at] }
   }
 }
 
@@ -146,13 +140,6 @@ proof fn rest_is_in_order(found: Explanation, out: Frozen<Cause>, faults: Table)
   claim is_in_table_order(rest, faults) and other_names(found, out) == rest.map(cause => cause.name)
 
   filter_twice(faults.causes, cause => found.causes.has(cause), cause => cause != out)
-  filter_same(
-    faults.causes,
-    cause => found.causes.has(cause) and cause != out,
-    cause => rest.has(cause),
-  )
-  filter_same(found.causes, cause => cause != out, cause => cause.name != out.name)
-  filter_names(found.causes, out.name)
 }
 
 proof fn filter_twice(
@@ -161,11 +148,6 @@ proof fn filter_twice(
   other: fn(Frozen<Cause>) -> Bool,
 ) {
   claim causes.filter(one).filter(other) == causes.filter(cause => one(cause) and other(cause))
-}
-
-proof fn filter_names(causes: [Frozen<Cause>], out: Text) {
-  claim causes.map(cause => cause.name).filter(name => name != out)
-    == causes.filter(cause => cause.name != out).map(cause => cause.name)
 }
 
 // If a cause filled one vacancy in two explanations, they would have the same causes.
@@ -267,7 +249,6 @@ proof fn list_shows_replacement(
       if list_for(filled, out).first_where(number => has_number(found, out, number, numbers))
           is some(number) {
         prove list_for(filled, substitute).has(number)
-        prove any swapped in explanations { has_number(swapped, substitute, number, numbers) }
       }
     }
   }
@@ -336,15 +317,6 @@ proof fn group_is_whole(
 ) {
   require is_grouping(alike, filled), alike.has(key)
   claim alike[key].has(cause) == (filled.has(cause) and sorts_to(filled[cause], key))
-
-  if filled.has(cause) and sorts_to(filled[cause], key) {
-    prove any _, group in alike { group.has(cause) }
-    prove every its_key, group in alike {
-      if group.has(cause) { its_key == key }
-    } by {
-      sorts_one_way(filled[cause], key, its_key)
-    }
-  }
 }
 
 proof fn grouping_finds_alike(
@@ -392,14 +364,6 @@ proof fn loners_can_go(groups: [List<Frozen<Cause>>], explanations: [Explanation
   }
 
   claim are_alike_groups(groups.filter(causes => causes.size > 1), explanations)
-
-  prove every group in groups {
-    every one in group {
-      every other in group {
-        if one != other { groups.filter(causes => causes.size > 1).has(group) }
-      }
-    }
-  }
 }
 
 proof fn lists_show_likeness(
@@ -412,20 +376,11 @@ proof fn lists_show_likeness(
   require shows_replacements(filled, explanations), filled.has(one), sorts_to(filled[one], key)
   claim look_alike(one, other, explanations) == (filled.has(other) and sorts_to(filled[other], key))
 
-  prove is_named(one, explanations)
-
   if filled.has(other) {
     (list, its_list) = (filled[one], filled[other])
     prove (every number in list { its_list.has(number) }) == can_replace(one, other, explanations)
     prove (every number in its_list { list.has(number) }) == can_replace(other, one, explanations)
-    if look_alike(one, other, explanations) {
-      same_members_sort_alike(list, its_list, key)
-    } else if sorts_to(its_list, key) {
-      prove (every number in list { its_list.has(number) })
-        and every number in its_list { list.has(number) }
-    }
-  } else {
-    prove not is_named(other, explanations)
+    if look_alike(one, other, explanations) { same_members_sort_alike(list, its_list, key) }
   }
 }
 
@@ -441,10 +396,6 @@ proof fn same_members_sort_alike(one: [Size], other: [Size], sorted: [Size]) {
 
 proof fn sorts_one_way(list: [Size], one: [Size], other: [Size]) {
   claim if sorts_to(list, one) and sorts_to(list, other) { one == other }
-
-  if sorts_to(list, one) and sorts_to(list, other) {
-    permutation_sorted(one, other, (a, b) => a < b)
-  }
 }
 
 proof fn groups_are_from_table(

@@ -121,8 +121,6 @@ proof fn more_is_needless(search: Search, sorted: [Size], goal: Int) {
   claim every rows: List<Size> {
     if search.should_find(rows, goal) { rows == sorted }
   } by {
-    prove is_subset(sorted, rows)
-    prove is_subset(rows, sorted)
     same_members_sorted(rows, sorted, (a, b) => a < b)
   }
 }
@@ -136,7 +134,6 @@ proof fn full_is_dead_end(search: Search, goal: Int) {
     if search.should_find(rows, goal) { false }
   } by {
     pigeonhole(search.chosen, row => row, rows)
-    prove is_subset(rows, search.chosen)
     coverage_grows(search.index, rows, search.chosen)
     explained_is_coverage(search)
   }
@@ -166,15 +163,10 @@ proof fn round_is_decisive(start: Search, found: [List<Size>], goal: Int) {
     some_part_just_meets(index, rows, goal, max_size)
   }
 
-  prove every rows in found {
-    index.meets(rows, goal, max_size) and index.coverage(rows) == goal
-  }
-
-  if not found.is_empty() {
-    prove index.meets(found[0], goal, max_size)
-    prove every rows: List<Size> {
-      if index.is_answer(rows, max_size) { index.coverage(rows) == goal }
-    }
+  // No group meets a higher goal, so those that meet this one explain exactly that many.
+  prove every rows in found { index.meets(rows, goal, max_size) }
+  prove every rows in found { index.coverage(rows) == goal } by {
+    prove not index.meets(rows, goal + 1, max_size)
   }
 }
 

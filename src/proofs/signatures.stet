@@ -74,22 +74,7 @@ proof fn twins_share_signature(
   require is_signature(effects, one, evidence), is_signature(its_effects, other, evidence)
   claim are_inseparable(one, other, evidence) == (effects == its_effects)
 
-  prove every symptom: Text {
-    differ_on(one, other, symptom, evidence)
-      == (has_extra(effects, its_effects, symptom) or has_extra(its_effects, effects, symptom))
-  } by {
-    effects_show_difference(effects, one, its_effects, other, symptom, evidence)
-  }
-
   if are_inseparable(one, other, evidence) {
-    prove every effect in effects { its_effects.has(effect) } by {
-      prove not differ_on(one, other, effect.symptom, evidence)
-    }
-
-    prove every effect in its_effects { effects.has(effect) } by {
-      prove not differ_on(one, other, effect.symptom, evidence)
-    }
-
     same_members_sorted(effects, its_effects, (a, b) => a.symptom < b.symptom)
   }
 }
@@ -138,16 +123,6 @@ proof fn dispute_is_difference(
   } by {
     effects_show_difference(effects, one, its_effects, other, symptom, evidence)
   }
-
-  prove every effects, group in groups {
-    every its_effects, its_group in groups {
-      if has_extra(effects, its_effects, symptom) {
-        causes.has(group[0])
-          and causes.has(its_group[0])
-          and differ_on(group[0], its_group[0], symptom, evidence)
-      }
-    }
-  }
 }
 
 proof fn signatures_show_twins(
@@ -193,13 +168,6 @@ proof fn signatures_show_twins(
   }
 
   prove are_families(families, causes)
-  prove every group in groups.values() {
-    every one in group {
-      every other in group {
-        if one != other { larger.has(group) }
-      }
-    }
-  }
 
   prove every one in causes {
     every other in causes {
@@ -225,5 +193,4 @@ proof fn order_is_ignored(
   claim describes(set, named, evidence)
 
   prove have_same_causes(causes, named)
-  prove are_differences(set.differ_on, named, evidence)
 }
