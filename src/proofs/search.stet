@@ -145,6 +145,7 @@ proof fn round_is_decisive(start: Search, found: [List<Size>], goal: Int) {
   spec max_size = start.max_size
 
   require start.is_at_start(index, max_size), goal >= 0, index.is_out_of_reach(goal + 1, max_size)
+  require every rows in found { rows.size <= 1 << 48 }
   require found.all_distinct(rows => rows),
     start.has_added([], found, goal),
     start.misses_nothing(found, goal)
@@ -163,11 +164,39 @@ proof fn round_is_decisive(start: Search, found: [List<Size>], goal: Int) {
     some_part_just_meets(index, rows, goal, max_size)
   }
 
+  if not found.is_empty() {
+    // The lemma is kept apart from the search's state, which would only slow its proof.
+    highest_goal_gives_answers(index, found, goal, max_size)
+  }
+}
+
+proof fn highest_goal_gives_answers(index: Index, found: [List<Size>], goal: Int, max_size: Int) {
+  require goal >= 0, index.is_out_of_reach(goal + 1, max_size)
+  require not found.is_empty(), found.all_distinct(rows => rows)
+  require every rows in found { rows.size <= 1 << 48 and index.meets(rows, goal, max_size) }
+  require every rows: List<Size> {
+    if index.just_meets(rows, goal, max_size) { found.has(rows) }
+  }
+
+  claim are_candidates(found, index, max_size)
+
   // No group meets a higher goal, so those that meet this one explain exactly that many.
-  prove every rows in found { index.meets(rows, goal, max_size) }
   prove every rows in found { index.coverage(rows) == goal } by {
     prove not index.meets(rows, goal + 1, max_size)
   }
+
+  // An answer explains as many as the first group that was found, so it was found too.
+  prove every rows: List<Size> {
+    if index.is_answer(rows, max_size) { found.has(rows) }
+  } by {
+    prove not index.meets(found[0], index.coverage(rows) + 1, max_size)
+    prove not index.meets(rows, goal + 1, max_size)
+    prove index.coverage(rows) == goal
+  }
+
+  // Some part of that first group is an answer.
+  some_part_just_meets(index, found[0], goal, max_size)
+  prove any rows in found { index.just_meets(rows, goal, max_size) }
 }
 
 proof fn some_part_just_meets(index: Index, rows: [Size], goal: Int, max_size: Int) {

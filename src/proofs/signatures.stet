@@ -151,17 +151,8 @@ proof fn signatures_show_twins(
   prove every cause in causes { are_inseparable(cause, cause, evidence) }
 
   larger = groups.values().filter(twins => twins.size > 1)
-  prove every at, group in groups.values() {
-    every earlier in groups.values()[..at] {
-      every cause in group { not earlier.has(cause) }
-    }
-  }
-
-  prove every at, group in larger {
-    every earlier in larger[..at] {
-      every cause in group { not earlier.has(cause) }
-    }
-  }
+  prove are_apart(groups.values())
+  filter_keeps_apart(groups.values())
 
   prove every at, names in families {
     every cause in causes { names.has(cause.name) == larger[at].has(cause) }
@@ -177,6 +168,19 @@ proof fn signatures_show_twins(
       }
     }
   }
+}
+
+spec fn are_apart(groups: [List<Frozen<Cause>>]) -> Bool {
+  every at, group in groups {
+    every earlier in groups[..at] {
+      every cause in group { not earlier.has(cause) }
+    }
+  }
+}
+
+proof fn filter_keeps_apart(groups: [List<Frozen<Cause>>]) {
+  require are_apart(groups)
+  claim are_apart(groups.filter(twins => twins.size > 1))
 }
 
 proof fn order_is_ignored(
