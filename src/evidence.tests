@@ -18,3 +18,10 @@ test "taking back a report keeps the others in order" {
   evidence.report("lamp", :unchecked)
   expect evidence.present.keys() == ["puddle", "smell"]
 }
+
+test "a symptom that's reported again moves to the end" {
+  status = each(Status.present, Status.absent)
+  var evidence = Evidence()
+  for symptom in ["lamp", "puddle", "smell", "lamp"] { evidence.report(symptom, status) }
+  expect evidence.present.keys() + evidence.absent.keys() == ["puddle", "smell", "lamp"]
+}
