@@ -66,16 +66,40 @@ A rarity is a whole number from 0, the default, to 2^32 - 1. Since they're added
 The work can grow exponentially with `max_size`, so start small, and set it yourself if tables come from strangers. In bench/main.stet, random tables of up to 10,000 causes take under 20 ms when the evidence narrows them down. Thin evidence is what costs: a case with 258,000 explanations takes 0.7 s to find them, as long again for its checks and lookalikes, and 70 MB.
 
 ## What's proved
-These are checked on every call, for each combination that the search proposes. The check is proved to accept exactly those that keep both, and no explanation can be made without passing it:
-- No cause is offered when a symptom that it always produces is absent, unless another cause in the same explanation hides it. Only a symptom whose latest report says absent counts as absent there.
-- No explanation could do without one of its causes, or several of them together.
+These hold for every table and all evidence, of every call that returns.
 
-These are proved of every call that returns:
-- An explanation has only your table's causes, and at most `max_size` of them.
-- Explanations are in order of size and then rarity, and the leaders are just those of the smallest size.
+**Tables and evidence**
+- `Table` accepts exactly the lists whose names differ, and in which no cause has a symptom under both `always` and `sometimes`. It keeps your causes unchanged, and knows just the symptoms that they mention and `other_symptoms`.
+- A symptom is unchecked until it's reported, and then has the status of its latest report.
+- `diagnose` fails exactly when the table doesn't know a symptom that's present or absent.
+
+**The explanations**
+- No cause is offered when a symptom that it always produces is absent, unless another cause in the same explanation hides it. An unchecked symptom doesn't count as absent.
+- No explanation could do without one of its causes, or several of them together.
+- An explanation has at most `max_size` of your table's causes, each once and in the table's order.
+- It explains as many present symptoms as any such group can without having a cause ruled out.
+- Every group that meets those four rules is listed, just once, and there's always at least one.
+- They're in order of size and then rarity, and the leaders are just those of the smallest size.
+- `diagnose` never runs forever. That says nothing of how long it takes.
+
+**What an explanation says**
 - A cause is credited with exactly the present symptoms that it can produce, and exactly those that no cause can produce are unexplained.
+- A cause masks exactly the absent symptoms that it hides and another of the causes always produces.
 - A symptom is predicted present exactly when finding it absent would rule the explanation out, and absent exactly when none of the causes produces it.
-- The checks are exactly the unchecked symptoms on which the leaders' predictions differ, and their counts are right.
+
+**Checks and lookalikes**
+- The checks are exactly the unchecked symptoms on which the leaders' predictions differ, each once, with the right counts. They're ranked by how many leaders their less helpful outcome contradicts, then by how many pairs of leaders predict differently, then by name. The same goes for `checks_for_first`.
+- Two causes are in one set of lookalikes exactly when they're in some explanation, and each can replace the other in every one, leaving the same symptoms unexplained. Every set has two or more causes, and no cause is in two sets.
+- `differ_on` has exactly the unchecked symptoms that two of the set's signatures treat differently, sorted by name. Two of its causes are named together as `inseparable` exactly when there's no such symptom for them.
+
+`stet prove --list-claims` prints the claims. Their longer proofs are in src/proofs/.
+
+## What's checked at run time
+It isn't proved that a call never panics. Indexes and arithmetic that the compiler can't prove safe are checked as it runs, and so is the stack, since the search goes one call deeper for each cause in a group.
 
 ## What's only tested
-That the search ends, misses no explanation, explains as much as it can, and repeats no explanation or cause is only tested. So are `masks`, the lookalikes and the order of tied explanations. The tests compare the package with a model that tries every combination, on every table of two causes and two symptoms and on 20,000 random ones of up to eight causes. The order of the checks and the refusal of bad tables are tested by examples. Indexes and arithmetic that the compiler can't prove safe are checked at run time.
+- The order of explanations that tie, of the sets of lookalikes, and of the causes within them. The tests compare all of a diagnosis with a model that tries every combination, on every table of two causes and two symptoms, 20,000 random ones of up to eight causes, and 200 of twelve to forty.
+- That symptoms are listed in the order of their latest reports. An explanation is proved to keep the evidence's order, but that order is tested by examples.
+- Which cause or symptom a refusal names, and its wording, by examples.
+- That the search skips enough to be quick, by one table of a thousand causes. The times above were measured by hand.
+- That the example above prints what it shows, and that a project which imports the package passes `stet prove`, by test/import.sh.
