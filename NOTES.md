@@ -22,5 +22,4 @@
 - A symptom that's repeated in one of a cause's lists counts once.
 - A symptom that several of an explanation's causes can produce is credited to each.
 - Explained, masked and unexplained symptoms are in the order of their latest reports.
-- Checks are ranked by how many leaders their less helpful outcome contradicts, then by how many pairs of leaders predict differently, then by name.
 - A cause that's in no explanation is never named as a lookalike, and rarity doesn't tell causes apart.
