@@ -34,7 +34,7 @@ pub fn candidates(take index: Index, max_size: Size) -> List<List<Size>> {
   }
 
   // The other claims would allow a panic, so this shows that there's none here.
-  prove false by { prove (old index).meets([], 0, max_size) }
+  prove false
   panic("the empty group always meets a goal of 0")
 }
 
@@ -239,15 +239,10 @@ fn Search.best_total_gain(self, count: Size, open: [Size]) -> Int {
 
   var best = List<Int>()  // Largest first.
   spec var counted: List<Size> = []
-  for done, symptom in open {
+  for symptom in open {
     invariant @are_best_gains(best, count, counted)
 
     for at, row in @index.producers[symptom] {
-      invariant @are_best_gains(best, count, counted)
-      invariant every earlier in open[..done] {
-        @has_counted(counted, earlier, @index.producers[earlier])
-      }
-
       invariant @has_counted(counted, symptom, @index.producers[symptom][..at])
 
       // A cause is counted just once, under the first new symptom that it explains.

@@ -90,7 +90,6 @@ proof fn counts_one_more(
   } by {
     if rows.find(row) is some(at) {
       rest = rows.without(at)
-      distinct_without(rows, at, each => each)
       prove is_subset(rest, counted)
     }
   }

@@ -182,6 +182,7 @@ proof fn highest_goal_gives_answers(index: Index, found: [List<Size>], goal: Int
 
   // No group meets a higher goal, so those that meet this one explain exactly that many.
   prove every rows in found { index.coverage(rows) == goal } by {
+    // One that explained more would meet the next goal.
     prove not index.meets(rows, goal + 1, max_size)
   }
 
@@ -189,13 +190,17 @@ proof fn highest_goal_gives_answers(index: Index, found: [List<Size>], goal: Int
   prove every rows: List<Size> {
     if index.is_answer(rows, max_size) { found.has(rows) }
   } by {
+    // It explains no fewer, since it's one of the best.
     prove not index.meets(found[0], index.coverage(rows) + 1, max_size)
+
+    // Nor does it explain more.
     prove not index.meets(rows, goal + 1, max_size)
-    prove index.coverage(rows) == goal
   }
 
   // Some part of that first group is an answer.
   some_part_just_meets(index, found[0], goal, max_size)
+
+  // So that part was found as well.
   prove any rows in found { index.just_meets(rows, goal, max_size) }
 }
 

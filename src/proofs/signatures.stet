@@ -151,7 +151,6 @@ proof fn signatures_show_twins(
   prove every cause in causes { are_inseparable(cause, cause, evidence) }
 
   larger = groups.values().filter(twins => twins.size > 1)
-  prove are_apart(groups.values())
   filter_keeps_apart(groups.values())
 
   prove every at, names in families {
