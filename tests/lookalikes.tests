@@ -29,3 +29,15 @@ test "causes of different symptoms don't look alike, apart or together" {
   faults = Table([spill, Cause { name: "bolt", always: ["rattle"] }])
   expect diagnose(faults, seen(["puddle", "rattle"]), each(1, 2)).lookalikes().is_empty()
 }
+
+test "two causes aren't inseparable if a check could rule out what masks their difference" {
+  scorched_fuse = Cause { ..fuse, always: ["dark", "scorch"] }
+  faults = Table([Cause { ..leak, sometimes: [] }, scorched_fuse, spill])
+  var findings = seen(["puddle", "dark"], absent: ["lamp"])
+  before = diagnose(faults, findings, 2)
+
+  findings.report("scorch", :absent)
+  expect diagnose(faults, findings, 2).explanations.flat_map(found => found.names()) == ["spill"]
+  expect before.lookalikes()
+    == [Lookalikes { causes: ["leak", "spill"], differ_on: [], inseparable: [] }]
+}
