@@ -1,0 +1,43 @@
+// Judges what's called inseparable by making the checks, and not by comparing signatures.
+
+import troubleshoot { Status }
+import ./worlds { World, random_world }
+
+const world_count = 5000
+
+// Returns the world after each way that any of its unchecked symptoms could turn out.
+fn futures(world: World) -> List<World> {
+  var worlds: List<World> = [world]
+  for symptom in world.symptoms(:unchecked) {
+    worlds = worlds.flat_map(each => Status.all.map(status => each.after_finding(symptom, status)))
+  }
+
+  worlds
+}
+
+// Whether exchanging the two causes would leave the world's explanations just as they are.
+fn fare_alike(world: World, one: Text, other: Text) -> Bool {
+  answers =
+    world.diagnosis().explanations.map(found => (found.names().sorted(), found.unexplained()))
+  answers.all(((names, unexplained)) => {
+    exchanged =
+      names.map(name => if name == one { other } else if name == other { one } else { name })
+    answers.has((exchanged.sorted(), unexplained))
+  })
+}
+
+test "no run of checks separates causes that were called inseparable" {
+  set_time_limit(120s)
+  var tried = 0
+  for seed in 0..world_count {
+    world = random_world(u64(seed))
+    for twins in world.diagnosis().lookalikes().flat_map(alike => alike.inseparable) {
+      tried += 1
+      for future in futures(world) {
+        expect twins[1..].all(twin => fare_alike(future, twins[0], twin))
+      }
+    }
+  }
+
+  expect tried >= 100
+}
