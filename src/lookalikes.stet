@@ -6,6 +6,7 @@ import ./causes { Cause, Table }
 import ./evidence { Evidence }
 import ./explain { have_same_causes, is_in_table_order, repeats_none }
 import ./explanation { Explanation, left_unexplained }
+import ./rules { has_source }
 
 // Two or more causes, any of which can take another's place in every explanation that has it, and
 // leave the same symptoms unexplained.
@@ -14,7 +15,8 @@ pub data Lookalikes {
   causes: List<Text>,
   // The unchecked symptoms that their signatures treat differently, sorted by name.
   differ_on: List<Text>,
-  // Each set of them whose signatures agree on every unchecked symptom.
+  // Each set of them that agree on every unchecked symptom, and bear on the checked ones in the
+  // same way, so that no further check can separate them.
   inseparable: List<List<Text>>,
 }
 
@@ -78,7 +80,7 @@ spec fn is_swap(
       == left_unexplained(swapped.causes, swapped.evidence.value)
 }
 
-// Each set says truly what a check could still tell apart, and what none could.
+// Each set says truly where its causes' signatures differ, and which of them don't.
 pub spec fn are_described(sets: [Lookalikes], faults: Table, evidence: Evidence) -> Bool {
   every set in sets {
     describes(set, faults.causes.filter(cause => set.causes.has(cause.name)), evidence)
@@ -109,7 +111,7 @@ spec fn are_twins(families: [List<Text>], causes: [Frozen<Cause>], evidence: Evi
 }
 
 spec fn are_inseparable(one: Frozen<Cause>, other: Frozen<Cause>, evidence: Evidence) -> Bool {
-  every symptom: Text { not differ_on(one, other, symptom, evidence) }
+  every symptom: Text { not treat_differently(one, other, symptom, evidence) }
 }
 
 // The symptom is unchecked, and their signatures treat it differently.
@@ -119,10 +121,25 @@ spec fn differ_on(
   symptom: Str,
   evidence: Evidence,
 ) -> Bool {
-  evidence.status(symptom) == :unchecked
-    and (one.always.has(symptom) != other.always.has(symptom)
-      or one.sometimes.has(symptom) != other.sometimes.has(symptom)
-      or one.hides.has(symptom) != other.hides.has(symptom))
+  evidence.status(symptom) == :unchecked and treat_differently(one, other, symptom, evidence)
+}
+
+// A checked symptom counts too, since a check may rule out a cause that covers up the difference.
+spec fn treat_differently(
+  one: Frozen<Cause>,
+  other: Frozen<Cause>,
+  symptom: Str,
+  evidence: Evidence,
+) -> Bool {
+  if_present = has_source([one], symptom) != has_source([other], symptom)
+  if_absent = one.always.has(symptom) != other.always.has(symptom)
+    or one.hides.has(symptom) != other.hides.has(symptom)
+
+  match evidence.status(symptom) {
+    :present => if_present
+    :absent => if_absent
+    :unchecked => if_present or if_absent
+  }
 }
 
 // The explanations all come from this table, and differ.
@@ -264,12 +281,13 @@ fn describe(causes: [Frozen<Cause>], evidence: Evidence) -> Lookalikes {
   for at, cause in causes {
     invariant is_by_signature(by_signature, causes[..at], evidence)
 
-    by_signature.get_or_insert(unchecked_signature(cause, evidence), []).push(cause)
+    by_signature.get_or_insert(signature_of(cause, evidence), []).push(cause)
   }
 
   set = Lookalikes {
     causes: names_of(causes),
-    differ_on: disputed_symptoms(by_signature.keys()),
+    differ_on: disputed_symptoms(by_signature.keys())
+      .filter(symptom => evidence.status(symptom) == :unchecked),
     inseparable: by_signature.values()
       .filter(twins => twins.size > 1)
       .map(twins => names_of(twins)),
@@ -309,20 +327,27 @@ fn disputed_symptoms(signatures: [List<Effect>]) -> List<Text> {
   sorted_once(differences.map((effect, _) => effect.symptom))
 }
 
-// What a cause does to one symptom.
-type Effect { symptom: Text, always: Bool, sometimes: Bool, hides: Bool }
+// What a cause does to one symptom, as far as that can still matter.
+type Effect { symptom: Text, can_produce: Bool, always: Bool, hides: Bool }
+
+fn Effect.new(cause: Frozen<Cause>, symptom: Str, evidence: Evidence) -> Effect {
+  status = evidence.status(symptom)
+  Effect {
+    symptom,
+    can_produce: status != :absent and cause.can_produce(symptom),
+    always: status != :present and cause.always.has(symptom),
+    hides: status != :present and cause.hides.has(symptom),
+  }
+}
+
+fn Effect.matters(self) -> Bool { @can_produce or @always or @hides }
 
 // The result doesn't depend on the order of the cause's lists, or on repeats in them.
-fn unchecked_signature(cause: Frozen<Cause>, evidence: Evidence) -> List<Effect> {
+fn signature_of(cause: Frozen<Cause>, evidence: Evidence) -> List<Effect> {
   claim is_signature(result, cause, evidence)
 
   mentioned = sorted_once(cause.always + cause.sometimes + cause.hides)
-  mentioned.filter(symptom => evidence.status(symptom) == :unchecked).map(symptom => Effect {
-    symptom,
-    always: cause.always.has(symptom),
-    sometimes: cause.sometimes.has(symptom),
-    hides: cause.hides.has(symptom),
-  })
+  mentioned.map(symptom => Effect(cause, symptom, evidence)).filter(effect => effect.matters())
 }
 
 fn sorted_once(take symptoms: List<Text>) -> List<Text> {

@@ -102,6 +102,20 @@ fn treat_alike(one: Cause, other: Cause, symptom: Str) -> Bool {
     and one.hides.has(symptom) == other.hides.has(symptom)
 }
 
+// Whether the two causes would do the same for any explanation, if the symptom had this status.
+fn act_alike(one: Cause, other: Cause, symptom: Str, status: Status) -> Bool {
+  match status {
+    :present => produces(one, symptom) == produces(other, symptom)
+    :absent =>
+      treat_alike(Cause { ..one, sometimes: [] }, Cause { ..other, sometimes: [] }, symptom)
+    :unchecked => treat_alike(one, other, symptom)
+  }
+}
+
+fn are_twins(world: World, one: Cause, other: Cause) -> Bool {
+  world.statuses.all((symptom, status) => act_alike(one, other, symptom, status))
+}
+
 // Returns each set of two or more causes that are related to each other.
 fn families(causes: [Cause], are_related: fn(Cause, Cause) -> Bool) -> List<List<Cause>> {
   relatives = causes.map(one => causes.filter(other => are_related(one, other)))
@@ -114,7 +128,7 @@ fn lookalikes(world: World, groups: [List<Cause>]) -> List<Lookalikes> {
   alike =
     families(named, (a, b) => can_replace(world, groups, a, b) and can_replace(world, groups, b, a))
   alike.map(family => {
-    twins = families(family, (a, b) => unchecked.all(symptom => treat_alike(a, b, symptom)))
+    twins = families(family, (a, b) => are_twins(world, a, b))
     Lookalikes {
       causes: family.map(cause => cause.name),
       differ_on: unchecked.filter(

@@ -3,18 +3,24 @@
 part of lookalikes
 
 spec fn has_effect(cause: Frozen<Cause>, effect: Effect, evidence: Evidence) -> Bool {
-  evidence.status(effect.symptom) == :unchecked
-    and (effect.always or effect.sometimes or effect.hides)
-    and effect.always == cause.always.has(effect.symptom)
-    and effect.sometimes == cause.sometimes.has(effect.symptom)
-    and effect.hides == cause.hides.has(effect.symptom)
+  status = evidence.status(effect.symptom)
+  effect.matters()
+    and effect.can_produce == (status != :absent and has_source([cause], effect.symptom))
+    and effect.always == (status != :present and cause.always.has(effect.symptom))
+    and effect.hides == (status != :present and cause.hides.has(effect.symptom))
+}
+
+spec fn bears_on(cause: Frozen<Cause>, symptom: Str, evidence: Evidence) -> Bool {
+  status = evidence.status(symptom)
+  (status != :absent and has_source([cause], symptom))
+    or (status != :present and (cause.always.has(symptom) or cause.hides.has(symptom)))
 }
 
 spec fn is_signature(effects: [Effect], cause: Frozen<Cause>, evidence: Evidence) -> Bool {
   effects.strictly_sorted((one, other) => one.symptom < other.symptom)
     and (every effect in effects { has_effect(cause, effect, evidence) })
     and every symptom in cause.always + cause.sometimes + cause.hides {
-      if evidence.status(symptom) == :unchecked {
+      if bears_on(cause, symptom, evidence) {
         any effect in effects { effect.symptom == symptom }
       }
     }
@@ -60,7 +66,7 @@ proof fn effects_show_difference(
   evidence: Evidence,
 ) {
   require is_signature(effects, one, evidence), is_signature(its_effects, other, evidence)
-  claim differ_on(one, other, symptom, evidence)
+  claim treat_differently(one, other, symptom, evidence)
     == (has_extra(effects, its_effects, symptom) or has_extra(its_effects, effects, symptom))
 }
 
@@ -87,7 +93,11 @@ proof fn signatures_show_differences(
 ) {
   require is_by_signature(groups, causes, evidence),
     symptoms.strictly_sorted((one, other) => one < other)
-  require every symptom: Text { symptoms.has(symptom) == is_disputed(symptom, groups.keys()) }
+  require every symptom: Text {
+    symptoms.has(symptom)
+      == (evidence.status(symptom) == :unchecked and is_disputed(symptom, groups.keys()))
+  }
+
   claim are_differences(symptoms, causes, evidence)
 
   prove every symptom: Text {
@@ -107,14 +117,14 @@ proof fn dispute_is_difference(
 ) {
   require is_by_signature(groups, causes, evidence)
   claim is_disputed(symptom, groups.keys()) == any one in causes {
-    any other in causes { differ_on(one, other, symptom, evidence) }
+    any other in causes { treat_differently(one, other, symptom, evidence) }
   }
 
   prove every effects, group in groups {
     every its_effects, its_group in groups {
       every one in group {
         every other in its_group {
-          differ_on(one, other, symptom, evidence)
+          treat_differently(one, other, symptom, evidence)
             == (has_extra(effects, its_effects, symptom)
               or has_extra(its_effects, effects, symptom))
         }
