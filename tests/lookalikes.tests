@@ -41,3 +41,18 @@ test "two causes aren't inseparable if a check could rule out what masks their d
   expect before.lookalikes()
     == [Lookalikes { causes: ["leak", "spill"], differ_on: [], inseparable: [] }]
 }
+
+test "causes with one signature look alike, even if it takes two of them to cancel out" {
+  crossed = ["plug", "socket", "panel"].map(name => Cause {
+    name,
+    always: ["hum", "reversed"],
+    hides: ["reversed"],
+  })
+
+  diagnosis = diagnose(Table(crossed), seen(["hum"], absent: ["reversed"]), 2)
+  expect diagnosis.explanations.map(found => found.names().join(" + "))
+    == ["plug + socket", "plug + panel", "socket + panel"]
+
+  all = crossed.map(cause => cause.name)
+  expect diagnosis.lookalikes() == [Lookalikes { causes: all, differ_on: [], inseparable: [all] }]
+}
