@@ -1,6 +1,6 @@
-// Judges what's called inseparable by making the checks, and not by comparing signatures.
+// Judges what's called inseparable by experiment, and not by comparing signatures.
 
-import troubleshoot { Status }
+import troubleshoot { Cause, Status }
 import ./worlds { World, random_world }
 
 const world_count = 5000
@@ -40,4 +40,27 @@ test "no run of checks separates causes that were called inseparable" {
   }
 
   expect tried >= 100
+}
+
+test "a cause that's offered is always named as inseparable from a copy of itself" {
+  set_time_limit(120s)
+  var offered_together = 0
+  for seed in 0..world_count {
+    world = random_world(u64(seed))
+    for cause in world.causes {
+      pair: List<Text> = [cause.name, "copy"]
+      diagnosis =
+        World { ..world, causes: world.causes + [Cause { ..cause, name: "copy" }] }.diagnosis()
+      offers = diagnosis.explanations.map(found => found.names())
+      inseparable = diagnosis.lookalikes().flat_map(alike => alike.inseparable)
+      expect are_together(pair, inseparable) == offers.any(names => names.has(cause.name))
+      offered_together += Int(are_together(pair, offers))
+    }
+  }
+
+  expect offered_together >= 100
+}
+
+fn are_together(names: [Text], sets: [List<Text>]) -> Bool {
+  sets.any(set => names.all(name => set.has(name)))
 }
