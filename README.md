@@ -47,7 +47,7 @@ demo/main.stet prints a full diagnosis. Build and run it with `stet build demo/m
 | `leaders()` | The explanations of the smallest size. |
 | `checks()` | The unchecked symptoms that the leaders disagree about, most useful first. Each has its `symptom`, and how many leaders predict it `present`, `absent` or `either`. |
 | `checks_for_first(count)` | The same for the first few explanations, whatever their sizes. |
-| `lookalikes()` | Each set of `causes` that can replace one another in every explanation. `differ_on` has the unchecked symptoms on which their signatures differ, and `inseparable` has each set of them that differ on none, and bear on the checked symptoms in the same way. No further check can separate those. |
+| `lookalikes()` | Each set of `causes` that can replace one another in every explanation, or that are all inseparable. `differ_on` has the unchecked symptoms on which their signatures differ, and `inseparable` has each set of them that differ on none, and bear on the checked symptoms in the same way. No further check can separate those. |
 
 | On an explanation | What it gives |
 |-|-|
@@ -89,7 +89,7 @@ These hold for every table and all evidence, of every call that returns.
 
 **Checks and lookalikes**
 - The checks are exactly the unchecked symptoms on which the leaders' predictions differ, each once, with the right counts. They're ranked by how many leaders their less helpful outcome contradicts, then by how many pairs of leaders predict differently, then by name. The same goes for `checks_for_first`.
-- Two causes are in one set of lookalikes exactly when they're in some explanation, and each can replace the other in every one, leaving the same symptoms unexplained. Every set has two or more causes, and no cause is in two sets.
+- Two causes that are in some explanation are in one set of lookalikes if each can replace the other in every one, leaving the same symptoms unexplained. So are two that have no such replacement, but meet the test for `inseparable` below. No others are. Every set has two or more causes, and no cause is in two sets.
 - `differ_on` has exactly the unchecked symptoms that two of the set's signatures treat differently, sorted by name. Two of its causes are named together as `inseparable` exactly when there's no such symptom for them, they can produce the same present symptoms, and they always produce and hide the same absent ones.
 
 `stet prove --list-claims` prints the claims. Their longer proofs are in src/proofs/.
@@ -99,7 +99,7 @@ It isn't proved that a call never panics. Indexes and arithmetic that the compil
 
 ## What's only tested
 - The order of explanations that tie, of the sets of lookalikes, and of the causes within them. The tests compare all of a diagnosis with a model that tries every combination, on every table of two causes and two symptoms, 20,000 random ones of up to eight causes, and 200 of twelve to forty.
-- That no run of checks separates `inseparable` causes, by trying every run on 5,000 random tables.
+- That no run of checks separates `inseparable` causes, by trying every run on 5,000 random tables. On the same tables, that a cause is always named with a copy of itself.
 - That symptoms are listed in the order of their latest reports. An explanation is proved to keep the evidence's order, but that order is tested by examples.
 - Which cause or symptom a refusal names, and its wording, by examples.
 - That the search skips enough to be quick, by one table of a thousand causes. The times above were measured by hand.

@@ -115,7 +115,7 @@ pub fn Diagnosis.checks_for_first(self, count: Size) -> List<Check> {
 
 // Returns the sets of causes that this evidence can't tell apart.
 pub fn Diagnosis.lookalikes(self) -> List<Lookalikes> {
-  claim are_lookalikes(result, @explanations, @faults)
+  claim are_lookalikes(result, @explanations, @faults, @evidence.value)
   claim are_described(result, @faults, @evidence.value)
 
   find_lookalikes(@explanations, @evidence.value, @faults)

@@ -9,7 +9,8 @@ import ./explanation { Explanation, left_unexplained }
 import ./rules { has_source }
 
 // Two or more causes, any of which can take another's place in every explanation that has it, and
-// leave the same symptoms unexplained.
+// leave the same symptoms unexplained. Or else causes that are all inseparable, and only can't take
+// each other's places because an explanation needs two of them.
 pub data Lookalikes {
   // In the order that the explanations first name them.
   causes: List<Text>,
@@ -20,13 +21,18 @@ pub data Lookalikes {
   inseparable: List<List<Text>>,
 }
 
-// Two causes are named together exactly when each can replace the other, and none is named twice.
-pub spec fn are_lookalikes(sets: [Lookalikes], explanations: [Explanation], faults: Table) -> Bool {
+// Two causes are named together exactly when they look alike, and none is named twice.
+pub spec fn are_lookalikes(
+  sets: [Lookalikes],
+  explanations: [Explanation],
+  faults: Table,
+  evidence: Evidence,
+) -> Bool {
   are_families(sets.map(set => set.causes), faults.causes) and every one in faults.causes {
     every other in faults.causes {
       if one != other {
         (any set in sets { set.causes.has(one.name) and set.causes.has(other.name) })
-          == look_alike(one, other, explanations)
+          == look_alike(one, other, explanations, evidence)
       }
     }
   }
@@ -42,7 +48,23 @@ spec fn are_families(families: [List<Text>], causes: [Frozen<Cause>]) -> Bool {
   }
 }
 
-spec fn look_alike(one: Frozen<Cause>, other: Frozen<Cause>, explanations: [Explanation]) -> Bool {
+spec fn look_alike(
+  one: Frozen<Cause>,
+  other: Frozen<Cause>,
+  explanations: [Explanation],
+  evidence: Evidence,
+) -> Bool {
+  can_swap(one, other, explanations)
+    or (is_loner(one, explanations)
+      and is_loner(other, explanations)
+      and are_inseparable(one, other, evidence))
+}
+
+spec fn is_loner(cause: Frozen<Cause>, explanations: [Explanation]) -> Bool {
+  every other: Frozen<Cause> { can_swap(cause, other, explanations) == (other == cause) }
+}
+
+spec fn can_swap(one: Frozen<Cause>, other: Frozen<Cause>, explanations: [Explanation]) -> Bool {
   is_named(one, explanations)
     and can_replace(one, other, explanations)
     and can_replace(other, one, explanations)
@@ -155,12 +177,13 @@ pub fn find_lookalikes(
   faults: ProofOnly<Table>,
 ) -> List<Lookalikes> {
   proved require are_from(explanations, faults)
-  claim are_lookalikes(result, explanations, faults) and are_described(result, faults, evidence)
+  claim are_lookalikes(result, explanations, faults, evidence)
+    and are_described(result, faults, evidence)
 
-  groups = alike_groups(explanations, faults)
-  proof groups_are_from_table(groups, explanations, faults)
+  groups = alike_groups(explanations, evidence, faults)
+  proof groups_are_from_table(groups, explanations, faults, evidence)
   sets = groups.map(causes => describe(causes, evidence))
-  proof naming_keeps_groups(sets, groups, explanations, faults)
+  proof naming_keeps_groups(sets, groups, explanations, faults, evidence)
   prove every at, set in sets {
     describes(set, faults.causes.filter(cause => set.causes.has(cause.name)), evidence)
   } by {
@@ -172,10 +195,33 @@ pub fn find_lookalikes(
 
 fn alike_groups(
   explanations: [Explanation],
+  evidence: Evidence,
   faults: ProofOnly<Table>,
 ) -> List<List<Frozen<Cause>>> {
   proved require are_from(explanations, faults)
-  claim are_alike_groups(result, explanations)
+  claim are_alike_groups(result, explanations, evidence)
+
+  swappable = swappable_groups(explanations, faults)
+
+  // Twins that hide each other's symptoms can share an explanation, where neither can replace the
+  // other.
+  loners = swappable.filter(causes => causes.size == 1).map(causes => causes[0])
+  proof singles_are_loners(loners, swappable, explanations, faults)
+  twins = group_by_signature(loners, evidence)
+
+  groups = swappable.filter(causes => causes.size > 1) + twins.values()
+  proof twins_complete_groups(groups, swappable, twins, loners, explanations, evidence)
+  proof loners_can_go(groups, explanations, evidence)
+  groups.filter(causes => causes.size > 1)
+}
+
+// A cause that can't swap with another has a group to itself.
+fn swappable_groups(
+  explanations: [Explanation],
+  faults: ProofOnly<Table>,
+) -> List<List<Frozen<Cause>>> {
+  proved require are_from(explanations, faults)
+  claim are_classes(result, (one, other) => can_swap(one, other, explanations))
 
   filled = vacancies_by_cause(explanations, faults)
   var alike = Map<List<Size>, List<Frozen<Cause>>>()
@@ -194,7 +240,7 @@ fn alike_groups(
   }
 
   proof grouping_finds_alike(alike, filled, explanations)
-  alike.values().filter(causes => causes.size > 1)
+  alike.values()
 }
 
 // An explanation with one of its causes taken out.
@@ -277,13 +323,7 @@ fn describe(causes: [Frozen<Cause>], evidence: Evidence) -> Lookalikes {
   claim result.causes == causes.map(cause => cause.name)
   claim describes(result, causes, evidence)
 
-  var by_signature = Map<List<Effect>, List<Frozen<Cause>>>()
-  for at, cause in causes {
-    invariant is_by_signature(by_signature, causes[..at], evidence)
-
-    by_signature.get_or_insert(signature_of(cause, evidence), []).push(cause)
-  }
-
+  by_signature = group_by_signature(causes, evidence)
   set = Lookalikes {
     causes: names_of(causes),
     differ_on: disputed_symptoms(by_signature.keys())
@@ -296,6 +336,23 @@ fn describe(causes: [Frozen<Cause>], evidence: Evidence) -> Lookalikes {
   proof signatures_show_differences(set.differ_on, by_signature, causes, evidence)
   proof signatures_show_twins(set.inseparable, by_signature, causes, evidence)
   set
+}
+
+fn group_by_signature(
+  causes: [Frozen<Cause>],
+  evidence: Evidence,
+) -> Map<List<Effect>, List<Frozen<Cause>>> {
+  proved require causes.all_distinct(cause => cause.name)
+  claim is_by_signature(result, causes, evidence)
+
+  var groups = Map<List<Effect>, List<Frozen<Cause>>>()
+  for at, cause in causes {
+    invariant is_by_signature(groups, causes[..at], evidence)
+
+    groups.get_or_insert(signature_of(cause, evidence), []).push(cause)
+  }
+
+  groups
 }
 
 // Returns the symptoms of the effects that some signatures have and others lack.

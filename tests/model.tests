@@ -96,6 +96,10 @@ fn can_replace(world: World, groups: [List<Cause>], out: Cause, substitute: Caus
   })
 }
 
+fn can_swap(world: World, groups: [List<Cause>], one: Cause, other: Cause) -> Bool {
+  can_replace(world, groups, one, other) and can_replace(world, groups, other, one)
+}
+
 fn treat_alike(one: Cause, other: Cause, symptom: Str) -> Bool {
   one.always.has(symptom) == other.always.has(symptom)
     and one.sometimes.has(symptom) == other.sometimes.has(symptom)
@@ -125,8 +129,8 @@ fn families(causes: [Cause], are_related: fn(Cause, Cause) -> Bool) -> List<List
 fn lookalikes(world: World, groups: [List<Cause>]) -> List<Lookalikes> {
   unchecked = world.symptoms(:unchecked).sorted()
   named = Set.of(groups.flat_map(group => group)).keys()
-  alike =
-    families(named, (a, b) => can_replace(world, groups, a, b) and can_replace(world, groups, b, a))
+  alike = families(named, (a, b) => can_swap(world, groups, a, b) or are_twins(world, a, b))
+    .sorted_by(family => not can_swap(world, groups, family[0], family[1]))
   alike.map(family => {
     twins = families(family, (a, b) => are_twins(world, a, b))
     Lookalikes {

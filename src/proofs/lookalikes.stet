@@ -254,16 +254,38 @@ proof fn list_shows_replacement(
   }
 }
 
-spec fn are_alike_groups(groups: [List<Frozen<Cause>>], explanations: [Explanation]) -> Bool {
+// Each cause that's related to itself is in one group, along with just those that it's related to.
+spec fn are_classes(
+  groups: [List<Frozen<Cause>>],
+  are_related: fn(Frozen<Cause>, Frozen<Cause>) -> Bool,
+) -> Bool {
+  are_apart(groups)
+    and (every one: Frozen<Cause> {
+      if are_related(one, one) {
+        any group in groups { group.has(one) }
+      }
+    })
+    and every group in groups {
+      group.all_distinct(cause => cause) and every one in group {
+        every other: Frozen<Cause> { group.has(other) == are_related(one, other) }
+      }
+    }
+}
+
+spec fn are_alike_groups(
+  groups: [List<Frozen<Cause>>],
+  explanations: [Explanation],
+  evidence: Evidence,
+) -> Bool {
   (every at, group in groups {
     group.size >= 2 and group.all_distinct(cause => cause) and every one in group {
-      (every other in group { look_alike(one, other, explanations) })
+      (every other in group { look_alike(one, other, explanations, evidence) })
         and every earlier in groups[..at] { not earlier.has(one) }
     }
   })
     and every one: Frozen<Cause> {
       every other: Frozen<Cause> {
-        if one != other and look_alike(one, other, explanations) {
+        if one != other and look_alike(one, other, explanations, evidence) {
           any group in groups { group.has(one) and group.has(other) }
         }
       }
@@ -275,12 +297,13 @@ proof fn naming_keeps_groups(
   groups: [List<Frozen<Cause>>],
   explanations: [Explanation],
   faults: Table,
+  evidence: Evidence,
 ) {
   require are_from(explanations, faults),
-    are_alike_groups(groups, explanations),
+    are_alike_groups(groups, explanations, evidence),
     sets.size == groups.size
   require every at, set in sets { set.causes == groups[at].map(cause => cause.name) }
-  claim are_lookalikes(sets, explanations, faults)
+  claim are_lookalikes(sets, explanations, faults, evidence)
 
   prove every group in groups {
     every cause in group { faults.causes.has(cause) }
@@ -325,11 +348,11 @@ proof fn grouping_finds_alike(
   explanations: [Explanation],
 ) {
   require shows_replacements(filled, explanations), is_grouping(alike, filled)
-  claim are_alike_groups(alike.values().filter(causes => causes.size > 1), explanations)
+  claim are_classes(alike.values(), (one, other) => can_swap(one, other, explanations))
 
   prove every key, group in alike {
     every one in group {
-      every other: Frozen<Cause> { group.has(other) == look_alike(one, other, explanations) }
+      every other: Frozen<Cause> { group.has(other) == can_swap(one, other, explanations) }
     }
   } by {
     lists_show_likeness(filled, explanations, one, other, key)
@@ -345,25 +368,125 @@ proof fn grouping_finds_alike(
   } by {
     sorts_one_way(filled[cause], key, other_key)
   }
-
-  loners_can_go(alike.values(), explanations)
 }
 
-proof fn loners_can_go(groups: [List<Frozen<Cause>>], explanations: [Explanation]) {
+proof fn singles_are_loners(
+  loners: [Frozen<Cause>],
+  swappable: [List<Frozen<Cause>>],
+  explanations: [Explanation],
+  faults: Table,
+) {
+  require are_from(explanations, faults)
+  require are_classes(swappable, (one, other) => can_swap(one, other, explanations))
+  require loners == swappable.filter(causes => causes.size == 1).map(causes => causes[0])
+  claim every cause: Frozen<Cause> { loners.has(cause) == is_loner(cause, explanations) }
+  claim loners.all_distinct(cause => cause.name)
+
+  size_shows_loners(swappable, explanations)
+  singles_are_distinct(loners, swappable)
+  prove every cause: Frozen<Cause> { loners.has(cause) == is_loner(cause, explanations) } by {
+    if is_loner(cause, explanations) {
+      prove can_swap(cause, cause, explanations)
+      prove any group in swappable { group.has(cause) }
+    }
+  }
+
+  prove every cause in loners { faults.causes.has(cause) } by {
+    prove can_swap(cause, cause, explanations)
+  }
+}
+
+proof fn singles_are_distinct(singles: [Frozen<Cause>], groups: [List<Frozen<Cause>>]) {
+  require are_apart(groups)
+  require singles == groups.filter(causes => causes.size == 1).map(causes => causes[0])
+  claim singles.all_distinct(cause => cause)
+  claim every cause: Frozen<Cause> {
+    singles.has(cause) == any group in groups { group.size == 1 and group.has(cause) }
+  }
+
+  prove are_apart(groups.filter(causes => causes.size == 1))
+}
+
+proof fn size_shows_loners(swappable: [List<Frozen<Cause>>], explanations: [Explanation]) {
+  require are_classes(swappable, (one, other) => can_swap(one, other, explanations))
+  claim every group in swappable {
+    every cause in group { is_loner(cause, explanations) == (group.size == 1) }
+  } by {
+    if group.size > 1 {
+      prove group[0] != group[1]
+      prove can_swap(cause, group[0], explanations) and can_swap(cause, group[1], explanations)
+    }
+  }
+}
+
+proof fn twins_complete_groups(
+  groups: [List<Frozen<Cause>>],
+  swappable: [List<Frozen<Cause>>],
+  twins: Map<List<Effect>, List<Frozen<Cause>>>,
+  loners: [Frozen<Cause>],
+  explanations: [Explanation],
+  evidence: Evidence,
+) {
+  require are_classes(swappable, (one, other) => can_swap(one, other, explanations))
+  require every cause: Frozen<Cause> { loners.has(cause) == is_loner(cause, explanations) }
+  require is_by_signature(twins, loners, evidence)
+  require groups == swappable.filter(causes => causes.size > 1) + twins.values()
+  claim are_classes(groups, (one, other) => look_alike(one, other, explanations, evidence))
+
+  size_shows_loners(swappable, explanations)
+  signatures_make_classes(twins, loners, evidence)
+  singles_can_regroup(
+    swappable,
+    twins.values(),
+    loners,
+    (one, other) => can_swap(one, other, explanations),
+    (one, other) => loners.has(one) and loners.has(other) and are_inseparable(one, other, evidence),
+    (one, other) => look_alike(one, other, explanations, evidence),
+  )
+}
+
+// The causes that are alone in their classes can be put into new classes among themselves.
+proof fn singles_can_regroup(
+  classes: [List<Frozen<Cause>>],
+  regrouped: [List<Frozen<Cause>>],
+  singles: [Frozen<Cause>],
+  first: fn(Frozen<Cause>, Frozen<Cause>) -> Bool,
+  second: fn(Frozen<Cause>, Frozen<Cause>) -> Bool,
+  either: fn(Frozen<Cause>, Frozen<Cause>) -> Bool,
+) {
+  require are_classes(classes, first), are_classes(regrouped, second)
+  require every group in classes {
+    every cause in group { singles.has(cause) == (group.size == 1) }
+  }
+
   require every one: Frozen<Cause> {
-    if is_named(one, explanations) {
-      any group in groups { group.has(one) }
+    every other: Frozen<Cause> {
+      singles.has(one) == second(one, one)
+        and either(one, other)
+          == if singles.has(one) { second(one, other) } else { first(one, other) }
     }
   }
 
-  require every at, group in groups {
-    group.all_distinct(cause => cause) and every one in group {
-      (every earlier in groups[..at] { not earlier.has(one) })
-        and every other: Frozen<Cause> { group.has(other) == look_alike(one, other, explanations) }
-    }
+  claim are_classes(classes.filter(causes => causes.size > 1) + regrouped, either)
+
+  larger = classes.filter(causes => causes.size > 1)
+  filter_keeps_apart(classes)
+  prove every group in larger {
+    every cause in group { not singles.has(cause) }
   }
 
-  claim are_alike_groups(groups.filter(causes => causes.size > 1), explanations)
+  prove every group in regrouped {
+    every cause in group { singles.has(cause) }
+  }
+}
+
+proof fn loners_can_go(
+  groups: [List<Frozen<Cause>>],
+  explanations: [Explanation],
+  evidence: Evidence,
+) {
+  require are_classes(groups, (one, other) => look_alike(one, other, explanations, evidence))
+  claim are_alike_groups(groups.filter(causes => causes.size > 1), explanations, evidence)
 }
 
 proof fn lists_show_likeness(
@@ -374,13 +497,13 @@ proof fn lists_show_likeness(
   key: [Size],
 ) {
   require shows_replacements(filled, explanations), filled.has(one), sorts_to(filled[one], key)
-  claim look_alike(one, other, explanations) == (filled.has(other) and sorts_to(filled[other], key))
+  claim can_swap(one, other, explanations) == (filled.has(other) and sorts_to(filled[other], key))
 
   if filled.has(other) {
     (list, its_list) = (filled[one], filled[other])
     prove (every number in list { its_list.has(number) }) == can_replace(one, other, explanations)
     prove (every number in its_list { list.has(number) }) == can_replace(other, one, explanations)
-    if look_alike(one, other, explanations) { same_members_sort_alike(list, its_list, key) }
+    if can_swap(one, other, explanations) { same_members_sort_alike(list, its_list, key) }
   }
 }
 
@@ -402,8 +525,9 @@ proof fn groups_are_from_table(
   groups: [List<Frozen<Cause>>],
   explanations: [Explanation],
   faults: Table,
+  evidence: Evidence,
 ) {
-  require are_from(explanations, faults), are_alike_groups(groups, explanations)
+  require are_from(explanations, faults), are_alike_groups(groups, explanations, evidence)
   claim every group in groups {
     every cause in group { faults.causes.has(cause) }
   }

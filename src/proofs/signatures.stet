@@ -135,6 +135,25 @@ proof fn dispute_is_difference(
   }
 }
 
+proof fn twins_share_group(
+  groups: Map<List<Effect>, List<Frozen<Cause>>>,
+  causes: [Frozen<Cause>],
+  evidence: Evidence,
+) {
+  require is_by_signature(groups, causes, evidence)
+  claim every effects, group in groups {
+    every its_effects, its_group in groups {
+      every one in group {
+        every other in its_group {
+          are_inseparable(one, other, evidence) == (effects == its_effects)
+        }
+      }
+    }
+  } by {
+    twins_share_signature(effects, one, its_effects, other, evidence)
+  }
+}
+
 proof fn signatures_show_twins(
   families: [List<Text>],
   groups: Map<List<Effect>, List<Frozen<Cause>>>,
@@ -146,18 +165,7 @@ proof fn signatures_show_twins(
     == groups.values().filter(twins => twins.size > 1).map(twins => twins.map(cause => cause.name))
   claim are_twins(families, causes, evidence)
 
-  prove every effects, group in groups {
-    every its_effects, its_group in groups {
-      every one in group {
-        every other in its_group {
-          are_inseparable(one, other, evidence) == (effects == its_effects)
-        }
-      }
-    }
-  } by {
-    twins_share_signature(effects, one, its_effects, other, evidence)
-  }
-
+  twins_share_group(groups, causes, evidence)
   prove every cause in causes { are_inseparable(cause, cause, evidence) }
 
   larger = groups.values().filter(twins => twins.size > 1)
@@ -177,6 +185,22 @@ proof fn signatures_show_twins(
       }
     }
   }
+}
+
+proof fn signatures_make_classes(
+  groups: Map<List<Effect>, List<Frozen<Cause>>>,
+  causes: [Frozen<Cause>],
+  evidence: Evidence,
+) {
+  require is_by_signature(groups, causes, evidence)
+  claim are_classes(
+    groups.values(),
+    (one, other) => causes.has(one) and causes.has(other) and are_inseparable(one, other, evidence),
+  )
+
+  twins_share_group(groups, causes, evidence)
+  prove every cause in causes { are_inseparable(cause, cause, evidence) }
+  prove are_apart(groups.values())
 }
 
 spec fn are_apart(groups: [List<Frozen<Cause>>]) -> Bool {
