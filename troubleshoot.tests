@@ -104,3 +104,10 @@ test "a chain of a hundred hiders is followed to its end" {
   expect diagnose(faults, silence, 101).explanations.map(found => found.causes.size) == [101]
   expect diagnose(faults, silence, 100).explanations.map(found => found.causes.size) == [0]
 }
+
+test "the best single cause is found among three thousand symptoms" {
+  symptoms = numbered(3000)
+  narrow = symptoms.map(symptom => Cause { name: symptom, always: [symptom] })
+  faults = Table(narrow + [Cause { name: "broad", always: symptoms[..10] }])
+  expect names_in(diagnose(faults, seen(symptoms), max_size: 1).explanations) == ["broad"]
+}
