@@ -1,8 +1,8 @@
 // The search for the groups of causes that explain the most.
 //
 // It grows a group by one cause at a time, and only to meet a need: an absent symptom that has to
-// be hidden, or else a present one that's unexplained. Once a cause has been tried for a need, it's
-// set aside while the others are tried, so no group is reached twice.
+// be hidden, or else a present one that's unexplained, or a share of the goal. Once a cause has
+// been tried for a need, it's set aside while the others are tried, so no group is reached twice.
 
 part proofs/bounds, proofs/search
 
@@ -117,7 +117,7 @@ fn Search.explore(edit self, goal: Size, edit found: List<List<Size>>) {
     invariant @has_lost_nothing(old self, found, goal)
 
     open = @open_symptoms()
-    options = @options(unmasked, open)
+    options = @options(unmasked, open, goal)
     if options.is_empty() or @explained + open.size < goal {
       proof open_bounds_coverage(self, open)
       prove @is_dead_end(goal)
@@ -191,12 +191,13 @@ fn Search.is_masked(self, symptom: Size, row: Size) -> Bool {
 }
 
 // Returns the free causes that can meet the next need.
-fn Search.options(self, unmasked: Size?, open: [Size]) -> List<Size> {
+fn Search.options(self, unmasked: Size?, open: [Size], goal: Size) -> List<Size> {
   proved require @are_open(open) and if unmasked is some(symptom) { @needs_hider(symptom) }
+  proved require @chosen.size < @max_size and (unmasked is not none or @explained < goal)
   claim are_numbers(result, @is_free.size) and every row in result { @is_free[row] }
   claim if result.is_empty() {
     if unmasked is none {
-      open.is_empty()
+      open.is_empty() or @is_dead_end(goal)
     } else {
       every rows: List<Size> { not (@can_reach(rows) and @index.is_viable(rows)) }
     }
@@ -206,7 +207,32 @@ fn Search.options(self, unmasked: Size?, open: [Size]) -> List<Size> {
 
   // The symptom with the fewest producers makes the fewest branches.
   scarcest = open.min_by(symptom => @count_free(@index.producers[symptom])) else return []
-  @free_among(@index.producers[scarcest])
+  producers = @free_among(@index.producers[scarcest])
+  spare = @explained + open.size - goal
+  if spare <= 0 { return producers }
+
+  // But each symptom that may be left unexplained means another round of them.
+  strong = @strong_causes(goal)
+  if strong.size <= producers.size * (spare + 1) { strong } else { producers }
+}
+
+// Returns the free causes that would gain their share of the goal. It can't be met without one.
+fn Search.strong_causes(self, goal: Size) -> List<Size> {
+  proved require @chosen.size < @max_size and @explained < goal
+  claim are_numbers(result, @is_free.size) and every row in result { @is_free[row] }
+  claim if result.is_empty() { @is_dead_end(goal) }
+
+  share = (goal - @explained).ceil_div(@max_size - @chosen.size)
+  var strong = List<Size>()
+  for row, is_free in @is_free {
+    invariant are_numbers(strong, row) and every each in strong { @is_free[each] }
+    invariant if strong.is_empty() { @gain_at_most(share - 1, row) }
+
+    if is_free and @gain(row) >= share { strong.push(row) }
+  }
+
+  prove if strong.is_empty() { @is_dead_end(goal) } by { weak_is_dead_end(self, share - 1, goal) }
+  strong
 }
 
 // Returns the unexplained symptoms that a free cause can produce.

@@ -1,4 +1,4 @@
-// Why the search's two bounds never understate what a group can explain.
+// Why the search's bounds never understate what a group can explain.
 
 part of search
 
@@ -217,6 +217,40 @@ proof fn gains_bound_coverage(search: Search, later_gain: Int) {
       gains_add_up(search, rest + [row])
       coverage_grows(search.index, rows, search.chosen + (rest + [row]))
     }
+  }
+}
+
+// No free cause in the first `count` rows gains more than this.
+spec fn Search.gain_at_most(self, most: Int, count: Int) -> Bool {
+  every row, is_free in @is_free {
+    if row < count and is_free { @index.gain(@chosen, row) <= most }
+  }
+}
+
+proof fn weak_is_dead_end(search: Search, most: Int, goal: Int) {
+  spec room = search.max_size - search.chosen.size
+
+  require room > 0, most >= 0, search.gain_at_most(most, search.is_free.size)
+  require search.explained + room * most < goal
+
+  claim search.is_dead_end(goal)
+
+  prove every rows: List<Size> {
+    if rows.size <= room - 1
+        and are_numbers(rows, search.is_free.size)
+        and (every row in rows { search.is_free[row] }) {
+      search.total_gain(rows) <= (room - 1) * most
+    }
+  } by {
+    prove search.total_gain(rows) <= rows.size * most
+  }
+
+  gains_bound_coverage(search, (room - 1) * most)
+  explained_is_coverage(search)
+  prove every rows: List<Size> {
+    if search.should_find(rows, goal) { false }
+  } by {
+    if is_subset(rows, search.chosen) { coverage_grows(search.index, rows, search.chosen) }
   }
 }
 
