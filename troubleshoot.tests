@@ -111,3 +111,13 @@ test "the best single cause is found among three thousand symptoms" {
   faults = Table(narrow + [Cause { name: "broad", always: symptoms[..10] }])
   expect names_in(diagnose(faults, seen(symptoms), max_size: 1).explanations) == ["broad"]
 }
+
+test "one power cut is found without trying every way for ten lamps to fail" {
+  lamps = numbered(10)
+  bulbs = List.filled_by(100, n => Cause { name: "bulb {n}", hides: [lamps[n / 10]] })
+  fire = Cause { name: "fire", always: lamps + ["siren", "smoke"] }
+  power_cut = Cause { name: "power cut", hides: lamps + ["siren"] }
+  findings = seen(["smoke"], absent: lamps + ["siren"])
+  diagnosis = diagnose(Table(bulbs + [fire, power_cut]), findings, max_size: 10)
+  expect names_in(diagnosis.explanations) == ["fire + power cut"]
+}
