@@ -35,3 +35,31 @@ test "a few causes are found quickly, however many symptoms they leave unexplain
 
   expect_only_answer(planted, narrow + broad, evidence, max_size)
 }
+
+// Why no explanation can do without the power cut.
+type Clue = silent_siren | silent_pump | dark_room
+
+test "a hider that's needed anyway is found quickly, wherever the clue to it is listed" {
+  (clue, seed) = (each(Clue.all), each(0..8))
+  var rng = random.new(u64(seed))
+  lamps = List.filled_by(20, number => "lamp {number}")
+  var fire = Cause { name: "fire", always: lamps + ["smoke"] }
+  var flood = Cause { name: "flood", always: ["puddle"] }
+  power_cut = Cause { name: "power cut", sometimes: ["dark"], hides: lamps + ["siren", "pump"] }
+  var present: List<Text> = ["smoke", "puddle"]
+  match clue {
+    :silent_siren => fire.always.push("siren")
+    :silent_pump => flood.always.push("pump")
+    :dark_room => present.push("dark")
+  }
+
+  rng.shuffle(edit fire.always)
+  rng.shuffle(edit present)
+  bulbs = List.filled_by(200, at => Cause { name: "bulb {at}", hides: [lamps[at / 10]] })
+  expect_only_answer(
+    [fire, flood, power_cut],
+    bulbs,
+    seen(present, absent: power_cut.hides),
+    max_size: 12,
+  )
+}
