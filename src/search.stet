@@ -1,7 +1,7 @@
 // The search for the groups of causes that explain the most.
 //
 // It grows a group by one cause at a time, and only to meet a need: an absent symptom that has to
-// be hidden, or else a present one that's unexplained, or a share of the goal. Once a cause has
+// be hidden, a present one that's unexplained, or a share of the goal. Once a cause has
 // been tried for a need, it's set aside while the others are tried, so no group is reached twice.
 
 part proofs/bounds, proofs/search
@@ -118,11 +118,7 @@ fn Search.explore(edit self, goal: Size, edit found: List<List<Size>>) {
 
     open = @open_symptoms()
     options = @options(unmasked, open, goal)
-    if options.is_empty() or @explained + open.size < goal {
-      proof open_bounds_coverage(self, open)
-      prove @is_dead_end(goal)
-      break
-    }
+    if options.is_empty() { break }
 
     later_gain = @best_total_gain(@max_size - @chosen.size - 1, open)
     proof gains_bound_coverage(self, later_gain)
@@ -172,44 +168,55 @@ fn Search.is_idle(self, row: Size) -> Bool {
   suspect.hides.is_empty() and suspect.explains.all(symptom => @source_counts[symptom] > 1)
 }
 
-// Returns an absent symptom that rules out a chosen cause, because no other hides it yet.
+// Returns an absent symptom that rules out a chosen cause, because no other hides it yet. It's the
+// one with the fewest free hiders, since those may well hide the rest too.
 fn Search.unmasked_symptom(self) -> Size? {
   claim (result is none) == @index.is_viable(@chosen)
   claim if result is some(symptom) { @needs_hider(symptom) }
 
+  var unmasked = List<Size>()
   for row in @chosen {
-    for symptom in @index.suspects[row].lacks {
-      if not @is_masked(symptom, row) { return symptom }
-    }
+    unmasked += @index.suspects[row].lacks.filter(symptom => not @is_masked(symptom, row))
   }
 
-  none
+  unmasked.min_by(symptom => @count_free(@index.hiders[symptom]))
 }
 
 fn Search.is_masked(self, symptom: Size, row: Size) -> Bool {
   @chosen.any(other => other != row and @index.suspects[other].hides.has(symptom))
 }
 
-// Returns the free causes that can meet the next need.
+// Returns the free causes that can meet the next need, which is the one that the fewest can meet.
 fn Search.options(self, unmasked: Size?, open: [Size], goal: Size) -> List<Size> {
-  proved require @are_open(open) and if unmasked is some(symptom) { @needs_hider(symptom) }
-  proved require @chosen.size < @max_size and (unmasked is not none or @explained < goal)
-  claim are_numbers(result, @is_free.size) and every row in result { @is_free[row] }
-  claim if result.is_empty() {
-    if unmasked is none {
-      open.is_empty() or @is_dead_end(goal)
-    } else {
-      every rows: List<Size> { not (@can_reach(rows) and @index.is_viable(rows)) }
-    }
+  proved require @are_open(open) and @chosen.size < @max_size
+  proved require if unmasked is some(symptom) { @needs_hider(symptom) } else { @explained < goal }
+  claim @are_options(result, goal)
+
+  symptom = unmasked else return @sources(open, goal)
+  hiders = @free_among(@index.hiders[symptom])
+  proof hiders_are_options(self, hiders, symptom, goal)
+  if @explained >= goal { return hiders }
+
+  sources = @sources(open, goal)
+  if sources.size < hiders.size { sources } else { hiders }
+}
+
+// Returns the free causes to try for explaining more.
+fn Search.sources(self, open: [Size], goal: Size) -> List<Size> {
+  proved require @are_open(open) and @chosen.size < @max_size and @explained < goal
+  claim @are_options(result, goal)
+
+  spare = @explained + open.size - goal
+  if spare < 0 {
+    proof open_bounds_coverage(self, open)
+    return []
   }
 
-  if unmasked is some(symptom) { return @free_among(@index.hiders[symptom]) }
-
   // The symptom with the fewest producers makes the fewest branches.
-  scarcest = open.min_by(symptom => @count_free(@index.producers[symptom])) else return []
+  scarcest = open.min_by(symptom => @count_free(@index.producers[symptom]))
+    else panic("the goal needs an open symptom")
   producers = @free_among(@index.producers[scarcest])
-  spare = @explained + open.size - goal
-  if spare <= 0 { return producers }
+  if spare == 0 { return producers }
 
   // But each symptom that may be left unexplained means another round of them.
   strong = @strong_causes(goal)
@@ -219,8 +226,7 @@ fn Search.options(self, unmasked: Size?, open: [Size], goal: Size) -> List<Size>
 // Returns the free causes that would gain their share of the goal. It can't be met without one.
 fn Search.strong_causes(self, goal: Size) -> List<Size> {
   proved require @chosen.size < @max_size and @explained < goal
-  claim are_numbers(result, @is_free.size) and every row in result { @is_free[row] }
-  claim if result.is_empty() { @is_dead_end(goal) }
+  claim @are_options(result, goal)
 
   share = (goal - @explained).ceil_div(@max_size - @chosen.size)
   var strong = List<Size>()

@@ -81,6 +81,24 @@ spec fn Search.is_dead_end(self, goal: Int) -> Bool {
   every rows: List<Size> { not @should_find(rows, goal) }
 }
 
+// They're free causes, and there are some unless nothing is left to find.
+spec fn Search.are_options(self, rows: [Size], goal: Int) -> Bool {
+  are_numbers(rows, @is_free.size)
+    and (every row in rows { @is_free[row] })
+    and if rows.is_empty() { @is_dead_end(goal) }
+}
+
+// With no free cause to hide the symptom, every group from here has a cause that's ruled out.
+proof fn hiders_are_options(search: Search, hiders: [Size], symptom: Size, goal: Int) {
+  require search.needs_hider(symptom), symptom < search.index.hiders.size
+  require hiders == search.index.hiders[symptom].filter(row => search.is_free[row])
+  claim search.are_options(hiders, goal)
+
+  prove every rows: List<Size> {
+    if search.can_reach(rows) and search.index.is_viable(rows) { not hiders.is_empty() }
+  }
+}
+
 // Each group that was to be found has been, or can still be reached.
 spec fn Search.has_lost_nothing(self, before: Search, found: [List<Size>], goal: Int) -> Bool {
   every rows: List<Size> {
