@@ -70,8 +70,9 @@ These hold for every table and all evidence, of every call that returns.
 
 **Tables and evidence**
 - `Table` accepts exactly the lists whose names differ, and in which no cause has a symptom under both `always` and `sometimes`. It keeps your causes unchanged, and knows just the symptoms that they mention and `other_symptoms`.
-- A symptom is unchecked until it's reported, and then has the status of its latest report.
+- A symptom is unchecked until it's reported, and then has the status of its latest report. The present symptoms and the absent ones are each kept in the order of those reports.
 - `diagnose` fails exactly when the table doesn't know a symptom that's present or absent.
+- A refusal names a cause or a symptom that really is at fault.
 
 **The explanations**
 - No cause is offered when a symptom that it always produces is absent, unless another cause in the same explanation hides it. An unchecked symptom doesn't count as absent.
@@ -85,6 +86,7 @@ These hold for every table and all evidence, of every call that returns.
 **What an explanation says**
 - A cause is credited with exactly the present symptoms that it can produce, and exactly those that no cause can produce are unexplained.
 - A cause masks exactly the absent symptoms that it hides and another of the causes always produces.
+- Those lists of symptoms keep the evidence's order.
 - A symptom is predicted present exactly when finding it absent would rule the explanation out, and absent exactly when none of the causes produces it.
 
 **Checks and lookalikes**
@@ -100,7 +102,6 @@ It isn't proved that a call never panics. Indexes and arithmetic that the compil
 ## What's only tested
 - The order of explanations that tie, of the sets of lookalikes, and of the causes within them. The tests compare all of a diagnosis with a model that tries every combination, on every table of two causes and two symptoms, 20,000 random ones of up to eight causes, and 200 of twelve to forty.
 - That no run of checks separates `inseparable` causes, by trying every run on 5,000 random tables. On the same tables, that a cause is always named with a copy of itself.
-- That symptoms are listed in the order of their latest reports. An explanation is proved to keep the evidence's order, but that order is tested by examples.
-- Which cause or symptom a refusal names, and its wording, by examples.
+- The wording of a refusal, by examples.
 - That the search skips enough to be quick, by one table of a thousand causes. The times above were measured by hand.
 - That the example above prints what it shows, and that a project which imports the package passes `stet prove`, by test/import.sh.

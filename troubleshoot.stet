@@ -48,6 +48,9 @@ pub fn diagnose(faults: Table, evidence: Evidence, max_size: Size) -> Diagnosis
   claim terminates
   claim succeeds
     == (faults.symptoms.has_all(evidence.present) and faults.symptoms.has_all(evidence.absent))
+  claim if fails UnknownSymptom { name } {
+    evidence.status(name) != :unchecked and not faults.symptoms.has(name)
+  }
 
   // So the claims on Diagnosis and Explanation are about this table, and this evidence.
   claim if succeeds { identical(result.faults, faults) }

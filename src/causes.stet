@@ -38,6 +38,13 @@ pub type Table { pub readonly causes: List<Frozen<Cause>>, pub readonly symptoms
 pub fn Table.new(causes: [Cause], other_symptoms: [Text] = []) -> Table fails TableError {
   claim succeeds
     == (causes.all_distinct(cause => cause.name) and every cause in causes { is_clear(cause) })
+  claim if fails TableError.repeated_cause(name) { causes.count(cause => cause.name == name) > 1 }
+  claim if fails TableError.always_and_sometimes(name, symptom) {
+    any cause in causes {
+      cause.name == name and cause.always.has(symptom) and cause.sometimes.has(symptom)
+    }
+  }
+
   claim if succeeds { result.causes.map(cause => cause.value) == causes }
   claim if succeeds {
     every symptom: Text {

@@ -20,13 +20,28 @@ pub fn Evidence.report(edit self, symptom: Str, status: Status) {
     other == symptom or @status(other) == (old self).status(other)
   }
 
-  if @present.has(symptom) { @present.retain(other => other != symptom) }
-  if @absent.has(symptom) { @absent.retain(other => other != symptom) }
+  // The symptom moves to the end of its set, and the others keep their order.
+  claim @present.keys() == after_report((old @present).keys(), symptom, status == :present)
+  claim @absent.keys() == after_report((old @absent).keys(), symptom, status == :absent)
+
+  take_back(edit @present, symptom)
+  take_back(edit @absent, symptom)
   match status {
     :present => @present.add(symptom)
     :absent => @absent.add(symptom)
     :unchecked => {}
   }
+}
+
+fn take_back(edit symptoms: Set<Text>, symptom: Str) {
+  claim symptoms.keys() == (old symptoms).keys().filter(other => other != symptom)
+
+  if symptoms.has(symptom) { symptoms.retain(other => other != symptom) }
+}
+
+spec fn after_report(symptoms: [Text], reported: Text, belongs: Bool) -> [Text] {
+  others = symptoms.filter(other => other != reported)
+  if belongs { others + [reported] } else { others }
 }
 
 pub fn Evidence.status(self, symptom: Str) -> Status {
