@@ -63,7 +63,14 @@ A rarity is a whole number from 0, the default, to 2^32 - 1. Since they're added
 `Table` fails with a `TableError` if two causes share a name, or if one lists a symptom under both `always` and `sometimes`. `diagnose` fails with `UnknownSymptom` if the table doesn't have a symptom that's reported present or absent, so that a typo can't go unnoticed. To allow symptoms that no cause mentions, write `Table(causes, other_symptoms: ["rattle"])`.
 
 ## Speed
-The work can grow exponentially with `max_size`, so start small, and set it yourself if tables come from strangers. In bench/main.stet, random tables of up to 10,000 causes take under 20 ms when the evidence narrows them down. Thin evidence is what costs: a case with 258,000 explanations takes 0.7 s to find them, as long again for its checks and lookalikes, and 70 MB.
+The work can grow exponentially with `max_size`, so start small, and set it yourself if tables come from strangers. In bench/main.stet, random tables of up to 10,000 causes take under 30 ms when the evidence narrows them down. Thin evidence is what costs: a case with 258,000 explanations takes 0.7 s to find them, as long again for its checks and lookalikes, and 70 MB.
+
+Some costs grow faster than the input, even when there are few explanations:
+- The search makes a pass for each symptom that the best explanations leave for lack of room. Picking three of 2,000 causes for 2,000 symptoms takes 0.03 s, and ten times as many of each takes 3 s. If signatures overlap heavily, each pass is slow: picking two of 500 causes that each have half of 500 symptoms takes 4 s.
+- A cause that needs more hiders than `max_size` leaves room for is only given up once every mix of them has been tried.
+- Signatures are searched as lists. With two causes of 40,000 symptoms each, `checks()` takes 2 s, and so does `lookalikes()`.
+- Reporting a symptom again goes through the other reports, so repeating 20,000 takes 2 s. To refresh them all, start a new `Evidence`.
+- Explanations of hundreds of causes are slow. A chain of 400 hiders takes 2 s.
 
 ## What's proved
 These hold for every table and all evidence, of every call that returns.
@@ -103,5 +110,5 @@ It isn't proved that a call never panics. Indexes and arithmetic that the compil
 - The order of explanations that tie, of the sets of lookalikes, and of the causes within them. The tests compare all of a diagnosis with a model that tries every combination, on every table of two causes and two symptoms, 20,000 random ones of up to eight causes, and 200 of twelve to forty.
 - That no run of checks separates `inseparable` causes, by trying every run on 5,000 random tables. On the same tables, that a cause is always named with a copy of itself.
 - The wording of a refusal, by examples.
-- That the search skips enough to be quick, by one table of a thousand causes. The times above were measured by hand.
+- That the search skips enough to be quick, by planting answers in tables of up to 3,000 causes and symptoms. The times above were measured by hand.
 - That the example above prints what it shows, and that a project which imports the package passes `stet prove`, by test/import.sh.

@@ -13,6 +13,7 @@ const shapes: List<Shape> = [
   Shape { causes: 1000, symptoms: 300, faults: 3, percent_checked: 20, max_size: 5 },
   Shape { causes: 1000, symptoms: 300, faults: 6, percent_checked: 80, max_size: 6 },
   Shape { causes: 1000, symptoms: 300, faults: 20, percent_checked: 30, max_size: 5 },
+  Shape { causes: 1000, symptoms: 2000, faults: 400, percent_checked: 80, max_size: 2 },
   Shape { causes: 10_000, symptoms: 2000, faults: 5, percent_checked: 50, max_size: 5 },
   Shape { causes: 10_000, symptoms: 2000, faults: 20, percent_checked: 30, max_size: 4 },
   Shape { causes: 10_000, symptoms: 2000, faults: 20, percent_checked: 30, max_size: 6 },
