@@ -384,16 +384,8 @@ proof fn singles_are_loners(
 
   size_shows_loners(swappable, explanations)
   singles_are_distinct(loners, swappable)
-  prove every cause: Frozen<Cause> { loners.has(cause) == is_loner(cause, explanations) } by {
-    if is_loner(cause, explanations) {
-      prove can_swap(cause, cause, explanations)
-      prove any group in swappable { group.has(cause) }
-    }
-  }
 
-  prove every cause in loners { faults.causes.has(cause) } by {
-    prove can_swap(cause, cause, explanations)
-  }
+  prove every cause in loners { faults.causes.has(cause) }
 }
 
 proof fn singles_are_distinct(singles: [Frozen<Cause>], groups: [List<Frozen<Cause>>]) {
@@ -413,7 +405,6 @@ proof fn size_shows_loners(swappable: [List<Frozen<Cause>>], explanations: [Expl
     every cause in group { is_loner(cause, explanations) == (group.size == 1) }
   } by {
     if group.size > 1 {
-      prove group[0] != group[1]
       prove can_swap(cause, group[0], explanations) and can_swap(cause, group[1], explanations)
     }
   }
