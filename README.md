@@ -63,7 +63,7 @@ A rarity is a whole number from 0, the default, to 2^32 - 1. Since they're added
 `Table` fails with a `TableError` if two causes share a name, or if one lists a symptom under both `always` and `sometimes`. `diagnose` fails with `UnknownSymptom` if the table doesn't have a symptom that's reported present or absent, so that a typo can't go unnoticed. To allow symptoms that no cause mentions, write `Table(causes, other_symptoms: ["rattle"])`.
 
 ## Speed
-The work can grow exponentially with `max_size`, so start small, and set it yourself if tables come from strangers. In bench/main.stet, random tables of up to 10,000 causes take under 30 ms when the evidence narrows them down. Thin evidence is what costs: a case with 258,000 explanations takes 0.7 s to find them, as long again for its checks and lookalikes, and 70 MB.
+The work can grow exponentially with `max_size`, so start small, and set it yourself if tables come from strangers. In bench/main.stet, random tables of up to 10,000 causes take under 40 ms when the evidence narrows them down. Thin evidence is what costs: a case with 258,000 explanations takes 0.7 s to find them, as long again for its checks and lookalikes, and 70 MB.
 
 Some costs grow faster than the input, even when there are few explanations:
 - The search makes a pass for each symptom that the best explanations leave for lack of room. Picking three of 2,000 causes for 2,000 symptoms takes 0.03 s, and ten times as many of each takes 3 s. If signatures overlap heavily, each pass is slow: picking two of 500 causes that each have half of 500 symptoms takes 4 s.
