@@ -11,6 +11,7 @@ import ./src/explain {
 }
 import ./src/explanation { is_ranked }
 import ./src/lookalikes { are_described, are_lookalikes, find_lookalikes }
+import ./src/refusals
 
 pub type Cause = causes.Cause
 pub type Table = causes.Table
@@ -18,12 +19,16 @@ pub type TableError = causes.TableError
 
 pub type Evidence = evidence.Evidence
 pub type Status = evidence.Status
+pub type Finding = evidence.Finding
 
 pub type Explanation = explanation.Explanation
 pub type Role = explanation.Role
 pub type Prediction = explanation.Prediction
 pub type Check = checks.Check
 pub type Lookalikes = lookalikes.Lookalikes
+
+pub type UnknownSymptom = refusals.UnknownSymptom
+pub type UnknownCause = refusals.UnknownCause
 
 // There's always at least one explanation, though it has no causes if nothing can be explained.
 pub type Diagnosis {
@@ -35,21 +40,24 @@ pub type Diagnosis {
   claim every found in @explanations { identical(found.evidence, @evidence) }
   claim every found in @explanations { is_in_table_order(found.causes, @faults) }
 
-pub data UnknownSymptom { name: Text }
-
-UnknownSymptom is Shown {
-  fn text(self) -> Text { "the table has no symptom called \"{@name}\"" }
-}
-
 // Finds every explanation of up to `max_size` causes that accounts for all the present symptoms, or
 // if there's none, every one that accounts for as many as possible.
 pub fn diagnose(faults: Table, evidence: Evidence, max_size: Size) -> Diagnosis
-    fails UnknownSymptom {
+    fails UnknownSymptom | UnknownCause {
+  spec knows_symptoms =
+    faults.symptoms.has_all(evidence.present) and faults.symptoms.has_all(evidence.absent)
+  spec knows_causes =
+    faults.cause_names.has_all(evidence.confirmed) and faults.cause_names.has_all(evidence.cleared)
+
   claim terminates
-  claim succeeds
-    == (faults.symptoms.has_all(evidence.present) and faults.symptoms.has_all(evidence.absent))
+  claim (fails UnknownSymptom) == not knows_symptoms
+  claim (fails UnknownCause) == (knows_symptoms and not knows_causes)
   claim if fails UnknownSymptom { name } {
     evidence.status(name) != :unchecked and not faults.symptoms.has(name)
+  }
+
+  claim if fails UnknownCause { name } {
+    evidence.finding(name) != :uninspected and every cause in faults.causes { cause.name != name }
   }
 
   // So the claims on Diagnosis and Explanation are about this table, and this evidence.
@@ -66,8 +74,15 @@ pub fn diagnose(faults: Table, evidence: Evidence, max_size: Size) -> Diagnosis
   claim if succeeds { misses_none(result.explanations, faults, evidence, max_size) }
 
   // A misspelled symptom that's reported absent would otherwise fail to rule anything out, unseen.
-  require_known(evidence.present, faults)
-  require_known(evidence.absent, faults)
+  if first_unknown(evidence.present, faults.symptoms) is some(name) { fail UnknownSymptom { name } }
+  if first_unknown(evidence.absent, faults.symptoms) is some(name) { fail UnknownSymptom { name } }
+  if first_unknown(evidence.confirmed, faults.cause_names) is some(name) {
+    fail UnknownCause { name }
+  }
+
+  if first_unknown(evidence.cleared, faults.cause_names) is some(name) {
+    fail UnknownCause { name }
+  }
 
   shared_evidence = Frozen.of(evidence)
   explanations = find_explanations(faults, shared_evidence, max_size)
@@ -85,10 +100,12 @@ spec fn is_drawn_from(
     and is_in_table_order(found.causes, faults)
 }
 
-fn require_known(symptoms: Set<Text>, faults: Table) {
-  for name in symptoms {
-    if not faults.symptoms.has(name) { fail UnknownSymptom { name } }
+fn first_unknown(names: Set<Text>, known: Set<Text>) -> Text? {
+  for name in names {
+    if not known.has(name) { return name }
   }
+
+  none
 }
 
 // Returns the explanations that have the fewest causes, however rare those are.

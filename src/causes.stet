@@ -30,9 +30,14 @@ TableError is Shown {
 }
 
 // The causes are Frozen, so that any number of explanations can share them.
-pub type Table { pub readonly causes: List<Frozen<Cause>>, pub readonly symptoms: Set<Text> }
+pub type Table {
+  pub readonly causes: List<Frozen<Cause>>,
+  pub readonly cause_names: Set<Text>,
+  pub readonly symptoms: Set<Text>,
+}
   // The rules tell "another cause" by its name.
   claim @causes.all_distinct(cause => cause.name)
+  claim @cause_names.keys() == @causes.map(cause => cause.name)
 
 // `other_symptoms` names any symptoms that may be reported although no cause mentions them.
 pub fn Table.new(causes: [Cause], other_symptoms: [Text] = []) -> Table fails TableError {
@@ -58,6 +63,7 @@ pub fn Table.new(causes: [Cause], other_symptoms: [Text] = []) -> Table fails Ta
       names.has(name) == any earlier in causes[..at] { earlier.name == name }
     }
 
+    invariant names.keys() == causes[..at].map(earlier => earlier.name)
     invariant causes[..at].all_distinct(earlier => earlier.name)
     invariant every symptom: Text { symptoms.has(symptom) == is_mentioned(symptom, causes[..at]) }
 
@@ -74,7 +80,7 @@ pub fn Table.new(causes: [Cause], other_symptoms: [Text] = []) -> Table fails Ta
   }
 
   symptoms.extend(other_symptoms)
-  Table { causes: causes.map(cause => Frozen.of(cause)), symptoms }
+  Table { causes: causes.map(cause => Frozen.of(cause)), cause_names: names, symptoms }
 }
 
 spec fn is_clear(cause: Cause) -> Bool {

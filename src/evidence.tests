@@ -25,3 +25,28 @@ test "a symptom that's reported again moves to the end" {
   for symptom in ["lamp", "puddle", "smell", "lamp"] { evidence.report(symptom, status) }
   expect evidence.present.keys() + evidence.absent.keys() == ["puddle", "smell", "lamp"]
 }
+
+test "a cause that nobody looked at is uninspected" {
+  var evidence = Evidence()
+  evidence.record("leak", each(Finding.all))
+  expect evidence.finding("Leak") == :uninspected
+}
+
+test "the latest finding for a cause is the one that counts" {
+  latest = each(Finding.all)
+  var evidence = Evidence()
+  evidence.record("leak", each(Finding.all))
+  evidence.record("leak", latest)
+  expect evidence.finding("leak") == latest
+}
+
+test "a cause and a symptom that share a name don't affect each other" {
+  (status, finding) = (each(Status.all), each(Finding.all))
+  var evidence = Evidence()
+  evidence.report("leak", status)
+  evidence.record("leak", finding)
+  expect evidence.status("leak") == status
+
+  evidence.report("leak", each(Status.all))
+  expect evidence.finding("leak") == finding
+}
