@@ -6,30 +6,35 @@ import ./causes { Cause, Table }
 import ./evidence { Evidence }
 import ./explanation { Explanation, as_explanation, is_ranked, rank }
 import ./index { Index, is_ascending, is_subset }
+import ./possible { possible_causes }
 import ./rules {
-  explains_less, has_source, is_excused, is_within, nothing_ruled_out, nothing_to_spare,
+  explains_less, has_none_cleared, has_source, is_excused, is_within, nothing_ruled_out,
+  nothing_to_spare,
 }
 import ./search
 
-// The group has up to `max_size` of the table's causes, and none of them is ruled out.
-pub spec fn is_possible(
+// The group has up to `max_size` of the table's causes, and none of them is ruled out or cleared.
+pub spec fn is_eligible(
   group: [Frozen<Cause>],
   faults: Table,
   evidence: Evidence,
   max_size: Int,
 ) -> Bool {
-  group.size <= max_size and is_within(group, faults.causes) and nothing_ruled_out(group, evidence)
+  group.size <= max_size
+    and is_within(group, faults.causes)
+    and nothing_ruled_out(group, evidence)
+    and has_none_cleared(group, evidence)
 }
 
-// The group is possible, and no other that's possible explains more of the present symptoms.
+// The group is eligible, and no other that's eligible explains more of the present symptoms.
 pub spec fn explains_most(
   group: [Frozen<Cause>],
   faults: Table,
   evidence: Evidence,
   max_size: Int,
 ) -> Bool {
-  is_possible(group, faults, evidence, max_size) and every other: List<Frozen<Cause>> {
-    if is_possible(other, faults, evidence, max_size) {
+  is_eligible(group, faults, evidence, max_size) and every other: List<Frozen<Cause>> {
+    if is_eligible(other, faults, evidence, max_size) {
       explained_count(other, evidence) <= explained_count(group, evidence)
     }
   }
@@ -85,7 +90,8 @@ pub fn find_explanations(
 
   numbered = Index(faults.causes, evidence.value)
   spec index = numbered
-  candidates = search.candidates(numbered, max_size)
+  marks = possible_causes(numbered)
+  candidates = search.candidates(numbered, marks, max_size)
   var explanations = List<Explanation>()
   for at, rows in candidates {
     invariant every found in explanations {

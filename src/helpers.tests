@@ -4,10 +4,17 @@ import ./causes { Cause }
 import ./evidence { Evidence }
 import ./explanation { Explanation, as_explanation }
 
-pub fn seen(present: [Text], absent: [Text] = []) -> Evidence {
+pub fn seen(
+  present: [Text],
+  absent: [Text] = [],
+  confirmed: [Text] = [],
+  cleared: [Text] = [],
+) -> Evidence {
   var evidence = Evidence()
   for symptom in present { evidence.report(symptom, :present) }
   for symptom in absent { evidence.report(symptom, :absent) }
+  for cause in confirmed { evidence.record(cause, :confirmed) }
+  for cause in cleared { evidence.record(cause, :cleared) }
   evidence
 }
 

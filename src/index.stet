@@ -4,9 +4,9 @@
 // or among the absent ones. Unchecked symptoms have no numbers, so they can't affect anything.
 
 import ./causes { Cause }
-import ./evidence { Evidence }
+import ./evidence { Evidence, Finding }
 
-// The part of a cause's signature that bears on the evidence.
+// The part of a cause's signature that bears on the evidence, and what inspecting it found.
 pub data Suspect {
   // The present symptoms that it can produce.
   explains: List<Size>,
@@ -14,6 +14,7 @@ pub data Suspect {
   lacks: List<Size>,
   // The absent symptoms that it hides.
   hides: List<Size>,
+  finding: Finding,
 }
 
 pub type Index {
@@ -22,6 +23,8 @@ pub type Index {
   pub readonly producers: List<List<Size>>,
   // For each absent symptom, the causes that hide it.
   pub readonly hiders: List<List<Size>>,
+  // For each absent symptom, the causes that always produce it.
+  pub readonly lackers: List<List<Size>>,
 }
   claim every suspect in @suspects {
     are_numbers(suspect.explains, @producers.size)
@@ -30,6 +33,8 @@ pub type Index {
   }
   claim is_inverse(@producers, @suspects.map(suspect => suspect.explains))
   claim is_inverse(@hiders, @suspects.map(suspect => suspect.hides))
+  claim @lackers.size == @hiders.size
+  claim is_inverse(@lackers, @suspects.map(suspect => suspect.lacks))
 
 // They all differ, and are below the limit.
 pub spec fn are_numbers(numbers: [Size], limit: Int) -> Bool {
@@ -50,16 +55,20 @@ pub fn Index.new(causes: [Frozen<Cause>], evidence: Evidence) -> Index {
   suspects = causes.map(cause => Suspect(cause, evidence))
   var producers = List.filled(evidence.present.size, List<Size>())
   var hiders = List.filled(evidence.absent.size, List<Size>())
+  var lackers = List.filled(evidence.absent.size, List<Size>())
   for row, suspect in suspects {
     invariant producers.size == evidence.present.size and hiders.size == evidence.absent.size
     invariant is_inverse(producers, suspects[..row].map(suspect => suspect.explains))
     invariant is_inverse(hiders, suspects[..row].map(suspect => suspect.hides))
+    invariant lackers.size == evidence.absent.size
+    invariant is_inverse(lackers, suspects[..row].map(suspect => suspect.lacks))
 
     add_row(edit producers, row, suspect.explains)
     add_row(edit hiders, row, suspect.hides)
+    add_row(edit lackers, row, suspect.lacks)
   }
 
-  Index { suspects, producers, hiders }
+  Index { suspects, producers, hiders, lackers }
 }
 
 fn add_row(edit by_symptom: List<List<Size>>, row: Size, symptoms: [Size]) {
@@ -110,22 +119,31 @@ pub spec fn Index.masks(self, rows: [Size], row: Size, symptom: Size) -> Bool {
   }
 }
 
-// The group is in the table's order, is small enough and viable, and explains `goal` symptoms or
+pub spec fn Index.has_none_cleared(self, rows: [Size]) -> Bool {
+  every row in rows { row < @suspects.size and @suspects[row].finding != :cleared }
+}
+
+// The group is viable, and respects the findings.
+pub spec fn Index.allows(self, rows: [Size]) -> Bool {
+  @is_viable(rows) and @has_none_cleared(rows)
+}
+
+// The group is in the table's order, is small enough and allowed, and explains `goal` symptoms or
 // more.
 pub spec fn Index.meets(self, rows: [Size], goal: Int, max_size: Int) -> Bool {
-  is_ascending(rows) and rows.size <= max_size and @is_viable(rows) and @coverage(rows) >= goal
+  is_ascending(rows) and rows.size <= max_size and @allows(rows) and @coverage(rows) >= goal
 }
 
 // The group meets the goal, and no part of it does.
 pub spec fn Index.just_meets(self, rows: [Size], goal: Int, max_size: Int) -> Bool {
   @meets(rows, goal, max_size) and every fewer: List<Size> {
-    if is_subset(fewer, rows) and not is_subset(rows, fewer) and @is_viable(fewer) {
+    if is_subset(fewer, rows) and not is_subset(rows, fewer) and @allows(fewer) {
       @coverage(fewer) < goal
     }
   }
 }
 
-// The group is viable and small enough, and no other such group explains more.
+// The group is allowed and small enough, and no other such group explains more.
 pub spec fn Index.is_best(self, rows: [Size], max_size: Int) -> Bool {
   @meets(rows, 0, max_size) and @is_out_of_reach(@coverage(rows) + 1, max_size)
 }
@@ -161,6 +179,7 @@ spec fn Suspect.describes(self, cause: Frozen<Cause>, evidence: Evidence) -> Boo
   are_numbers_of(@explains, cause.always + cause.sometimes, evidence.present)
     and are_numbers_of(@lacks, cause.always, evidence.absent)
     and are_numbers_of(@hides, cause.hides, evidence.absent)
+    and @finding == evidence.finding(cause.name)
 }
 
 spec fn are_numbers_of(numbers: [Size], symptoms: [Text], among: Set<Text>) -> Bool {
@@ -175,6 +194,7 @@ fn Suspect.new(cause: Frozen<Cause>, evidence: Evidence) -> Suspect {
     explains: numbers_of(cause.always + cause.sometimes, evidence.present),
     lacks: numbers_of(cause.always, evidence.absent),
     hides: numbers_of(cause.hides, evidence.absent),
+    finding: evidence.finding(cause.name),
   }
 }
 

@@ -16,6 +16,10 @@ pub spec fn is_excused(cause: Frozen<Cause>, group: [Frozen<Cause>], evidence: E
   }
 }
 
+pub spec fn has_none_cleared(group: [Frozen<Cause>], evidence: Evidence) -> Bool {
+  every cause in group { not evidence.cleared.has(cause.name) }
+}
+
 // Leaving out any one or more of the causes either rules out another, or explains less. Trying
 // just one at a time wouldn't do, since two useless causes can each hide the other's symptoms.
 pub spec fn nothing_to_spare(group: [Frozen<Cause>], evidence: Evidence) -> Bool {

@@ -7,16 +7,18 @@
 part proofs/bounds, proofs/search
 
 import ./index { Index, are_numbers, is_ascending, is_subset }
+import ./possible { are_possible }
 
 // Returns the rows of some groups of up to `max_size` causes, in the table's order. Each group
 // explains as many symptoms as any can. Every explanation that does so is among them, but so are
 // some groups that have a cause to spare.
-pub fn candidates(take index: Index, max_size: Size) -> List<List<Size>> {
+pub fn candidates(take index: Index, is_possible: [Bool], max_size: Size) -> List<List<Size>> {
+  proved require are_possible(is_possible, index)
   claim terminates
   claim are_candidates(result, old index, max_size)
 
   symptom_count = index.producers.size
-  var search = Search(index, max_size)
+  var search = Search(index, is_possible, max_size)
 
   // Aiming high first means never collecting groups that a later one beats. At worst the goal falls
   // to 0, which the empty group meets.
@@ -67,15 +69,12 @@ type Search {
   }
   claim @explained == @source_counts.count(count => count > 0)
 
-fn Search.new(take index: Index, max_size: Size) -> Search {
+fn Search.new(take index: Index, is_possible: [Bool], max_size: Size) -> Search {
+  proved require are_possible(is_possible, index)
   claim result.is_at_start(old index, max_size)
 
-  // A cause is out from the start if it lacks a symptom that nothing can hide.
-  is_free = index.suspects.map(
-    suspect => suspect.lacks.all(symptom => not index.hiders[symptom].is_empty())
-  )
   source_counts: List<Size> = List.filled(index.producers.size, 0)
-  Search { index, max_size, is_free, source_counts }
+  Search { index, max_size, is_free: is_possible, source_counts }
 }
 
 // Finds the ways to add free causes to the chosen ones so that `goal` symptoms are explained and no

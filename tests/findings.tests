@@ -13,10 +13,7 @@ const puddle_causes: List<Cause> = [
 ]
 
 fn puddle(confirmed: [Text] = [], cleared: [Text] = []) -> Evidence {
-  var evidence = seen(["puddle"], absent: ["warning lamp"])
-  for cause in confirmed { evidence.record(cause, :confirmed) }
-  for cause in cleared { evidence.record(cause, :cleared) }
-  evidence
+  seen(["puddle"], ["warning lamp"], confirmed, cleared)
 }
 
 fn diagnosed(evidence: Evidence, max_size: Size = 2) -> Diagnosis {
@@ -25,6 +22,30 @@ fn diagnosed(evidence: Evidence, max_size: Size = 2) -> Diagnosis {
 
 fn answers(diagnosis: Diagnosis) -> List<Text> {
   diagnosis.explanations.map(found => found.names().join(" + "))
+}
+
+test "clearing causes one by one ends with nothing explained, and can be taken back" {
+  var evidence = puddle()
+  expect answers(diagnosed(evidence)) == ["rain", "spill", "leak + dead bulb"]
+
+  evidence.record("rain", :cleared)
+  expect answers(diagnosed(evidence)) == ["spill", "leak + dead bulb"]
+  expect diagnosed(evidence).checks().is_empty()
+
+  evidence.record("spill", :cleared)
+  expect answers(diagnosed(evidence)) == ["leak + dead bulb"]
+
+  evidence.record("dead bulb", :cleared)
+  expect answers(diagnosed(evidence)) == [""]
+  expect diagnosed(evidence).explanations[0].unexplained() == ["puddle"]
+
+  for cause in ["rain", "spill", "dead bulb"] { evidence.record(cause, :uninspected) }
+  expect answers(diagnosed(evidence)) == ["rain", "spill", "leak + dead bulb"]
+}
+
+test "the table still knows a cleared cause's symptoms" {
+  diagnosis = diagnosed(seen(["wet roof"], cleared: ["rain"]))
+  expect diagnosis.explanations[0].unexplained() == ["wet roof"]
 }
 
 test "a misspelled cause is refused, after any misspelled symptom, until it's taken back" {

@@ -137,7 +137,7 @@ proof fn best_agrees(
   coverage_agrees(index, faults, evidence, rows, group)
   if index.is_best(rows, max_size) {
     prove every other: List<Frozen<Cause>> {
-      if is_possible(other, faults, evidence, max_size) {
+      if is_eligible(other, faults, evidence, max_size) {
         explained_count(other, evidence) <= explained_count(group, evidence)
       }
     } by {

@@ -50,13 +50,13 @@ proof fn chosen_meets(search: Search, rows: [Size], goal: Int) {
   explained_is_coverage(search)
 }
 
-// Nothing is chosen yet, and every viable group can be reached.
+// Nothing is chosen yet, and every allowed group can be reached.
 spec fn Search.is_at_start(self, index: Index, max_size: Int) -> Bool {
   @chosen.is_empty()
     and identical(@index, index)
     and @max_size == max_size
     and every rows: List<Size> {
-      if index.is_viable(rows) { @can_reach(rows) }
+      if index.allows(rows) { @can_reach(rows) }
     }
 }
 
@@ -116,7 +116,7 @@ proof fn idle_is_dead_end(search: Search, goal: Int) {
       if search.should_find(rows, goal) { false }
     } by {
       fewer = rows.filter(row => row != idle)
-      prove search.index.is_viable(fewer)
+      prove search.index.allows(fewer)
       prove every symptom in search.index.suspects[idle].explains {
         search.index.covers(fewer, symptom)
       } by {
@@ -230,14 +230,14 @@ proof fn some_part_just_meets(index: Index, rows: [Size], goal: Int, max_size: I
   prove every fewer: List<Size> {
     if is_subset(fewer, rows)
         and not is_subset(rows, fewer)
-        and index.is_viable(fewer)
+        and index.allows(fewer)
         and index.coverage(fewer) >= goal {
       any part: List<Size> { index.just_meets(part, goal, max_size) }
     }
   } by {
     ordered = rows.filter(row => fewer.has(row))
     coverage_grows(index, fewer, ordered)
-    prove ordered.size < rows.size and is_ascending(ordered) and index.is_viable(ordered)
+    prove ordered.size < rows.size and is_ascending(ordered) and index.allows(ordered)
     some_part_just_meets(index, ordered, goal, max_size)
   }
 

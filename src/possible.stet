@@ -1,0 +1,78 @@
+// Finds the causes that are possible at any size. It starts with all that aren't cleared, and
+// strikes out each one that lacks a symptom which none of the rest can hide.
+
+import ./index { Index }
+
+// The marked causes are the largest viable group that has none cleared.
+pub spec fn are_possible(marks: [Bool], index: Index) -> Bool {
+  keeps_possible(marks, index) and every row, suspect in index.suspects {
+    if marks[row] {
+      every symptom in suspect.lacks { has_hider(marks, index, row, symptom) }
+    }
+  }
+}
+
+// No cleared cause is marked, and every viable group of the others is.
+spec fn keeps_possible(marks: [Bool], index: Index) -> Bool {
+  marks.size == index.suspects.size
+    and (every row, suspect in index.suspects { not marks[row] or suspect.finding != :cleared })
+    and every rows: List<Size> {
+      if index.is_viable(rows) and index.has_none_cleared(rows) {
+        every row in rows { marks[row] }
+      }
+    }
+}
+
+spec fn has_hider(marks: [Bool], index: Index, row: Int, symptom: Size) -> Bool {
+  any other, suspect in index.suspects {
+    other != row and other < marks.size and marks[other] and suspect.hides.has(symptom)
+  }
+}
+
+// Returns whether each cause is possible.
+pub fn possible_causes(index: Index) -> List<Bool> {
+  claim terminates
+  claim are_possible(result, index)
+
+  var sieve = Sieve(index)
+  while sieve.pending.pop() is some(symptom) {
+    for row in index.lackers[symptom] {
+      if sieve.is_left[row] and not sieve.can_hide(index, row, symptom) {
+        sieve.strike_out(index, row)
+      }
+    }
+  }
+
+  sieve.is_left
+}
+
+type Sieve {
+  // For each cause, whether it may still be possible.
+  is_left: List<Bool>,
+  // For each absent symptom, how many of the causes that are left hide it.
+  hider_counts: List<Int>,
+  // The absent symptoms that may rule out a cause that's left.
+  pending: List<Size>,
+}
+
+fn Sieve.new(index: Index) -> Sieve {
+  is_left = index.suspects.map(suspect => suspect.finding != :cleared)
+  hider_counts = index.hiders.map(rows => rows.count(row => is_left[row]))
+  Sieve { is_left, hider_counts, pending: List.filled_by(index.hiders.size, symptom => symptom) }
+}
+
+// Whether a cause that's left, other than this one, hides the symptom.
+fn Sieve.can_hide(self, index: Index, row: Size, symptom: Size) -> Bool {
+  count = @hider_counts[symptom]
+  count > 1 or (count == 1 and not index.suspects[row].hides.has(symptom))
+}
+
+fn Sieve.strike_out(edit self, index: Index, row: Size) {
+  @is_left[row] = false
+  for symptom in index.suspects[row].hides {
+    @hider_counts[symptom] -= 1
+
+    // Two hiders are enough for any cause, so a symptom only comes up again twice.
+    if @hider_counts[symptom] < 2 { @pending.push(symptom) }
+  }
+}
