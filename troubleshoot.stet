@@ -29,6 +29,8 @@ pub type Lookalikes = lookalikes.Lookalikes
 
 pub type UnknownSymptom = refusals.UnknownSymptom
 pub type UnknownCause = refusals.UnknownCause
+pub type Contradiction = refusals.Contradiction
+pub type SizeTooSmall = refusals.SizeTooSmall
 
 // There's always at least one explanation, though it has no causes if nothing can be explained.
 pub type Diagnosis {
@@ -41,9 +43,10 @@ pub type Diagnosis {
   claim every found in @explanations { is_in_table_order(found.causes, @faults) }
 
 // Finds every explanation of up to `max_size` causes that accounts for all the present symptoms, or
-// if there's none, every one that accounts for as many as possible.
+// if there's none, every one that accounts for as many as possible. Each has all the confirmed
+// causes, and none that's cleared.
 pub fn diagnose(faults: Table, evidence: Evidence, max_size: Size) -> Diagnosis
-    fails UnknownSymptom | UnknownCause {
+    fails UnknownSymptom | UnknownCause | Contradiction | SizeTooSmall {
   spec knows_symptoms =
     faults.symptoms.has_all(evidence.present) and faults.symptoms.has_all(evidence.absent)
   spec knows_causes =

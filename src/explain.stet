@@ -6,14 +6,16 @@ import ./causes { Cause, Table }
 import ./evidence { Evidence }
 import ./explanation { Explanation, as_explanation, is_ranked, rank }
 import ./index { Index, is_ascending, is_subset }
-import ./possible { possible_causes }
+import ./possible { are_possible, possible_causes }
+import ./refusals { Contradiction, SizeTooSmall }
 import ./rules {
-  explains_less, has_none_cleared, has_source, is_excused, is_within, nothing_ruled_out,
-  nothing_to_spare,
+  explains_less, has_all_confirmed, has_none_cleared, has_source, is_excused, is_within,
+  nothing_ruled_out, nothing_to_spare,
 }
 import ./search
 
-// The group has up to `max_size` of the table's causes, and none of them is ruled out or cleared.
+// The group has up to `max_size` of the table's causes, including each confirmed one, and none of
+// them is ruled out or cleared.
 pub spec fn is_eligible(
   group: [Frozen<Cause>],
   faults: Table,
@@ -24,6 +26,7 @@ pub spec fn is_eligible(
     and is_within(group, faults.causes)
     and nothing_ruled_out(group, evidence)
     and has_none_cleared(group, evidence)
+    and has_all_confirmed(group, evidence)
 }
 
 // The group is eligible, and no other that's eligible explains more of the present symptoms.
@@ -80,18 +83,27 @@ pub fn find_explanations(
   max_size: Size,
 ) -> List<Explanation> {
   claim terminates
-  claim not result.is_empty() and is_ranked(result) and repeats_none(result)
-  claim misses_none(result, faults, evidence.value, max_size)
-  claim every found in result {
-    identical(found.evidence, evidence)
-      and is_in_table_order(found.causes, faults)
-      and explains_most(found.causes, faults, evidence.value, max_size)
+  claim if succeeds {
+    not result.is_empty() and is_ranked(result) and repeats_none(result)
+  }
+
+  claim if succeeds { misses_none(result, faults, evidence.value, max_size) }
+  claim if succeeds {
+    every found in result {
+      identical(found.evidence, evidence)
+        and is_in_table_order(found.causes, faults)
+        and explains_most(found.causes, faults, evidence.value, max_size)
+    }
   }
 
   numbered = Index(faults.causes, evidence.value)
   spec index = numbered
   marks = possible_causes(numbered)
+  if find_contradiction(faults, evidence.value, numbered, marks) is some(found) { fail found }
+
   candidates = search.candidates(numbered, marks, max_size)
+  if candidates.is_empty() { fail SizeTooSmall { max_size } }
+
   var explanations = List<Explanation>()
   for at, rows in candidates {
     invariant every found in explanations {
@@ -122,4 +134,23 @@ pub fn find_explanations(
   rank(edit explanations)
   proof order_makes_unique(explanations, faults)
   explanations
+}
+
+// `marks` says whether each cause is possible.
+fn find_contradiction(
+  faults: Table,
+  evidence: Evidence,
+  index: Index,
+  marks: [Bool],
+) -> Contradiction? {
+  proved require index.describes(faults.causes, evidence) and are_possible(marks, index)
+
+  row = try index.confirmed_rows().first_where(confirmed => not marks[confirmed])
+  cause = faults.causes[row]
+  symptom = cause.always.first_where(each => {
+    evidence.absent.position(each) is some(number)
+      and not index.hiders[number].any(hider => marks[hider])
+  }) else panic("an impossible cause lacks a symptom that no possible one hides")
+
+  Contradiction { cause: cause.name, symptom }
 }

@@ -86,6 +86,22 @@ fn add_row(edit by_symptom: List<List<Size>>, row: Size, symptoms: [Size]) {
   for symptom in symptoms { by_symptom[symptom].push(row) }
 }
 
+pub fn Index.confirmed_rows(self) -> List<Size> {
+  claim @are_confirmed(result)
+
+  var rows = List<Size>()
+  for row, suspect in @suspects {
+    if suspect.finding == :confirmed { rows.push(row) }
+  }
+
+  rows
+}
+
+pub spec fn Index.are_confirmed(self, rows: [Size]) -> Bool {
+  are_numbers(rows, @suspects.size)
+    and every row, suspect in @suspects { rows.has(row) == (suspect.finding == :confirmed) }
+}
+
 pub spec fn Index.explains(self, row: Int, symptom: Int) -> Bool {
   0 <= row < @suspects.size and any each in @suspects[row].explains { each == symptom }
 }
@@ -123,9 +139,13 @@ pub spec fn Index.has_none_cleared(self, rows: [Size]) -> Bool {
   every row in rows { row < @suspects.size and @suspects[row].finding != :cleared }
 }
 
+pub spec fn Index.has_all_confirmed(self, rows: [Size]) -> Bool {
+  every row, suspect in @suspects { suspect.finding != :confirmed or rows.has(row) }
+}
+
 // The group is viable, and respects the findings.
 pub spec fn Index.allows(self, rows: [Size]) -> Bool {
-  @is_viable(rows) and @has_none_cleared(rows)
+  @is_viable(rows) and @has_none_cleared(rows) and @has_all_confirmed(rows)
 }
 
 // The group is in the table's order, is small enough and allowed, and explains `goal` symptoms or

@@ -11,3 +11,22 @@ pub data UnknownCause { name: Text }
 UnknownCause is Shown {
   fn text(self) -> Text { "the table has no cause called \"{@name}\"" }
 }
+
+// No size would do. The cause is confirmed and always produces the symptom, but that's absent, and
+// no possible cause hides it.
+pub data Contradiction { cause: Text, symptom: Text }
+
+Contradiction is Shown {
+  fn text(self) -> Text {
+    "\"{@cause}\" is confirmed, but \"{@symptom}\" is absent and no possible cause hides it"
+  }
+}
+
+// The confirmed causes and the hiders that they need only fit in a larger group.
+pub data SizeTooSmall { max_size: Size }
+
+SizeTooSmall is Shown {
+  fn text(self) -> Text {
+    "the confirmed causes need a max_size of more than {@max_size}"
+  }
+}

@@ -20,14 +20,31 @@ pub spec fn has_none_cleared(group: [Frozen<Cause>], evidence: Evidence) -> Bool
   every cause in group { not evidence.cleared.has(cause.name) }
 }
 
-// Leaving out any one or more of the causes either rules out another, or explains less. Trying
-// just one at a time wouldn't do, since two useless causes can each hide the other's symptoms.
+pub spec fn has_all_confirmed(group: [Frozen<Cause>], evidence: Evidence) -> Bool {
+  every name in evidence.confirmed {
+    any cause in group { cause.name == name }
+  }
+}
+
+// Leaving out any one or more of the unconfirmed causes either rules out another, or explains less.
+// Trying just one at a time wouldn't do, since two useless causes can each hide the other's
+// symptoms.
 pub spec fn nothing_to_spare(group: [Frozen<Cause>], evidence: Evidence) -> Bool {
   every fewer: List<Frozen<Cause>> {
-    if is_within(fewer, group) and not is_within(group, fewer) {
+    if is_within(fewer, group)
+        and not is_within(group, fewer)
+        and keeps_confirmed(fewer, group, evidence) {
       not nothing_ruled_out(fewer, evidence) or explains_less(fewer, group, evidence)
     }
   }
+}
+
+pub spec fn keeps_confirmed(
+  fewer: [Frozen<Cause>],
+  group: [Frozen<Cause>],
+  evidence: Evidence,
+) -> Bool {
+  every cause in group { fewer.has(cause) or not evidence.confirmed.has(cause.name) }
 }
 
 pub spec fn is_within(some_causes: [Frozen<Cause>], group: [Frozen<Cause>]) -> Bool {
@@ -75,16 +92,18 @@ fn is_ruled_out(cause: Frozen<Cause>, group: [Frozen<Cause>], evidence: Evidence
   })
 }
 
-// Whether the group explains less once it loses this cause, and all that are ruled out without it.
+// Whether the group explains less, or lacks a confirmed cause, once it loses this cause and all
+// that are ruled out without it.
 fn is_needed(cause: Frozen<Cause>, group: [Frozen<Cause>], evidence: Evidence) -> Bool {
   claim result == every fewer: List<Frozen<Cause>> {
     if is_within(fewer, group) and not fewer.has(cause) and nothing_ruled_out(fewer, evidence) {
-      explains_less(fewer, group, evidence)
+      explains_less(fewer, group, evidence) or not keeps_confirmed(fewer, group, evidence)
     }
   }
 
   rest = survivors(group.filter(other => other != cause), evidence)
   evidence.present.any(symptom => not can_produce(rest, symptom) and can_produce(group, symptom))
+    or group.any(other => evidence.confirmed.has(other.name) and not rest.has(other))
 }
 
 // Returns the largest part of the group in which no cause is ruled out.

@@ -1,8 +1,9 @@
 // The search for the groups of causes that explain the most.
 //
-// It grows a group by one cause at a time, and only to meet a need: an absent symptom that has to
-// be hidden, a present one that's unexplained, or a share of the goal. Once a cause has
-// been tried for a need, it's set aside while the others are tried, so no group is reached twice.
+// It starts with the confirmed causes, and adds one cause at a time, only to meet a need: an absent
+// symptom that has to be hidden, a present one that's unexplained, or a share of the goal. Once a
+// cause has been tried for a need, it's set aside while the others are tried, so no group is
+// reached twice.
 
 part proofs/bounds, proofs/search
 
@@ -11,18 +12,27 @@ import ./possible { are_possible }
 
 // Returns the rows of some groups of up to `max_size` causes, in the table's order. Each group
 // explains as many symptoms as any can. Every explanation that does so is among them, but so are
-// some groups that have a cause to spare.
+// some groups that have a cause to spare. There are none if the confirmed causes and their hiders
+// don't fit.
 pub fn candidates(take index: Index, is_possible: [Bool], max_size: Size) -> List<List<Size>> {
   proved require are_possible(is_possible, index)
   claim terminates
-  claim are_candidates(result, old index, max_size)
+  claim if result.is_empty() {
+    (old index).is_out_of_reach(0, max_size)
+  } else {
+    are_candidates(result, old index, max_size)
+  }
+
+  confirmed = index.confirmed_rows()
+  if confirmed.size > max_size { return [] }
 
   symptom_count = index.producers.size
-  var search = Search(index, is_possible, max_size)
+  var search = Search(index, is_possible, confirmed, max_size)
 
   // Aiming high first means never collecting groups that a later one beats. At worst the goal falls
-  // to 0, which the empty group meets.
-  for goal in reverse 0..symptom_count + 1 {
+  // to what the confirmed causes explain by themselves.
+  lowest_goal = search.explained
+  for goal in reverse lowest_goal..symptom_count + 1 {
     invariant search.is_at_start(old index, max_size)
 
     // No group meets any of the goals that have been tried.
@@ -35,9 +45,7 @@ pub fn candidates(take index: Index, is_possible: [Bool], max_size: Size) -> Lis
     if not found.is_empty() { return found.sorted() }
   }
 
-  // The other claims would allow a panic, so this shows that there's none here.
-  prove false
-  panic("the empty group always meets a goal of 0")
+  []
 }
 
 pub spec fn are_candidates(groups: [List<Size>], index: Index, max_size: Int) -> Bool {
@@ -69,12 +77,19 @@ type Search {
   }
   claim @explained == @source_counts.count(count => count > 0)
 
-fn Search.new(take index: Index, is_possible: [Bool], max_size: Size) -> Search {
+fn Search.new(take index: Index, is_possible: [Bool], confirmed: [Size], max_size: Size) -> Search {
+  proved require index.are_confirmed(confirmed) and confirmed.size <= max_size
   proved require are_possible(is_possible, index)
   claim result.is_at_start(old index, max_size)
 
   source_counts: List<Size> = List.filled(index.producers.size, 0)
-  Search { index, max_size, is_free: is_possible, source_counts }
+  var search = Search { index, max_size, is_free: is_possible, source_counts }
+  for row in confirmed {
+    search.is_free[row] = false
+    search.choose(row)
+  }
+
+  search
 }
 
 // Finds the ways to add free causes to the chosen ones so that `goal` symptoms are explained and no
@@ -161,10 +176,12 @@ fn Search.free_again(edit self, rows: [Size]) {
   for row in rows { @is_free[row] = true }
 }
 
-// Whether a chosen cause adds nothing, and can't come to be needed as a hider.
+// Whether a chosen cause isn't confirmed, adds nothing, and can't come to be needed as a hider.
 fn Search.is_idle(self, row: Size) -> Bool {
   suspect = @index.suspects[row]
-  suspect.hides.is_empty() and suspect.explains.all(symptom => @source_counts[symptom] > 1)
+  suspect.finding != :confirmed
+    and suspect.hides.is_empty()
+    and suspect.explains.all(symptom => @source_counts[symptom] > 1)
 }
 
 // Returns an absent symptom that rules out a chosen cause, because no other hides it yet. It's the

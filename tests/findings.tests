@@ -1,7 +1,8 @@
 // Examples of how findings change a diagnosis.
 
 import troubleshoot {
-  Cause, Diagnosis, Evidence, Finding, Table, UnknownCause, UnknownSymptom, diagnose,
+  Cause, Contradiction, Diagnosis, Evidence, Role, SizeTooSmall, Table, UnknownCause,
+  UnknownSymptom, diagnose,
 }
 import ../src/helpers { seen }
 
@@ -46,6 +47,72 @@ test "clearing causes one by one ends with nothing explained, and can be taken b
 test "the table still knows a cleared cause's symptoms" {
   diagnosis = diagnosed(seen(["wet roof"], cleared: ["rain"]))
   expect diagnosis.explanations[0].unexplained() == ["wet roof"]
+}
+
+test "a confirmed cause is in every explanation, even if it explains nothing" {
+  evidence = puddle(confirmed: ["dead bulb"])
+  diagnosis = diagnosed(evidence)
+  expect answers(diagnosis) == ["dead bulb + rain", "leak + dead bulb", "dead bulb + spill"]
+  expect diagnosis.leaders().map(leader => leader.rarity()) == [2, 3, 3]
+  expect diagnosis.checks().map(check => check.symptom) == ["low level", "wet roof", "smell"]
+
+  expect answers(diagnosed(evidence, 1)) == ["dead bulb"]
+  expect diagnosed(evidence, 1).explanations[0].unexplained() == ["puddle"]
+}
+
+test "a confirmed cause still needs its absent symptom hidden" {
+  var evidence = puddle(confirmed: ["leak"])
+  diagnosis = diagnosed(evidence, each(2, 3))
+  expect answers(diagnosis) == ["leak + dead bulb"]
+  expect diagnosis.explanations[0].roles()[1]
+    == Role { cause: "dead bulb", explains: [], masks: ["warning lamp"] }
+  expect diagnosed(evidence, 1) fails SizeTooSmall { max_size: 1 }
+
+  evidence.record("dead bulb", :cleared)
+  expect diagnosed(evidence, each(0, 2, 9)) fails Contradiction {
+    cause: "leak",
+    symptom: "warning lamp",
+  }
+}
+
+test "two confirmed causes both stay, though either would do" {
+  var evidence = puddle(cleared: ["rain"])
+  evidence.record("rain", :confirmed)
+  expect answers(diagnosed(evidence)) == ["rain"]
+  expect evidence.status("wet roof") == :unchecked
+
+  evidence.record("spill", :confirmed)
+  expect answers(diagnosed(evidence)) == ["spill + rain"]
+  expect diagnosed(evidence).explanations[0].roles().all(role => role.explains == ["puddle"])
+  expect diagnosed(evidence, 1) fails SizeTooSmall { max_size: 1 }
+}
+
+test "a contradiction names the first confirmed cause that no possible cause can excuse" {
+  faults = Table(
+    puddle_causes + [Cause { name: "blown fuse", always: ["dark panel"], hides: ["warning lamp"] }]
+  )
+  var evidence = puddle(confirmed: ["leak"], cleared: ["dead bulb"])
+  expect answers(diagnose(faults, evidence, 2)) == ["leak + blown fuse"]
+
+  evidence.report("dark panel", :absent)
+  expect diagnose(faults, evidence, 2) fails Contradiction {
+    cause: "leak",
+    symptom: "warning lamp",
+  }
+
+  evidence.record("dead bulb", :uninspected)
+  evidence.record("blown fuse", :confirmed)
+  expect diagnose(faults, evidence, 2) fails Contradiction {
+    cause: "blown fuse",
+    symptom: "dark panel",
+  }
+}
+
+test "a refusal of the findings says what's wrong" {
+  expect Contradiction { cause: "leak", symptom: "lamp" }.text()
+    == `"leak" is confirmed, but "lamp" is absent and no possible cause hides it`
+  expect SizeTooSmall { max_size: 1 }.text()
+    == "the confirmed causes need a max_size of more than 1"
 }
 
 test "a misspelled cause is refused, after any misspelled symptom, until it's taken back" {
