@@ -10,14 +10,14 @@ import ./rules { has_source }
 
 // Two or more causes, any of which can take another's place in every explanation that has it, and
 // leave the same symptoms unexplained. Or else causes that are all inseparable, and only can't take
-// each other's places because an explanation needs two of them.
+// each other's places because an explanation needs two of them. None of them is confirmed.
 pub data Lookalikes {
   // In the order that the explanations first name them.
   causes: List<Text>,
   // The unchecked symptoms that their signatures treat differently, sorted by name.
   differ_on: List<Text>,
   // Each set of them that agree on every unchecked symptom, and bear on the checked ones in the
-  // same way, so that no further check can separate them.
+  // same way, so that no further check of a symptom can separate them.
   inseparable: List<List<Text>>,
 }
 
@@ -55,9 +55,17 @@ spec fn look_alike(
   evidence: Evidence,
 ) -> Bool {
   can_swap(one, other, explanations)
-    or (is_loner(one, explanations)
-      and is_loner(other, explanations)
+    or (is_unconfirmed_loner(one, explanations, evidence)
+      and is_unconfirmed_loner(other, explanations, evidence)
       and are_inseparable(one, other, evidence))
+}
+
+spec fn is_unconfirmed_loner(
+  cause: Frozen<Cause>,
+  explanations: [Explanation],
+  evidence: Evidence,
+) -> Bool {
+  is_loner(cause, explanations) and not evidence.confirmed.has(cause.name)
 }
 
 spec fn is_loner(cause: Frozen<Cause>, explanations: [Explanation]) -> Bool {
@@ -207,10 +215,13 @@ fn alike_groups(
   // other.
   loners = swappable.filter(causes => causes.size == 1).map(causes => causes[0])
   proof singles_are_loners(loners, swappable, explanations, faults)
-  twins = group_by_signature(loners, evidence)
+
+  // A confirmed cause is in every explanation, so it's always a loner.
+  unconfirmed = loners.filter(cause => not evidence.confirmed.has(cause.name))
+  twins = group_by_signature(unconfirmed, evidence)
 
   groups = swappable.filter(causes => causes.size > 1) + twins.values()
-  proof twins_complete_groups(groups, swappable, twins, loners, explanations, evidence)
+  proof twins_complete_groups(groups, swappable, twins, unconfirmed, explanations, evidence)
   proof loners_can_go(groups, explanations, evidence)
   groups.filter(causes => causes.size > 1)
 }

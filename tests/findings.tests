@@ -1,7 +1,7 @@
 // Examples of how findings change a diagnosis.
 
 import troubleshoot {
-  Cause, Contradiction, Diagnosis, Evidence, Role, SizeTooSmall, Table, UnknownCause,
+  Cause, Contradiction, Diagnosis, Evidence, Lookalikes, Role, SizeTooSmall, Table, UnknownCause,
   UnknownSymptom, diagnose,
 }
 import ../src/helpers { seen }
@@ -55,6 +55,7 @@ test "a confirmed cause is in every explanation, even if it explains nothing" {
   expect answers(diagnosis) == ["dead bulb + rain", "leak + dead bulb", "dead bulb + spill"]
   expect diagnosis.leaders().map(leader => leader.rarity()) == [2, 3, 3]
   expect diagnosis.checks().map(check => check.symptom) == ["low level", "wet roof", "smell"]
+  expect diagnosis.lookalikes().map(alike => alike.causes.join(", ")) == ["rain, leak, spill"]
 
   expect answers(diagnosed(evidence, 1)) == ["dead bulb"]
   expect diagnosed(evidence, 1).explanations[0].unexplained() == ["puddle"]
@@ -106,6 +107,21 @@ test "a contradiction names the first confirmed cause that no possible cause can
     cause: "blown fuse",
     symptom: "dark panel",
   }
+}
+
+test "a confirmed cause isn't named as a lookalike of its twins" {
+  faults = Table(["A", "B", "C"].map(name => Cause { name, always: ["hum"], hides: ["hum"] }))
+  var evidence = seen([], absent: ["hum"])
+  expect answers(diagnose(faults, evidence, 2)) == [""]
+
+  evidence.record("A", :confirmed)
+  expect answers(diagnose(faults, evidence, 2)) == ["A + B", "A + C"]
+  expect diagnose(faults, evidence, 2).lookalikes()
+    == [Lookalikes { causes: ["B", "C"], differ_on: [], inseparable: [["B", "C"]] }]
+
+  evidence.record("C", :cleared)
+  expect answers(diagnose(faults, evidence, 2)) == ["A + B"]
+  expect diagnose(faults, evidence, 2).lookalikes().is_empty()
 }
 
 test "a refusal of the findings says what's wrong" {
