@@ -10,6 +10,7 @@ import ./src/explain {
   explains_most, find_explanations, is_in_table_order, misses_none, repeats_none,
 }
 import ./src/explanation { is_ranked }
+import ./src/inspections { are_inspections_for, next_inspections }
 import ./src/lookalikes { are_described, are_lookalikes, find_lookalikes }
 import ./src/refusals
 
@@ -25,6 +26,7 @@ pub type Explanation = explanation.Explanation
 pub type Role = explanation.Role
 pub type Prediction = explanation.Prediction
 pub type Check = checks.Check
+pub type Inspection = inspections.Inspection
 pub type Lookalikes = lookalikes.Lookalikes
 
 pub type UnknownSymptom = refusals.UnknownSymptom
@@ -36,8 +38,11 @@ pub type SizeTooSmall = refusals.SizeTooSmall
 pub type Diagnosis {
   pub readonly explanations: List<Explanation>,
   evidence: Frozen<Evidence>,
+  // The table's, since its order breaks ties between inspections.
+  causes: List<Frozen<Cause>>,
   faults: ProofOnly<Table>,
 }
+  claim @causes == @faults.causes
   claim not @explanations.is_empty() and is_ranked(@explanations) and repeats_none(@explanations)
   claim every found in @explanations { identical(found.evidence, @evidence) }
   claim every found in @explanations { is_in_table_order(found.causes, @faults) }
@@ -89,7 +94,12 @@ pub fn diagnose(faults: Table, evidence: Evidence, max_size: Size) -> Diagnosis
 
   shared_evidence = Frozen.of(evidence)
   explanations = find_explanations(faults, shared_evidence, max_size)
-  Diagnosis { explanations, evidence: shared_evidence, faults: proof_only(faults) }
+  Diagnosis {
+    explanations,
+    evidence: shared_evidence,
+    causes: faults.causes,
+    faults: proof_only(faults),
+  }
 }
 
 spec fn is_drawn_from(
@@ -134,6 +144,14 @@ pub fn Diagnosis.checks_for_first(self, count: Size) -> List<Check> {
   claim are_checks_for(result, @explanations.first_items(count), @evidence.value)
 
   separating_checks(@explanations.first_items(count), @evidence.value)
+}
+
+// Returns the uninspected causes that are in a leader. Those that split the leaders most evenly
+// come first, then the least rare, then the earliest in the table.
+pub fn Diagnosis.inspections(self) -> List<Inspection> {
+  claim are_inspections_for(result, @leaders(), @faults.causes, @evidence.value)
+
+  next_inspections(@leaders(), @causes, @evidence.value)
 }
 
 // Returns the sets of causes that this evidence can't tell apart.

@@ -25,20 +25,28 @@ fn answers(diagnosis: Diagnosis) -> List<Text> {
   diagnosis.explanations.map(found => found.names().join(" + "))
 }
 
+fn advice(diagnosis: Diagnosis) -> List<Text> {
+  diagnosis.inspections().map(next => "{next.cause} ({next.leaders_with}, {next.leaders_without})")
+}
+
 test "clearing causes one by one ends with nothing explained, and can be taken back" {
   var evidence = puddle()
   expect answers(diagnosed(evidence)) == ["rain", "spill", "leak + dead bulb"]
+  expect advice(diagnosed(evidence)) == ["rain (1, 1)", "spill (1, 1)"]
 
   evidence.record("rain", :cleared)
   expect answers(diagnosed(evidence)) == ["spill", "leak + dead bulb"]
   expect diagnosed(evidence).checks().is_empty()
+  expect advice(diagnosed(evidence)) == ["spill (1, 0)"]
 
   evidence.record("spill", :cleared)
   expect answers(diagnosed(evidence)) == ["leak + dead bulb"]
+  expect advice(diagnosed(evidence)) == ["leak (1, 0)", "dead bulb (1, 0)"]
 
   evidence.record("dead bulb", :cleared)
   expect answers(diagnosed(evidence)) == [""]
   expect diagnosed(evidence).explanations[0].unexplained() == ["puddle"]
+  expect advice(diagnosed(evidence)).is_empty()
 
   for cause in ["rain", "spill", "dead bulb"] { evidence.record(cause, :uninspected) }
   expect answers(diagnosed(evidence)) == ["rain", "spill", "leak + dead bulb"]
@@ -54,6 +62,7 @@ test "a confirmed cause is in every explanation, even if it explains nothing" {
   diagnosis = diagnosed(evidence)
   expect answers(diagnosis) == ["dead bulb + rain", "leak + dead bulb", "dead bulb + spill"]
   expect diagnosis.leaders().map(leader => leader.rarity()) == [2, 3, 3]
+  expect advice(diagnosis) == ["rain (1, 2)", "leak (1, 2)", "spill (1, 2)"]
   expect diagnosis.checks().map(check => check.symptom) == ["low level", "wet roof", "smell"]
   expect diagnosis.lookalikes().map(alike => alike.causes.join(", ")) == ["rain, leak, spill"]
 
@@ -65,6 +74,7 @@ test "a confirmed cause still needs its absent symptom hidden" {
   var evidence = puddle(confirmed: ["leak"])
   diagnosis = diagnosed(evidence, each(2, 3))
   expect answers(diagnosis) == ["leak + dead bulb"]
+  expect advice(diagnosis) == ["dead bulb (1, 0)"]
   expect diagnosis.explanations[0].roles()[1]
     == Role { cause: "dead bulb", explains: [], masks: ["warning lamp"] }
   expect diagnosed(evidence, 1) fails SizeTooSmall { max_size: 1 }
@@ -80,6 +90,7 @@ test "two confirmed causes both stay, though either would do" {
   var evidence = puddle(cleared: ["rain"])
   evidence.record("rain", :confirmed)
   expect answers(diagnosed(evidence)) == ["rain"]
+  expect advice(diagnosed(evidence)).is_empty()
   expect evidence.status("wet roof") == :unchecked
 
   evidence.record("spill", :confirmed)
@@ -122,6 +133,12 @@ test "a confirmed cause isn't named as a lookalike of its twins" {
   evidence.record("C", :cleared)
   expect answers(diagnose(faults, evidence, 2)) == ["A + B"]
   expect diagnose(faults, evidence, 2).lookalikes().is_empty()
+}
+
+test "a cause that splits the leaders is inspected before a commoner one that's in them all" {
+  faults = Table([Cause { name: "loose bolt", always: ["rattle"] }] + puddle_causes)
+  expect advice(diagnose(faults, seen(["puddle", "rattle"]), 2))
+    == ["rain (1, 2)", "leak (1, 2)", "spill (1, 2)", "loose bolt (3, 0)"]
 }
 
 test "a refusal of the findings says what's wrong" {
