@@ -1,8 +1,12 @@
 // Compares the package with a model that tries every combination of causes. The model is written
 // from the spec's words, and must call nothing of the package's.
 
-import troubleshoot { Cause, Check, Lookalikes, Prediction, Role, Status }
-import ./worlds { World, every_signature, large_world, random_world }
+import troubleshoot {
+  Cause, Check, Contradiction, Inspection, Lookalikes, Prediction, Role, SizeTooSmall, Status,
+}
+import ./worlds {
+  World, every_signature, inspected_world, large_inspected_world, large_world, random_world,
+}
 
 const world_count = 20_000
 const large_world_count = 200
@@ -22,7 +26,7 @@ fn combinations(causes: [Cause], max_size: Size) -> List<List<Cause>> {
 
 fn produces(cause: Cause, symptom: Str) -> Bool { (cause.always + cause.sometimes).has(symptom) }
 
-fn is_possible(world: World, group: [Cause]) -> Bool {
+fn has_none_ruled_out(world: World, group: [Cause]) -> Bool {
   for cause in group {
     for symptom in cause.always {
       is_hidden = group.any(other => other != cause and other.hides.has(symptom))
@@ -37,10 +41,35 @@ fn unexplained(world: World, group: [Cause]) -> List<Text> {
   world.symptoms(:present).filter(symptom => not group.any(cause => produces(cause, symptom)))
 }
 
+fn uncleared_groups(world: World, max_size: Size) -> List<List<Cause>> {
+  uncleared = world.causes.filter(cause => world.finding(cause) != :cleared)
+  combinations(uncleared, max_size).filter(group => has_none_ruled_out(world, group))
+}
+
+fn confirmed(world: World) -> List<Cause> {
+  world.causes.filter(cause => world.finding(cause) == :confirmed)
+}
+
+fn groups_respecting_findings(world: World, max_size: Size) -> List<List<Cause>> {
+  required = confirmed(world)
+  uncleared_groups(world, max_size).filter(group => required.all(cause => group.has(cause)))
+}
+
+fn contradiction(world: World) -> Contradiction? {
+  groups = uncleared_groups(world, world.causes.size)
+  possible = world.causes.filter(cause => groups.any(group => group.has(cause)))
+  cause = try confirmed(world).first_where(each => not possible.has(each))
+  unhidden = cause.always.filter(symptom => {
+    world.statuses[symptom] == :absent and not possible.any(other => other.hides.has(symptom))
+  })
+
+  Contradiction { cause: cause.name, symptom: unhidden[0] }
+}
+
 fn explanations(world: World) -> List<List<Cause>> {
-  possible = combinations(world.causes, world.max_size).filter(group => is_possible(world, group))
-  fewest = possible.map(group => unexplained(world, group).size).min()
-  best = possible.filter(group => unexplained(world, group).size == fewest)
+  groups = groups_respecting_findings(world, world.max_size)
+  fewest = groups.map(group => unexplained(world, group).size).min()
+  best = groups.filter(group => unexplained(world, group).size == fewest)
   minimal = best.filter(group => {
     not best.any(other => other.size < group.size and other.all(cause => group.has(cause)))
   })
@@ -60,8 +89,8 @@ fn role(world: World, group: [Cause], cause: Cause) -> Role {
 
 // Tries both outcomes of checking a symptom.
 fn prediction(world: World, group: [Cause], symptom: Str) -> Prediction {
-  if not is_possible(world.after_finding(symptom, :absent), group) { return :present }
-  if unexplained(world.after_finding(symptom, :present), group).has(symptom) { return :absent }
+  if not has_none_ruled_out(world.after_check(symptom, :absent), group) { return :present }
+  if unexplained(world.after_check(symptom, :present), group).has(symptom) { return :absent }
   :either
 }
 
@@ -86,6 +115,20 @@ fn checks(world: World, leaders: [List<Cause>]) -> List<Check> {
   }
 
   ranked.sorted_by(entry => (entry.0, entry.1)).map(entry => entry.2)
+}
+
+fn inspections(world: World, leaders: [List<Cause>]) -> List<Inspection> {
+  world.causes
+    .filter(
+      cause => world.finding(cause) == :uninspected and leaders.any(group => group.has(cause))
+    )
+    .sorted_by(cause => cause.rarity)
+    .map(cause => Inspection {
+      cause: cause.name,
+      leaders_with: leaders.count(group => group.has(cause)),
+      leaders_without: leaders.count(group => not group.has(cause)),
+    })
+    .sorted_by(each => -min(each.leaders_with, each.leaders_without))
 }
 
 fn can_replace(world: World, groups: [List<Cause>], out: Cause, substitute: Cause) -> Bool {
@@ -128,7 +171,9 @@ fn families(causes: [Cause], are_related: fn(Cause, Cause) -> Bool) -> List<List
 
 fn lookalikes(world: World, groups: [List<Cause>]) -> List<Lookalikes> {
   unchecked = world.symptoms(:unchecked).sorted()
-  named = Set.of(groups.flat_map(group => group)).keys()
+  named = Set.of(groups.flat_map(group => group))
+    .keys()
+    .filter(cause => world.finding(cause) != :confirmed)
   alike = families(named, (a, b) => can_swap(world, groups, a, b) or are_twins(world, a, b))
     .sorted_by(family => not can_swap(world, groups, family[0], family[1]))
   alike.map(family => {
@@ -143,9 +188,26 @@ fn lookalikes(world: World, groups: [List<Cause>]) -> List<Lookalikes> {
   })
 }
 
+fn expect_refusal(world: World) {
+  is_too_small = not groups_respecting_findings(world, world.causes.size).is_empty()
+  _ = world.diagnosis() catch refusal {
+    match refusal {
+      SizeTooSmall(given) => { expect is_too_small and given.max_size == world.max_size }
+      Contradiction(given) => { expect not is_too_small and given == contradiction(world) }
+      else => panic("a world's names are all known")
+    }
+
+    return
+  }
+
+  panic("no group respects these findings, but they weren't refused")
+}
+
 fn expect_agreement(world: World) {
-  diagnosis = world.diagnosis()
   groups = explanations(world)
+  if groups.is_empty() { return expect_refusal(world) }
+
+  diagnosis = world.diagnosis()
   expect diagnosis.explanations.map(found => found.names())
     == groups.map(group => group.map(cause => cause.name))
 
@@ -157,6 +219,7 @@ fn expect_agreement(world: World) {
   leaders = groups.filter(group => group.size == groups[0].size)
   expect diagnosis.leaders().size == leaders.size
   expect diagnosis.checks() == checks(world, leaders)
+  expect diagnosis.inspections() == inspections(world, leaders)
   for count in [0, 2, leaders.size + 1, groups.size + 1] {
     expect diagnosis.checks_for_first(count) == checks(world, groups.first_items(count))
   }
@@ -184,6 +247,37 @@ test "it agrees with the model on random tables of up to eight causes" {
 test "it agrees with the model on random tables of up to forty causes" {
   set_time_limit(120s)
   for seed in 0..large_world_count { expect_agreement(large_world(u64(seed))) }
+}
+
+test "it agrees with the model on random findings, in tables of up to eight causes" {
+  set_time_limit(120s)
+  for seed in 0..world_count { expect_agreement(inspected_world(u64(seed))) }
+}
+
+test "it agrees with the model on true findings, in tables of up to forty causes" {
+  set_time_limit(120s)
+  for seed in 0..large_world_count { expect_agreement(large_inspected_world(u64(seed))) }
+}
+
+test "the random findings reach the hard cases" {
+  set_time_limit(120s)
+  var indirect_contradictions = 0, no_room_for_hiders = 0, hiders_found = 0
+  for seed in 0..world_count {
+    world = inspected_world(u64(seed))
+    if has_none_ruled_out(world, confirmed(world)) { continue }
+
+    if contradiction(world) is some(found) {
+      hiders =
+        world.causes.filter(cause => cause.name != found.cause and cause.hides.has(found.symptom))
+      indirect_contradictions += Int(hiders.any(cause => world.finding(cause) != :cleared))
+    } else if explanations(world).is_empty() {
+      no_room_for_hiders += Int(confirmed(world).size <= world.max_size)
+    } else {
+      hiders_found += 1
+    }
+  }
+
+  expect indirect_contradictions >= 200 and no_room_for_hiders >= 200 and hiders_found >= 1000
 }
 
 // The search skips the most where several causes are needed, and still can't explain everything.

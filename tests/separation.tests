@@ -1,7 +1,7 @@
 // Judges what's called inseparable by experiment, and not by comparing signatures.
 
-import troubleshoot { Cause, Status }
-import ./worlds { World, random_world }
+import troubleshoot { Cause, Contradiction, Diagnosis, SizeTooSmall, Status }
+import ./worlds { World, inspected_world, random_world }
 
 const world_count = 5000
 
@@ -9,16 +9,24 @@ const world_count = 5000
 fn futures(world: World) -> List<World> {
   var worlds: List<World> = [world]
   for symptom in world.symptoms(:unchecked) {
-    worlds = worlds.flat_map(each => Status.all.map(status => each.after_finding(symptom, status)))
+    worlds = worlds.flat_map(each => Status.all.map(status => each.after_check(symptom, status)))
   }
 
   worlds
 }
 
+// Random findings may fit no explanation. The model checks when that's so.
+fn unless_refused(world: World) -> Diagnosis? {
+  world.diagnosis() catch Contradiction(_) | SizeTooSmall(_) {
+    expect world.findings.values().has(:confirmed)
+    return none
+  }
+}
+
 // Whether exchanging the two causes would leave the world's explanations just as they are.
 fn fare_alike(world: World, one: Text, other: Text) -> Bool {
-  answers =
-    world.diagnosis().explanations.map(found => (found.names().sorted(), found.unexplained()))
+  diagnosis = unless_refused(world) else return true
+  answers = diagnosis.explanations.map(found => (found.names().sorted(), found.unexplained()))
   answers.all(((names, unexplained)) => {
     exchanged =
       names.map(name => if name == one { other } else if name == other { one } else { name })
@@ -28,10 +36,14 @@ fn fare_alike(world: World, one: Text, other: Text) -> Bool {
 
 test "no run of checks separates causes that were called inseparable" {
   set_time_limit(120s)
+
+  // Findings leave fewer twins to try, so they need more worlds.
+  (has_findings, count) = each((false, world_count), (true, 2 * world_count))
   var tried = 0
-  for seed in 0..world_count {
-    world = random_world(u64(seed))
-    for twins in world.diagnosis().lookalikes().flat_map(alike => alike.inseparable) {
+  for seed in 0..count {
+    world = if has_findings { inspected_world(u64(seed)) } else { random_world(u64(seed)) }
+    diagnosis = unless_refused(world) else continue
+    for twins in diagnosis.lookalikes().flat_map(alike => alike.inseparable) {
       tried += 1
       for future in futures(world) {
         expect twins[1..].all(twin => fare_alike(future, twins[0], twin))

@@ -1,13 +1,19 @@
 // Tables and evidence to try the package on.
 
 import random
-import troubleshoot { Cause, Diagnosis, Evidence, Status, Table, diagnose }
+import troubleshoot { Cause, Diagnosis, Evidence, Finding, Status, Table, diagnose }
 
-pub data World { causes: List<Cause>, statuses: Map<Text, Status>, max_size: Size }
+pub data World {
+  causes: List<Cause>,
+  statuses: Map<Text, Status>,
+  max_size: Size,
+  findings: Map<Text, Finding> = Map(),
+}
 
 pub fn World.diagnosis(self) -> Diagnosis {
   var evidence = Evidence()
   for symptom, status in @statuses { evidence.report(symptom, status) }
+  for cause, finding in @findings { evidence.record(cause, finding) }
   diagnose(Table(@causes, other_symptoms: @statuses.keys()), evidence, @max_size)
 }
 
@@ -15,7 +21,9 @@ pub fn World.symptoms(self, wanted: Status) -> List<Text> {
   @statuses.keys().filter(symptom => @statuses[symptom] == wanted)
 }
 
-pub fn World.after_finding(take self, symptom: Str, status: Status) -> World {
+pub fn World.finding(self, cause: Cause) -> Finding { @findings.get(cause.name) else :uninspected }
+
+pub fn World.after_check(take self, symptom: Str, status: Status) -> World {
   @statuses[symptom] = status
   self
 }
@@ -46,6 +54,17 @@ pub fn random_world(seed: u64) -> World {
   World { causes, statuses, max_size: rng.below(6) }
 }
 
+// The findings are in no particular order, and may well contradict the symptoms.
+pub fn inspected_world(seed: u64) -> World {
+  var rng = random.new(~seed), world = random_world(seed)
+  for _ in 0..1 + rng.below(4) {
+    cause = world.causes[rng.below(world.causes.size)]
+    world.findings[cause.name] = if rng.below(3) == 0 { :cleared } else { :confirmed }
+  }
+
+  world
+}
+
 // Each cause has few of the symptoms, so the search has to pick the best several of many. The more
 // causes there are, the smaller the groups, so that a model can still try them all.
 pub fn large_world(seed: u64) -> World {
@@ -66,6 +85,21 @@ pub fn large_world(seed: u64) -> World {
   }
 
   World { causes, statuses, max_size }
+}
+
+// The findings fit one of the explanations, so they're never refused. A model couldn't try groups
+// of every size here, as it does to choose between refusals.
+pub fn large_inspected_world(seed: u64) -> World {
+  var rng = random.new(~seed), world = large_world(seed)
+  offers = World { ..world, max_size: world.max_size - 1 }.diagnosis().explanations
+  actual = offers[rng.below(offers.size)].names()
+  for cause in world.causes {
+    if rng.below(3) == 0 {
+      world.findings[cause.name] = if actual.has(cause.name) { :confirmed } else { :cleared }
+    }
+  }
+
+  world
 }
 
 // Returns a cause for each signature that's possible with these symptoms.
