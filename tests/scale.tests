@@ -1,8 +1,8 @@
-// Plants one answer in a large table. A search that's needlessly slow runs out of steps, so these
+// Plants answers in large tables. A search that's needlessly slow runs out of steps, so these
 // tests mustn't set a time limit, which would lift the limit on steps.
 
 import random
-import troubleshoot { Cause, Evidence, Table, diagnose }
+import troubleshoot { Cause, Contradiction, Evidence, SizeTooSmall, Table, diagnose }
 import ../src/helpers { seen }
 
 fn expect_only_answer(planted: [Cause], decoys: [Cause], evidence: Evidence, max_size: Size) {
@@ -62,4 +62,39 @@ test "a hider that's needed anyway is found quickly, wherever the clue to it is 
     seen(present, absent: power_cut.hides),
     max_size: 12,
   )
+}
+
+// Without the findings, there would be 200^5 explanations.
+test "confirming four causes, or clearing their rivals, leaves little to search" {
+  is_confirming = each(true, false)
+  causes = List.filled_by(1000, at => Cause { name: "c{at}", always: ["s{at / 200}"] })
+  var evidence = seen(List.filled_by(5, number => "s{number}"))
+  for at, cause in causes[..800] {
+    if is_confirming and at % 200 == 7 { evidence.record(cause.name, :confirmed) }
+    if not is_confirming and at % 200 != 7 { evidence.record(cause.name, :cleared) }
+  }
+
+  diagnosis = diagnose(Table(causes), evidence, max_size: 5)
+  expect diagnosis.explanations.map(found => found.names().join(" "))
+    == causes[800..].map(last => "c7 c207 c407 c607 {last.name}")
+  expect diagnosis.inspections().map(next => (Int(next.leaders_with), Int(next.leaders_without)))
+    == List.filled(200, (1, 199)) + List.filled(if is_confirming { 0 } else { 4 }, (200, 0))
+}
+
+test "a contradiction is told from too small a size, at the end of thousands of hiders" {
+  links = List.filled_by(5000, number => "s{number}")
+  var causes =
+    List.filled_by(5000, at => Cause { name: "h{at}", always: ["s{at + 1}"], hides: [links[at]] })
+  causes.push(Cause { name: "root", always: ["s0"] })
+  var rng = random.new(1)
+  rng.shuffle(edit causes)
+
+  var evidence = seen([], absent: each(links, links.reversed()), confirmed: ["root"])
+  expect diagnose(Table(causes), evidence, 5) fails SizeTooSmall { max_size: 5 }
+
+  evidence.record("h4999", :cleared)
+  expect diagnose(Table(causes), evidence, each(5, 1 << 56)) fails Contradiction {
+    cause: "root",
+    symptom: "s0",
+  }
 }
