@@ -28,6 +28,7 @@ pub fn candidates(take index: Index, is_possible: [Bool], max_size: Size) -> Lis
 
   symptom_count = index.producers.size
   var search = Search(index, is_possible, confirmed, max_size)
+  if confirmed.size + search.fewest_hiders() > max_size { return [] }
 
   // Aiming high first means never collecting groups that a later one beats. At worst the goal falls
   // to what the confirmed causes explain by themselves.
@@ -190,12 +191,36 @@ fn Search.unmasked_symptom(self) -> Size? {
   claim (result is none) == @index.is_viable(@chosen)
   claim if result is some(symptom) { @needs_hider(symptom) }
 
+  @unmasked_symptoms().min_by(symptom => @count_free(@index.hiders[symptom]))
+}
+
+fn Search.unmasked_symptoms(self) -> List<Size> {
+  claim result.is_empty() == @index.is_viable(@chosen)
+  claim every symptom in result { @needs_hider(symptom) }
+
   var unmasked = List<Size>()
   for row in @chosen {
     unmasked += @index.suspects[row].lacks.filter(symptom => not @is_masked(symptom, row))
   }
 
-  unmasked.min_by(symptom => @count_free(@index.hiders[symptom]))
+  unmasked
+}
+
+// The chosen causes need at least this many more, since symptoms that share no hider need one each.
+fn Search.fewest_hiders(self) -> Int {
+  claim every rows: List<Size> {
+    if @can_reach(rows) and @index.is_viable(rows) { @chosen.size + result <= rows.size }
+  }
+
+  var counted = Set<Size>(), count = 0
+  for symptom in @unmasked_symptoms().sorted_by(each => @count_free(@index.hiders[each])) {
+    hiders = @free_among(@index.hiders[symptom])
+    if hiders.any(row => counted.has(row)) { continue }
+    counted.extend(hiders)
+    count += 1
+  }
+
+  count
 }
 
 fn Search.is_masked(self, symptom: Size, row: Size) -> Bool {

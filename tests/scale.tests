@@ -98,3 +98,13 @@ test "a contradiction is told from too small a size, at the end of thousands of 
     symptom: "s0",
   }
 }
+
+test "a size that's too small is refused without trying every mix of hiders" {
+  lamps = List.filled_by(5, number => "lamp {number}")
+  bulbs = List.filled_by(1000, at => Cause { name: "bulb {at}", hides: [lamps[at / 200]] })
+  faults = Table(
+    bulbs + [Cause { name: "fire", always: lamps }, Cause { name: "power cut", hides: lamps }]
+  )
+  evidence = seen([], absent: lamps, confirmed: ["fire"], cleared: ["power cut"])
+  expect diagnose(faults, evidence, 5) fails SizeTooSmall { max_size: 5 }
+}
