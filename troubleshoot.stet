@@ -7,11 +7,12 @@ import ./src/causes
 import ./src/checks { are_checks_for, separating_checks }
 import ./src/evidence
 import ./src/explain {
-  explains_most, find_explanations, is_in_table_order, misses_none, repeats_none,
+  explains_most, find_explanations, fits_in, fits_some_size, is_first_contradiction,
+  is_in_table_order, misses_none, repeats_none,
 }
 import ./src/explanation { is_ranked }
 import ./src/inspections { are_inspections_for, next_inspections }
-import ./src/lookalikes { are_described, are_lookalikes, find_lookalikes }
+import ./src/lookalikes { are_described, are_lookalikes, find_lookalikes, name_none_confirmed }
 import ./src/refusals
 
 pub type Cause = causes.Cause
@@ -34,7 +35,8 @@ pub type UnknownCause = refusals.UnknownCause
 pub type Contradiction = refusals.Contradiction
 pub type SizeTooSmall = refusals.SizeTooSmall
 
-// There's always at least one explanation, though it has no causes if nothing can be explained.
+// There's always at least one explanation, though it has no causes if nothing is confirmed and
+// nothing can be explained.
 pub type Diagnosis {
   pub readonly explanations: List<Explanation>,
   evidence: Frozen<Evidence>,
@@ -46,6 +48,7 @@ pub type Diagnosis {
   claim not @explanations.is_empty() and is_ranked(@explanations) and repeats_none(@explanations)
   claim every found in @explanations { identical(found.evidence, @evidence) }
   claim every found in @explanations { is_in_table_order(found.causes, @faults) }
+  claim every found in @explanations { respects_findings(found, @evidence.value) }
 
 // Finds every explanation of up to `max_size` causes that accounts for all the present symptoms, or
 // if there's none, every one that accounts for as many as possible. Each has all the confirmed
@@ -67,6 +70,13 @@ pub fn diagnose(faults: Table, evidence: Evidence, max_size: Size) -> Diagnosis
   claim if fails UnknownCause { name } {
     evidence.finding(name) != :uninspected and every cause in faults.causes { cause.name != name }
   }
+
+  // Findings are a contradiction only if no size would do, and are refused only if this one won't.
+  claim (fails Contradiction)
+    == (knows_symptoms and knows_causes and not fits_some_size(faults, evidence))
+  claim if fails Contradiction(found) { is_first_contradiction(found, faults, evidence) }
+  claim if fails SizeTooSmall(found) { found.max_size == max_size }
+  claim succeeds == (knows_symptoms and knows_causes and fits_in(faults, evidence, max_size))
 
   // So the claims on Diagnosis and Explanation are about this table, and this evidence.
   claim if succeeds { identical(result.faults, faults) }
@@ -111,6 +121,13 @@ spec fn is_drawn_from(
   found.causes.size <= max_size
     and identical(found.evidence.value, evidence)
     and is_in_table_order(found.causes, faults)
+}
+
+spec fn respects_findings(found: Explanation, evidence: Evidence) -> Bool {
+  (every cause in found.causes { evidence.finding(cause.name) != :cleared })
+    and every name in evidence.confirmed {
+      any cause in found.causes { cause.name == name }
+    }
 }
 
 fn first_unknown(names: Set<Text>, known: Set<Text>) -> Text? {
@@ -158,6 +175,7 @@ pub fn Diagnosis.inspections(self) -> List<Inspection> {
 pub fn Diagnosis.lookalikes(self) -> List<Lookalikes> {
   claim are_lookalikes(result, @explanations, @faults, @evidence.value)
   claim are_described(result, @faults, @evidence.value)
+  claim name_none_confirmed(result, @evidence.value)
 
   find_lookalikes(@explanations, @evidence.value, @faults)
 }

@@ -1,6 +1,6 @@
 // Finds a table's explanations of some evidence. The search proposes groups, and the rules decide.
 
-part proofs/explain
+part proofs/explain, proofs/refusals
 
 import ./causes { Cause, Table }
 import ./evidence { Evidence }
@@ -10,7 +10,7 @@ import ./possible { are_possible, possible_causes }
 import ./refusals { Contradiction, SizeTooSmall }
 import ./rules {
   explains_less, has_all_confirmed, has_none_cleared, has_source, is_excused, is_within,
-  nothing_ruled_out, nothing_to_spare,
+  keeps_confirmed, nothing_ruled_out, nothing_to_spare,
 }
 import ./search
 
@@ -76,13 +76,66 @@ pub spec fn is_in_table_order(group: [Frozen<Cause>], faults: Table) -> Bool {
   group == faults.causes.filter(cause => group.has(cause))
 }
 
+// Some group of up to this size respects the findings, with no cause ruled out.
+pub spec fn fits_in(faults: Table, evidence: Evidence, max_size: Int) -> Bool {
+  any group: List<Frozen<Cause>> { is_eligible(group, faults, evidence, max_size) }
+}
+
+pub spec fn fits_some_size(faults: Table, evidence: Evidence) -> Bool {
+  any group: List<Frozen<Cause>> { is_eligible(group, faults, evidence, group.size) }
+}
+
+// The cause is in some group of uncleared causes, of any size, with none ruled out.
+spec fn is_possible(cause: Frozen<Cause>, faults: Table, evidence: Evidence) -> Bool {
+  any group: List<Frozen<Cause>> {
+    group.has(cause)
+      and is_within(group, faults.causes)
+      and has_none_cleared(group, evidence)
+      and nothing_ruled_out(group, evidence)
+  }
+}
+
+// The symptom is absent, and no possible cause hides it.
+spec fn has_no_excuse(symptom: Str, faults: Table, evidence: Evidence) -> Bool {
+  evidence.absent.has(symptom) and not any hider in faults.causes {
+    hider.hides.has(symptom) and is_possible(hider, faults, evidence)
+  }
+}
+
+spec fn is_contradicted(cause: Frozen<Cause>, faults: Table, evidence: Evidence) -> Bool {
+  evidence.confirmed.has(cause.name) and not is_possible(cause, faults, evidence)
+}
+
+// It names the first confirmed cause that isn't possible, and its first symptom that has no excuse.
+pub spec fn is_first_contradiction(
+  found: Contradiction,
+  faults: Table,
+  evidence: Evidence,
+) -> Bool {
+  faults.causes.first_where(each => is_contradicted(each, faults, evidence)) is some(cause)
+    and found.cause == cause.name
+    and found.symptom == cause.always.first_where(each => has_no_excuse(each, faults, evidence))
+}
+
 // Returns them ranked.
 pub fn find_explanations(
   faults: Table,
   evidence: Frozen<Evidence>,
   max_size: Size,
 ) -> List<Explanation> {
+  proved require faults.cause_names.has_all(evidence.confirmed)
   claim terminates
+  claim if fails Contradiction(found) {
+    not fits_some_size(faults, evidence.value)
+      and is_first_contradiction(found, faults, evidence.value)
+  }
+
+  claim if fails SizeTooSmall(found) {
+    fits_some_size(faults, evidence.value)
+      and not fits_in(faults, evidence.value, max_size)
+      and found.max_size == max_size
+  }
+
   claim if succeeds {
     not result.is_empty() and is_ranked(result) and repeats_none(result)
   }
@@ -99,9 +152,11 @@ pub fn find_explanations(
   numbered = Index(faults.causes, evidence.value)
   spec index = numbered
   marks = possible_causes(numbered)
+  proof only_contradictions_fit_no_size(index, faults, evidence.value, marks)
   if find_contradiction(faults, evidence.value, numbered, marks) is some(found) { fail found }
 
   candidates = search.candidates(numbered, marks, max_size)
+  proof reach_agrees(index, faults, evidence.value, max_size)
   if candidates.is_empty() { fail SizeTooSmall { max_size } }
 
   var explanations = List<Explanation>()
@@ -144,13 +199,29 @@ fn find_contradiction(
   marks: [Bool],
 ) -> Contradiction? {
   proved require index.describes(faults.causes, evidence) and are_possible(marks, index)
+  claim (result is none)
+    == every cause in faults.causes { not is_contradicted(cause, faults, evidence) }
+  claim if result is some(found) { is_first_contradiction(found, faults, evidence) }
 
-  row = try index.confirmed_rows().first_where(confirmed => not marks[confirmed])
-  cause = faults.causes[row]
-  symptom = cause.always.first_where(each => {
-    evidence.absent.position(each) is some(number)
-      and not index.hiders[number].any(hider => marks[hider])
-  }) else panic("an impossible cause lacks a symptom that no possible one hides")
+  proof marks_agree(index, faults, evidence, marks)
+  for row, cause in faults.causes {
+    invariant every earlier in faults.causes[..row] {
+      not is_contradicted(earlier, faults, evidence)
+    }
 
-  Contradiction { cause: cause.name, symptom }
+    if index.suspects[row].finding != :confirmed or marks[row] { continue }
+    symptom = cause.always.first_where(each => {
+      proof excuses_agree(index, faults, evidence, marks, each)
+      evidence.absent.position(each) is some(number)
+        and not index.hiders[number].any(hider => marks[hider])
+    }) else {
+      // The claims would allow a panic, so this shows that there's none here.
+      prove false by { impossible_has_reason(index, faults, evidence, marks, row) }
+      panic("an impossible cause lacks a symptom that no possible one hides")
+    }
+
+    return Contradiction { cause: cause.name, symptom }
+  }
+
+  none
 }

@@ -19,10 +19,12 @@ pub spec fn are_inspections_for(
     and are_ranked(inspections, causes)
     and (every inspection in inspections { is_tally_of(inspection, leaders) })
     and every name: Text {
-      inspections.any(inspection => inspection.cause == name)
-        == (evidence.finding(name) == :uninspected
-          and any leader in leaders { has_cause(leader, name) })
+      inspections.any(inspection => inspection.cause == name) == is_wanted(name, leaders, evidence)
     }
+}
+
+spec fn is_wanted(name: Str, leaders: [Explanation], evidence: Evidence) -> Bool {
+  evidence.finding(name) == :uninspected and any leader in leaders { has_cause(leader, name) }
 }
 
 spec fn are_ranked(inspections: [Inspection], causes: [Frozen<Cause>]) -> Bool {
@@ -75,6 +77,17 @@ pub fn next_inspections(
   counts = leader_counts(leaders)
   var entries = List<Entry>()
   for row, cause in causes {
+    invariant entries.all_distinct(entry => entry.row)
+    invariant every entry in entries {
+      entry.row < row and is_entry(entry, leaders, causes, evidence)
+    }
+
+    invariant every earlier in causes[..row] {
+      if is_wanted(earlier.name, leaders, evidence) {
+        any entry in entries { entry.inspection.cause == earlier.name }
+      }
+    }
+
     count = counts.get(cause.name) else continue
     if evidence.finding(cause.name) != :uninspected { continue }
 
@@ -94,13 +107,49 @@ pub fn next_inspections(
 // An inspection, and what breaks its ties.
 type Entry { inspection: Inspection, rarity: u32, row: Size }
 
+spec fn is_entry(
+  entry: Entry,
+  leaders: [Explanation],
+  causes: [Frozen<Cause>],
+  evidence: Evidence,
+) -> Bool {
+  entry.row < causes.size
+    and entry.inspection.cause == causes[entry.row].name
+    and entry.rarity == causes[entry.row].rarity
+    and is_tally_of(entry.inspection, leaders)
+    and is_wanted(entry.inspection.cause, leaders, evidence)
+}
+
 fn Inspection.smaller_count(self) -> Int { min(@leaders_with, @leaders_without) }
+
+// A map of counts leaves out the zeros.
+spec fn is_count(entry: Int?, count: Int) -> Bool {
+  if entry is some(kept) { kept == count and count > 0 } else { count == 0 }
+}
 
 // Returns how many leaders have each cause, for those that are in any.
 fn leader_counts(leaders: [Explanation]) -> Map<Text, Int> {
+  claim every name: Text {
+    is_count(result.get(name), leaders.count(leader => has_cause(leader, name)))
+  }
+
   var counts = Map<Text, Int>()
-  for leader in leaders {
-    for cause in leader.causes { counts.increment(cause.name) }
+  for done, leader in leaders {
+    invariant every name: Text {
+      is_count(counts.get(name), leaders[..done].count(each => has_cause(each, name)))
+    }
+
+    for at, cause in leader.causes {
+      invariant every name: Text {
+        is_count(
+          counts.get(name),
+          leaders[..done].count(each => has_cause(each, name))
+            + Int(leader.causes[..at].any(each => each.name == name)),
+        )
+      }
+
+      counts.increment(cause.name)
+    }
   }
 
   counts

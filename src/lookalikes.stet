@@ -6,7 +6,7 @@ import ./causes { Cause, Table }
 import ./evidence { Evidence }
 import ./explain { have_same_causes, is_in_table_order, repeats_none }
 import ./explanation { Explanation, left_unexplained }
-import ./rules { has_source }
+import ./rules { has_all_confirmed, has_source }
 
 // Two or more causes, any of which can take another's place in every explanation that has it, and
 // leave the same symptoms unexplained. Or else causes that are all inseparable, and only can't take
@@ -38,6 +38,12 @@ pub spec fn are_lookalikes(
   }
 }
 
+pub spec fn name_none_confirmed(sets: [Lookalikes], evidence: Evidence) -> Bool {
+  every set in sets {
+    every name in set.causes { not evidence.confirmed.has(name) }
+  }
+}
+
 // Each family names two or more of these causes, and no name comes twice.
 spec fn are_families(families: [List<Text>], causes: [Frozen<Cause>]) -> Bool {
   every at, names in families {
@@ -54,10 +60,10 @@ spec fn look_alike(
   explanations: [Explanation],
   evidence: Evidence,
 ) -> Bool {
-  can_swap(one, other, explanations)
-    or (is_unconfirmed_loner(one, explanations, evidence)
-      and is_unconfirmed_loner(other, explanations, evidence)
-      and are_inseparable(one, other, evidence))
+  if not is_loner(one, explanations) { return can_swap(one, other, explanations) }
+  is_unconfirmed_loner(one, explanations, evidence)
+    and is_unconfirmed_loner(other, explanations, evidence)
+    and are_inseparable(one, other, evidence)
 }
 
 spec fn is_unconfirmed_loner(
@@ -185,12 +191,15 @@ pub fn find_lookalikes(
   faults: ProofOnly<Table>,
 ) -> List<Lookalikes> {
   proved require are_from(explanations, faults)
+  proved require every found in explanations { has_all_confirmed(found.causes, evidence) }
+  claim name_none_confirmed(result, evidence)
   claim are_lookalikes(result, explanations, faults, evidence)
     and are_described(result, faults, evidence)
 
   groups = alike_groups(explanations, evidence, faults)
   proof groups_are_from_table(groups, explanations, faults, evidence)
   sets = groups.map(causes => describe(causes, evidence))
+  proof confirmed_are_left_out(sets, groups, explanations, faults, evidence)
   proof naming_keeps_groups(sets, groups, explanations, faults, evidence)
   prove every at, set in sets {
     describes(set, faults.causes.filter(cause => set.causes.has(cause.name)), evidence)

@@ -1,6 +1,8 @@
 // Finds the causes that are possible at any size. It starts with all that aren't cleared, and
 // strikes out each one that lacks a symptom which none of the rest can hide.
 
+part proofs/possible
+
 import ./index { Index }
 
 // The marked causes are the largest viable group that has none cleared.
@@ -36,11 +38,11 @@ pub fn possible_causes(index: Index) -> List<Bool> {
 
   var sieve = Sieve(index)
   while sieve.pending.pop() is some(symptom) {
-    for row in index.lackers[symptom] {
-      if sieve.is_left[row] and not sieve.can_hide(index, row, symptom) {
-        sieve.strike_out(index, row)
-      }
-    }
+    decreases (sieve.left_count(), sieve.pending.size)
+    invariant sieve.is_sound(index)
+    invariant every each in 0..index.hiders.size { sieve.is_watching(index, each) }
+
+    sieve.sift(index, symptom)
   }
 
   sieve.is_left
@@ -56,23 +58,56 @@ type Sieve {
 }
 
 fn Sieve.new(index: Index) -> Sieve {
+  claim result.is_sound(index)
+  claim every symptom in 0..index.hiders.size { result.is_watching(index, symptom) }
+
   is_left = index.suspects.map(suspect => suspect.finding != :cleared)
   hider_counts = index.hiders.map(rows => rows.count(row => is_left[row]))
   Sieve { is_left, hider_counts, pending: List.filled_by(index.hiders.size, symptom => symptom) }
 }
 
+// Strikes out the causes that this symptom rules out.
+fn Sieve.sift(edit self, index: Index, symptom: Size) {
+  proved require @is_sound(index) and symptom < index.hiders.size
+  claim @is_sound(index) and @is_watching(index, symptom) and @follows(old self, index)
+
+  for at, row in index.lackers[symptom] {
+    invariant @is_sound(index) and @follows(old self, index)
+    invariant every done in index.lackers[symptom][..at] { @is_watched(index, done, symptom) }
+
+    if @is_left[row] and not @can_hide(index, row, symptom) {
+      proof unhidden_is_impossible(@is_left, index, row, symptom)
+      @strike_out(index, row)
+    }
+  }
+}
+
 // Whether a cause that's left, other than this one, hides the symptom.
 fn Sieve.can_hide(self, index: Index, row: Size, symptom: Size) -> Bool {
+  proved require @is_sound(index) and symptom < index.hiders.size
+  proved require row < @is_left.size and @is_left[row]
+  claim result == has_hider(@is_left, index, row, symptom)
+
+  proof count_shows_hider(@is_left, index, row, symptom)
   count = @hider_counts[symptom]
   count > 1 or (count == 1 and not index.suspects[row].hides.has(symptom))
 }
 
 fn Sieve.strike_out(edit self, index: Index, row: Size) {
+  proved require @is_sound(index) and row < @is_left.size and @is_left[row]
+  proved require is_impossible(index, row)
+  claim @is_sound(index) and @follows(old self, index) and not @is_left[row]
+
   @is_left[row] = false
-  for symptom in index.suspects[row].hides {
+  symptoms = index.suspects[row].hides
+  for at, symptom in symptoms {
+    invariant @has_discounted(old self, symptoms[..at])
+
     @hider_counts[symptom] -= 1
 
     // Two hiders are enough for any cause, so a symptom only comes up again twice.
     if @hider_counts[symptom] < 2 { @pending.push(symptom) }
   }
+
+  proof striking_is_sound(self, old self, index, row)
 }

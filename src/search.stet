@@ -17,22 +17,26 @@ import ./possible { are_possible }
 pub fn candidates(take index: Index, is_possible: [Bool], max_size: Size) -> List<List<Size>> {
   proved require are_possible(is_possible, index)
   claim terminates
-  claim if result.is_empty() {
-    (old index).is_out_of_reach(0, max_size)
-  } else {
-    are_candidates(result, old index, max_size)
-  }
+  claim if result.is_empty() { (old index).is_out_of_reach(0, max_size) }
+  claim result.is_empty() or are_candidates(result, old index, max_size)
 
   confirmed = index.confirmed_rows()
+  proof confirmed_take_room(index, confirmed, max_size)
   if confirmed.size > max_size { return [] }
 
   symptom_count = index.producers.size
   var search = Search(index, is_possible, confirmed, max_size)
-  if confirmed.size + search.fewest_hiders() > max_size { return [] }
+  if search.chosen.size + search.fewest_hiders() > max_size { return [] }
 
   // Aiming high first means never collecting groups that a later one beats. At worst the goal falls
   // to what the confirmed causes explain by themselves.
   lowest_goal = search.explained
+  prove lowest_goal <= symptom_count
+  proof start_sets_lowest_goal(search)
+  prove if (old index).is_out_of_reach(lowest_goal, max_size) {
+    (old index).is_out_of_reach(0, max_size)
+  }
+
   for goal in reverse lowest_goal..symptom_count + 1 {
     invariant search.is_at_start(old index, max_size)
 
@@ -46,6 +50,7 @@ pub fn candidates(take index: Index, is_possible: [Bool], max_size: Size) -> Lis
     if not found.is_empty() { return found.sorted() }
   }
 
+  prove (old index).is_out_of_reach(lowest_goal, max_size)
   []
 }
 
@@ -85,7 +90,13 @@ fn Search.new(take index: Index, is_possible: [Bool], confirmed: [Size], max_siz
 
   source_counts: List<Size> = List.filled(index.producers.size, 0)
   var search = Search { index, max_size, is_free: is_possible, source_counts }
-  for row in confirmed {
+  for at, row in confirmed {
+    invariant search.chosen == confirmed[..at] and search.max_size == max_size
+    invariant identical(search.index, old index)
+    invariant every other, is_free in search.is_free {
+      is_free == (is_possible[other] and not search.chosen.has(other))
+    }
+
     search.is_free[row] = false
     search.choose(row)
   }
@@ -97,7 +108,7 @@ fn Search.new(take index: Index, is_possible: [Bool], confirmed: [Size], max_siz
 // cause is ruled out. It leaves the search as it was.
 fn Search.explore(edit self, goal: Size, edit found: List<List<Size>>) {
   decreases @max_size - @chosen.size
-  proved require @is_fresh(found)
+  proved require @is_fresh(found) and @respects_findings()
   claim terminates
   claim @chosen == old @chosen and @is_free == old @is_free
   claim @max_size == old @max_size and identical(@index, old @index)
@@ -214,12 +225,17 @@ fn Search.fewest_hiders(self) -> Int {
 
   var counted = Set<Size>(), count = 0
   for symptom in @unmasked_symptoms().sorted_by(each => @count_free(@index.hiders[each])) {
+    invariant @needs_some_of(counted, count)
+
     hiders = @free_among(@index.hiders[symptom])
     if hiders.any(row => counted.has(row)) { continue }
+    spec before = counted
     counted.extend(hiders)
+    proof needs_one_more(self, before, counted, count, symptom)
     count += 1
   }
 
+  proof needed_take_room(self, counted, count)
   count
 }
 

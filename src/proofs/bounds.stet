@@ -290,3 +290,56 @@ proof fn count_either(
 
   claim items.count(test) <= items.count(one) + items.count(other)
 }
+
+// Every viable group from here adds at least `count` of these causes.
+spec fn Search.needs_some_of(self, causes: Set<Size>, count: Int) -> Bool {
+  every rows: List<Size> {
+    if @can_reach(rows) and @index.is_viable(rows) { @added_count(rows, causes) >= count }
+  }
+}
+
+spec fn Search.added_count(self, rows: [Size], causes: Set<Size>) -> Int {
+  rows.count(row => causes.has(row) and not @chosen.has(row))
+}
+
+proof fn needs_one_more(
+  search: Search,
+  before: Set<Size>,
+  causes: Set<Size>,
+  count: Int,
+  symptom: Size,
+) {
+  require search.needs_some_of(before, count), (every row in before { causes.has(row) })
+  require search.needs_hider(symptom), symptom < search.index.hiders.size
+  require every row in search.index.hiders[symptom] {
+    if search.is_free[row] { causes.has(row) and not before.has(row) }
+  }
+
+  claim search.needs_some_of(causes, count + 1)
+
+  prove every rows: List<Size> {
+    if search.can_reach(rows) and search.index.is_viable(rows) {
+      search.added_count(rows, causes) > search.added_count(rows, before)
+    }
+  } by {
+    prove any row in rows {
+      not search.chosen.has(row) and search.index.suspects[row].hides.has(symptom)
+    }
+
+    prove any row in rows {
+      not search.chosen.has(row) and causes.has(row) and not before.has(row)
+    }
+  }
+}
+
+proof fn needed_take_room(search: Search, causes: Set<Size>, count: Int) {
+  require search.needs_some_of(causes, count)
+  claim every rows: List<Size> {
+    if search.can_reach(rows) and search.index.is_viable(rows) {
+      search.chosen.size + count <= rows.size
+    }
+  } by {
+    pigeonhole(search.chosen, row => row, rows.filter(row => search.chosen.has(row)))
+    prove rows.count(row => search.chosen.has(row)) + search.added_count(rows, causes) <= rows.size
+  }
+}

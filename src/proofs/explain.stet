@@ -2,6 +2,11 @@
 
 part of explain
 
+// The index has no row for a confirmed cause that the table lacks, so there mustn't be one.
+spec fn is_index_of(index: Index, faults: Table, evidence: Evidence) -> Bool {
+  index.describes(faults.causes, evidence) and faults.cause_names.has_all(evidence.confirmed)
+}
+
 // These are the group's rows in the table, in order.
 spec fn are_rows_of(rows: [Size], group: [Frozen<Cause>], faults: Table) -> Bool {
   is_ascending(rows) and stand_for(rows, group, faults)
@@ -106,6 +111,48 @@ proof fn viability_agrees(
   }
 }
 
+proof fn cleared_agree(
+  index: Index,
+  faults: Table,
+  evidence: Evidence,
+  rows: [Size],
+  group: [Frozen<Cause>],
+) {
+  require index.describes(faults.causes, evidence), stand_for(rows, group, faults)
+  claim index.has_none_cleared(rows) == has_none_cleared(group, evidence)
+
+  prove every row, cause in faults.causes {
+    (index.suspects[row].finding == :cleared) == evidence.cleared.has(cause.name)
+  }
+}
+
+proof fn confirmed_by_name(group: [Frozen<Cause>], faults: Table, evidence: Evidence) {
+  require is_within(group, faults.causes), faults.cause_names.has_all(evidence.confirmed)
+  claim has_all_confirmed(group, evidence) == keeps_confirmed(group, faults.causes, evidence)
+
+  prove has_all_confirmed(faults.causes, evidence)
+}
+
+proof fn eligibility_agrees(
+  index: Index,
+  faults: Table,
+  evidence: Evidence,
+  rows: [Size],
+  group: [Frozen<Cause>],
+) {
+  require is_index_of(index, faults, evidence), stand_for(rows, group, faults)
+  claim index.allows(rows) == is_eligible(group, faults, evidence, group.size)
+
+  viability_agrees(index, faults, evidence, rows, group)
+  cleared_agree(index, faults, evidence, rows, group)
+  confirmed_by_name(group, faults, evidence)
+  prove every row, cause in faults.causes {
+    (index.suspects[row].finding == :confirmed) == evidence.confirmed.has(cause.name)
+  }
+
+  prove index.has_all_confirmed(rows) == keeps_confirmed(group, faults.causes, evidence)
+}
+
 proof fn coverage_agrees(
   index: Index,
   faults: Table,
@@ -129,12 +176,13 @@ proof fn best_agrees(
   rows: [Size],
   group: [Frozen<Cause>],
 ) {
-  require index.describes(faults.causes, evidence),
+  require is_index_of(index, faults, evidence),
     are_rows_of(rows, group, faults),
     rows.size <= group.size <= max_size
   claim index.is_best(rows, max_size) == explains_most(group, faults, evidence, max_size)
 
   coverage_agrees(index, faults, evidence, rows, group)
+  eligibility_agrees(index, faults, evidence, rows, group)
   if index.is_best(rows, max_size) {
     prove every other: List<Frozen<Cause>> {
       if is_eligible(other, faults, evidence, max_size) {
@@ -143,14 +191,14 @@ proof fn best_agrees(
     } by {
       other_rows = rows_of(other, faults)
       has_rows(other, faults)
-      viability_agrees(index, faults, evidence, other_rows, other)
+      eligibility_agrees(index, faults, evidence, other_rows, other)
     }
   } else if explains_most(group, faults, evidence, max_size) {
     prove every other_rows: List<Size> {
       if index.meets(other_rows, 0, max_size) { index.coverage(other_rows) <= index.coverage(rows) }
     } by {
       other = other_rows.map(row => faults.causes[row])
-      viability_agrees(index, faults, evidence, other_rows, other)
+      eligibility_agrees(index, faults, evidence, other_rows, other)
     }
   }
 }
@@ -169,23 +217,26 @@ proof fn answer_agrees(
   rows: [Size],
   group: [Frozen<Cause>],
 ) {
-  require index.describes(faults.causes, evidence),
+  require is_index_of(index, faults, evidence),
     are_rows_of(rows, group, faults),
     index.is_best(rows, max_size)
   claim index.is_answer(rows, max_size) == nothing_to_spare(group, evidence)
 
   coverage_agrees(index, faults, evidence, rows, group)
+  eligibility_agrees(index, faults, evidence, rows, group)
   if index.is_answer(rows, max_size) {
     prove every fewer: List<Frozen<Cause>> {
       if is_within(fewer, group)
           and not is_within(group, fewer)
+          and keeps_confirmed(fewer, group, evidence)
           and nothing_ruled_out(fewer, evidence) {
         explains_less(fewer, group, evidence)
       }
     } by {
       fewer_rows = rows_of(fewer, faults)
       has_rows(fewer, faults)
-      viability_agrees(index, faults, evidence, fewer_rows, fewer)
+      prove is_eligible(fewer, faults, evidence, fewer.size)
+      eligibility_agrees(index, faults, evidence, fewer_rows, fewer)
       coverage_agrees(index, faults, evidence, fewer_rows, fewer)
       prove is_subset(fewer_rows, rows) and not is_subset(rows, fewer_rows)
       prove index.coverage(fewer_rows) < index.coverage(rows)
@@ -195,15 +246,17 @@ proof fn answer_agrees(
     prove every fewer_rows: List<Size> {
       if is_subset(fewer_rows, rows)
           and not is_subset(rows, fewer_rows)
-          and index.is_viable(fewer_rows) {
+          and index.allows(fewer_rows) {
         index.coverage(fewer_rows) < index.coverage(rows)
       }
     } by {
       fewer = fewer_rows.map(row => faults.causes[row])
       prove stand_for(fewer_rows, fewer, faults)
-      viability_agrees(index, faults, evidence, fewer_rows, fewer)
+      eligibility_agrees(index, faults, evidence, fewer_rows, fewer)
       coverage_agrees(index, faults, evidence, fewer_rows, fewer)
       prove is_within(fewer, group) and not is_within(group, fewer)
+      confirmed_by_name(fewer, faults, evidence)
+      prove keeps_confirmed(fewer, group, evidence)
       prove explains_less(fewer, group, evidence)
       part_explains_less(fewer, group, evidence)
     }
@@ -217,7 +270,7 @@ proof fn answers_are_all(
   max_size: Int,
   explanations: [Explanation],
 ) {
-  require index.describes(faults.causes, evidence)
+  require is_index_of(index, faults, evidence)
   require every rows: List<Size> {
     if index.is_answer(rows, max_size) {
       any found in explanations { are_rows_of(rows, found.causes, faults) }

@@ -419,7 +419,10 @@ proof fn twins_complete_groups(
   evidence: Evidence,
 ) {
   require are_classes(swappable, (one, other) => can_swap(one, other, explanations))
-  require every cause: Frozen<Cause> { loners.has(cause) == is_loner(cause, explanations) }
+  require every cause: Frozen<Cause> {
+    loners.has(cause) == is_unconfirmed_loner(cause, explanations, evidence)
+  }
+
   require is_by_signature(twins, loners, evidence)
   require groups == swappable.filter(causes => causes.size > 1) + twins.values()
   claim are_classes(groups, (one, other) => look_alike(one, other, explanations, evidence))
@@ -429,32 +432,32 @@ proof fn twins_complete_groups(
   singles_can_regroup(
     swappable,
     twins.values(),
-    loners,
+    cause => is_loner(cause, explanations),
     (one, other) => can_swap(one, other, explanations),
     (one, other) => loners.has(one) and loners.has(other) and are_inseparable(one, other, evidence),
     (one, other) => look_alike(one, other, explanations, evidence),
   )
 }
 
-// The causes that are alone in their classes can be put into new classes among themselves.
+// Any of the causes that are alone in their classes can be put into new classes among themselves.
 proof fn singles_can_regroup(
   classes: [List<Frozen<Cause>>],
   regrouped: [List<Frozen<Cause>>],
-  singles: [Frozen<Cause>],
+  is_single: fn(Frozen<Cause>) -> Bool,
   first: fn(Frozen<Cause>, Frozen<Cause>) -> Bool,
   second: fn(Frozen<Cause>, Frozen<Cause>) -> Bool,
   either: fn(Frozen<Cause>, Frozen<Cause>) -> Bool,
 ) {
   require are_classes(classes, first), are_classes(regrouped, second)
   require every group in classes {
-    every cause in group { singles.has(cause) == (group.size == 1) }
+    every cause in group { is_single(cause) == (group.size == 1) }
   }
 
   require every one: Frozen<Cause> {
     every other: Frozen<Cause> {
-      singles.has(one) == second(one, one)
+      (is_single(one) or not second(one, one))
         and either(one, other)
-          == if singles.has(one) { second(one, other) } else { first(one, other) }
+          == if is_single(one) { second(one, other) } else { first(one, other) }
     }
   }
 
@@ -463,11 +466,11 @@ proof fn singles_can_regroup(
   larger = classes.filter(causes => causes.size > 1)
   filter_keeps_apart(classes)
   prove every group in larger {
-    every cause in group { not singles.has(cause) }
+    every cause in group { not is_single(cause) }
   }
 
   prove every group in regrouped {
-    every cause in group { singles.has(cause) }
+    every cause in group { is_single(cause) }
   }
 }
 
@@ -478,6 +481,9 @@ proof fn loners_can_go(
 ) {
   require are_classes(groups, (one, other) => look_alike(one, other, explanations, evidence))
   claim are_alike_groups(groups.filter(causes => causes.size > 1), explanations, evidence)
+
+  // Without this step the proof needs a long search, which an importer would have to repeat.
+  filter_keeps_apart(groups)
 }
 
 proof fn lists_show_likeness(
@@ -524,4 +530,52 @@ proof fn groups_are_from_table(
   }
 
   claim every group in groups { group.all_distinct(cause => cause.name) }
+}
+
+proof fn confirmed_are_left_out(
+  sets: [Lookalikes],
+  groups: [List<Frozen<Cause>>],
+  explanations: [Explanation],
+  faults: Table,
+  evidence: Evidence,
+) {
+  require are_from(explanations, faults), are_alike_groups(groups, explanations, evidence)
+  require every found in explanations { has_all_confirmed(found.causes, evidence) }
+  require sets.size == groups.size
+  require every at, set in sets { set.causes == groups[at].map(cause => cause.name) }
+  claim name_none_confirmed(sets, evidence)
+
+  prove every group in groups {
+    every cause in group { not evidence.confirmed.has(cause.name) }
+  } by {
+    other = if group[0] == cause { group[1] } else { group[0] }
+    prove other != cause and look_alike(cause, other, explanations, evidence)
+    if can_swap(cause, other, explanations) {
+      swapped_is_unconfirmed(cause, other, explanations, faults, evidence)
+    }
+  }
+}
+
+// Swapping a confirmed cause for another would make an explanation that lacks it.
+proof fn swapped_is_unconfirmed(
+  cause: Frozen<Cause>,
+  other: Frozen<Cause>,
+  explanations: [Explanation],
+  faults: Table,
+  evidence: Evidence,
+) {
+  require every found in explanations {
+    is_in_table_order(found.causes, faults) and has_all_confirmed(found.causes, evidence)
+  }
+
+  require other != cause, can_swap(cause, other, explanations)
+  claim not evidence.confirmed.has(cause.name)
+
+  prove faults.causes.has(cause)
+  prove any found in explanations { not found.causes.has(cause) }
+  prove every found in explanations {
+    every each in found.causes { each == cause or each.name != cause.name }
+  } by {
+    prove faults.causes.has(each)
+  }
 }

@@ -44,15 +44,52 @@ proof fn explained_is_coverage(search: Search) {
 
 proof fn chosen_meets(search: Search, rows: [Size], goal: Int) {
   require is_permutation(rows, search.chosen), rows.sorted((a, b) => a < b)
-  require search.index.is_viable(search.chosen), search.explained >= goal
+  require search.index.is_viable(search.chosen),
+    search.respects_findings(),
+    search.explained >= goal
   claim search.can_reach(rows) and search.index.meets(rows, goal, search.max_size)
 
   explained_is_coverage(search)
 }
 
-// Nothing is chosen yet, and every allowed group can be reached.
+// The confirmed causes are chosen, and the cleared ones never can be.
+spec fn Search.respects_findings(self) -> Bool {
+  @index.has_all_confirmed(@chosen)
+    and @index.has_none_cleared(@chosen)
+    and every row, is_free in @is_free { not is_free or @index.suspects[row].finding != :cleared }
+}
+
+proof fn confirmed_take_room(index: Index, confirmed: [Size], max_size: Int) {
+  require index.are_confirmed(confirmed)
+  claim if confirmed.size > max_size { index.is_out_of_reach(0, max_size) }
+
+  prove every rows: List<Size> {
+    if index.has_all_confirmed(rows) { confirmed.size <= rows.size }
+  } by {
+    pigeonhole(confirmed, row => row, rows)
+  }
+}
+
+// Every group explains at least what the confirmed causes do.
+proof fn start_sets_lowest_goal(start: Search) {
+  require start.is_at_start(start.index, start.max_size)
+  claim if start.index.is_out_of_reach(start.explained, start.max_size) {
+    start.index.is_out_of_reach(0, start.max_size)
+  }
+
+  explained_is_coverage(start)
+  prove every rows: List<Size> {
+    if start.index.meets(rows, 0, start.max_size) {
+      start.index.meets(rows, start.explained, start.max_size)
+    }
+  } by {
+    coverage_grows(start.index, start.chosen, rows)
+  }
+}
+
+// Every allowed group can still be reached.
 spec fn Search.is_at_start(self, index: Index, max_size: Int) -> Bool {
-  @chosen.is_empty()
+  @respects_findings()
     and identical(@index, index)
     and @max_size == max_size
     and every rows: List<Size> {

@@ -1,0 +1,142 @@
+// Why findings are refused only when no group could respect them.
+
+part of explain
+
+spec fn show_possible(marks: [Bool], faults: Table, evidence: Evidence) -> Bool {
+  marks.size == faults.causes.size
+    and every row, cause in faults.causes { marks[row] == is_possible(cause, faults, evidence) }
+}
+
+spec fn marked_causes(marks: [Bool], faults: Table) -> [Frozen<Cause>] {
+  range_list(0, faults.causes.size)
+    .filter(row => row < marks.size and marks[row])
+    .map(row => faults.causes[row])
+}
+
+// All the marked causes together are a group with none cleared or ruled out.
+proof fn marked_make_a_group(index: Index, faults: Table, evidence: Evidence, marks: [Bool]) {
+  spec group = marked_causes(marks, faults)
+
+  require index.describes(faults.causes, evidence), are_possible(marks, index)
+
+  claim every row, cause in faults.causes { group.has(cause) == marks[row] }
+  claim group.size <= faults.causes.size and is_within(group, faults.causes)
+  claim has_none_cleared(group, evidence) and nothing_ruled_out(group, evidence)
+
+  prove every row, cause in faults.causes { group.has(cause) == marks[row] }
+  rows = rows_of(group, faults)
+  has_rows(group, faults)
+  prove every row, is_marked in marks { rows.has(row) == is_marked }
+  prove index.is_viable(rows) and index.has_none_cleared(rows)
+  viability_agrees(index, faults, evidence, rows, group)
+  cleared_agree(index, faults, evidence, rows, group)
+}
+
+proof fn marks_agree(index: Index, faults: Table, evidence: Evidence, marks: [Bool]) {
+  require index.describes(faults.causes, evidence), are_possible(marks, index)
+  claim show_possible(marks, faults, evidence)
+
+  marked_make_a_group(index, faults, evidence, marks)
+  prove every row, cause in faults.causes {
+    if marks[row] { is_possible(cause, faults, evidence) }
+  }
+
+  prove every group: List<Frozen<Cause>> {
+    if is_within(group, faults.causes)
+        and has_none_cleared(group, evidence)
+        and nothing_ruled_out(group, evidence) {
+      every row, cause in faults.causes { marks[row] or not group.has(cause) }
+    }
+  } by {
+    rows = rows_of(group, faults)
+    has_rows(group, faults)
+    viability_agrees(index, faults, evidence, rows, group)
+    cleared_agree(index, faults, evidence, rows, group)
+    prove every row in rows { marks[row] }
+  }
+}
+
+proof fn only_contradictions_fit_no_size(
+  index: Index,
+  faults: Table,
+  evidence: Evidence,
+  marks: [Bool],
+) {
+  require is_index_of(index, faults, evidence), are_possible(marks, index)
+  claim fits_some_size(faults, evidence)
+    == every cause in faults.causes { not is_contradicted(cause, faults, evidence) }
+
+  if every cause in faults.causes { not is_contradicted(cause, faults, evidence) } {
+    marks_agree(index, faults, evidence, marks)
+    marked_make_a_group(index, faults, evidence, marks)
+    group = marked_causes(marks, faults)
+    confirmed_by_name(group, faults, evidence)
+    prove is_eligible(group, faults, evidence, group.size)
+  } else {
+    prove every group: List<Frozen<Cause>> {
+      if is_eligible(group, faults, evidence, group.size) { false }
+    } by {
+      confirmed_by_name(group, faults, evidence)
+      prove every cause in group { is_possible(cause, faults, evidence) }
+    }
+  }
+}
+
+proof fn reach_agrees(index: Index, faults: Table, evidence: Evidence, max_size: Int) {
+  require is_index_of(index, faults, evidence)
+  claim if index.is_out_of_reach(0, max_size) { not fits_in(faults, evidence, max_size) }
+
+  prove every group: List<Frozen<Cause>> {
+    if is_eligible(group, faults, evidence, max_size) { not index.is_out_of_reach(0, max_size) }
+  } by {
+    rows = rows_of(group, faults)
+    has_rows(group, faults)
+    eligibility_agrees(index, faults, evidence, rows, group)
+    prove index.meets(rows, 0, max_size)
+  }
+}
+
+proof fn excuses_agree(
+  index: Index,
+  faults: Table,
+  evidence: Evidence,
+  marks: [Bool],
+  symptom: Text,
+) {
+  require index.describes(faults.causes, evidence), show_possible(marks, faults, evidence)
+  claim has_no_excuse(symptom, faults, evidence)
+    == (evidence.absent.position(symptom) is some(number)
+      and not any row in index.hiders[number] { marks[row] })
+
+  if evidence.absent.position(symptom) is some(number) {
+    prove every row, cause in faults.causes {
+      index.hiders[number].has(row) == cause.hides.has(symptom)
+    }
+  }
+}
+
+// Otherwise it could join the group of all the possible causes.
+proof fn impossible_has_reason(
+  index: Index,
+  faults: Table,
+  evidence: Evidence,
+  marks: [Bool],
+  row: Size,
+) {
+  require index.describes(faults.causes, evidence), are_possible(marks, index)
+  require row < marks.size, not marks[row], index.suspects[row].finding != :cleared
+  claim any symptom in faults.causes[row].always { has_no_excuse(symptom, faults, evidence) }
+
+  cause = faults.causes[row]
+  marks_agree(index, faults, evidence, marks)
+  marked_make_a_group(index, faults, evidence, marks)
+  if every symptom in cause.always { not has_no_excuse(symptom, faults, evidence) } {
+    marked = marked_causes(marks, faults)
+    group = faults.causes.filter(each => each == cause or marked.has(each))
+    prove is_excused(cause, marked, evidence)
+    prove nothing_ruled_out(group, evidence)
+      and has_none_cleared(group, evidence)
+      and group.has(cause)
+    prove is_possible(cause, faults, evidence)
+  }
+}
