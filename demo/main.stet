@@ -1,6 +1,6 @@
-// Works out why a car won't start, in two rounds of checks.
+// Works out why a car won't start, in two rounds of checks and then one of inspections.
 
-import troubleshoot { Cause, Diagnosis, Evidence, Explanation, Table, diagnose }
+import troubleshoot { Cause, Diagnosis, Evidence, Explanation, Finding, Table, diagnose }
 
 const car_faults: List<Cause> = [
   Cause {
@@ -25,6 +25,9 @@ const car_faults: List<Cause> = [
   },
 ]
 
+// What the mechanic will find.
+const actual_faults: List<Text> = ["empty tank", "blown fuse"]
+
 fn main() {
   faults = Table(car_faults, other_symptoms: ["rattle"])
   var evidence = Evidence()
@@ -37,7 +40,16 @@ fn main() {
   Console.print("\nAfter finding a good spark, and hearing a rattle:")
   evidence.report("no spark", :absent)
   evidence.report("rattle", :present)
-  print_diagnosis(diagnose(faults, evidence, max_size: 2))
+  var diagnosis = diagnose(faults, evidence, max_size: 2)
+  print_diagnosis(diagnosis)
+
+  while diagnosis.inspections().first() is some(next) {
+    finding: Finding = if actual_faults.has(next.cause) { :confirmed } else { :cleared }
+    Console.print("\nAfter an inspection has {finding} \"{next.cause}\":")
+    evidence.record(next.cause, finding)
+    diagnosis = diagnose(faults, evidence, max_size: 2)
+    print_diagnosis(diagnosis)
+  }
 }
 
 fn print_diagnosis(diagnosis: Diagnosis) {
@@ -51,6 +63,12 @@ fn print_diagnosis(diagnosis: Diagnosis) {
   for check in diagnosis.checks() {
     predictions = diagnosis.leaders().map(leader => "{leader.predict(check.symptom)}")
     print_list("Check \"{check.symptom}\", where the leaders predict", predictions)
+  }
+
+  for next in diagnosis.inspections() {
+    Console.print(
+      "Inspect \"{next.cause}\" (leaders: {next.leaders_with} with, {next.leaders_without} without)"
+    )
   }
 }
 
