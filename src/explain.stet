@@ -205,10 +205,6 @@ fn find_contradiction(
 
   proof marks_agree(index, faults, evidence, marks)
   for row, cause in faults.causes {
-    invariant every earlier in faults.causes[..row] {
-      not is_contradicted(earlier, faults, evidence)
-    }
-
     if index.suspects[row].finding != :confirmed or marks[row] { continue }
     symptom = cause.always.first_where(each => {
       proof excuses_agree(index, faults, evidence, marks, each)

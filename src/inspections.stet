@@ -135,10 +135,6 @@ fn leader_counts(leaders: [Explanation]) -> Map<Text, Int> {
 
   var counts = Map<Text, Int>()
   for done, leader in leaders {
-    invariant every name: Text {
-      is_count(counts.get(name), leaders[..done].count(each => has_cause(each, name)))
-    }
-
     for at, cause in leader.causes {
       invariant every name: Text {
         is_count(

@@ -71,10 +71,7 @@ fn Sieve.sift(edit self, index: Index, symptom: Size) {
   proved require @is_sound(index) and symptom < index.hiders.size
   claim @is_sound(index) and @is_watching(index, symptom) and @follows(old self, index)
 
-  for at, row in index.lackers[symptom] {
-    invariant @is_sound(index) and @follows(old self, index)
-    invariant every done in index.lackers[symptom][..at] { @is_watched(index, done, symptom) }
-
+  for row in index.lackers[symptom] {
     if @is_left[row] and not @can_hide(index, row, symptom) {
       proof unhidden_is_impossible(@is_left, index, row, symptom)
       @strike_out(index, row)
@@ -99,10 +96,7 @@ fn Sieve.strike_out(edit self, index: Index, row: Size) {
   claim @is_sound(index) and @follows(old self, index) and not @is_left[row]
 
   @is_left[row] = false
-  symptoms = index.suspects[row].hides
-  for at, symptom in symptoms {
-    invariant @has_discounted(old self, symptoms[..at])
-
+  for symptom in index.suspects[row].hides {
     @hider_counts[symptom] -= 1
 
     // Two hiders are enough for any cause, so a symptom only comes up again twice.

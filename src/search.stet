@@ -31,11 +31,7 @@ pub fn candidates(take index: Index, is_possible: [Bool], max_size: Size) -> Lis
   // Aiming high first means never collecting groups that a later one beats. At worst the goal falls
   // to what the confirmed causes explain by themselves.
   lowest_goal = search.explained
-  prove lowest_goal <= symptom_count
   proof start_sets_lowest_goal(search)
-  prove if (old index).is_out_of_reach(lowest_goal, max_size) {
-    (old index).is_out_of_reach(0, max_size)
-  }
 
   for goal in reverse lowest_goal..symptom_count + 1 {
     invariant search.is_at_start(old index, max_size)
@@ -50,7 +46,6 @@ pub fn candidates(take index: Index, is_possible: [Bool], max_size: Size) -> Lis
     if not found.is_empty() { return found.sorted() }
   }
 
-  prove (old index).is_out_of_reach(lowest_goal, max_size)
   []
 }
 
@@ -92,7 +87,6 @@ fn Search.new(take index: Index, is_possible: [Bool], confirmed: [Size], max_siz
   var search = Search { index, max_size, is_free: is_possible, source_counts }
   for at, row in confirmed {
     invariant search.chosen == confirmed[..at] and search.max_size == max_size
-    invariant identical(search.index, old index)
     invariant every other, is_free in search.is_free {
       is_free == (is_possible[other] and not search.chosen.has(other))
     }
@@ -399,8 +393,6 @@ fn Search.undo_choice(edit self) {
     invariant every other, count in @source_counts {
       count == (old @source_counts)[other] - Int(symptoms[..at].has(other))
     }
-
-    invariant @explained == @source_counts.count(count => count > 0)
 
     @source_counts[symptom] -= 1
     if @source_counts[symptom] == 0 { @explained -= 1 }

@@ -340,6 +340,5 @@ proof fn needed_take_room(search: Search, causes: Set<Size>, count: Int) {
     }
   } by {
     pigeonhole(search.chosen, row => row, rows.filter(row => search.chosen.has(row)))
-    prove rows.count(row => search.chosen.has(row)) + search.added_count(rows, causes) <= rows.size
   }
 }

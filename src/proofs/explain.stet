@@ -120,17 +120,11 @@ proof fn cleared_agree(
 ) {
   require index.describes(faults.causes, evidence), stand_for(rows, group, faults)
   claim index.has_none_cleared(rows) == has_none_cleared(group, evidence)
-
-  prove every row, cause in faults.causes {
-    (index.suspects[row].finding == :cleared) == evidence.cleared.has(cause.name)
-  }
 }
 
 proof fn confirmed_by_name(group: [Frozen<Cause>], faults: Table, evidence: Evidence) {
   require is_within(group, faults.causes), faults.cause_names.has_all(evidence.confirmed)
   claim has_all_confirmed(group, evidence) == keeps_confirmed(group, faults.causes, evidence)
-
-  prove has_all_confirmed(faults.causes, evidence)
 }
 
 proof fn eligibility_agrees(
@@ -144,13 +138,6 @@ proof fn eligibility_agrees(
   claim index.allows(rows) == is_eligible(group, faults, evidence, group.size)
 
   viability_agrees(index, faults, evidence, rows, group)
-  cleared_agree(index, faults, evidence, rows, group)
-  confirmed_by_name(group, faults, evidence)
-  prove every row, cause in faults.causes {
-    (index.suspects[row].finding == :confirmed) == evidence.confirmed.has(cause.name)
-  }
-
-  prove index.has_all_confirmed(rows) == keeps_confirmed(group, faults.causes, evidence)
 }
 
 proof fn coverage_agrees(
@@ -182,7 +169,6 @@ proof fn best_agrees(
   claim index.is_best(rows, max_size) == explains_most(group, faults, evidence, max_size)
 
   coverage_agrees(index, faults, evidence, rows, group)
-  eligibility_agrees(index, faults, evidence, rows, group)
   if index.is_best(rows, max_size) {
     prove every other: List<Frozen<Cause>> {
       if is_eligible(other, faults, evidence, max_size) {

@@ -483,7 +483,13 @@ proof fn loners_can_go(
   claim are_alike_groups(groups.filter(causes => causes.size > 1), explanations, evidence)
 
   // Without this step the proof needs a long search, which an importer would have to repeat.
-  filter_keeps_apart(groups)
+  prove every one: Frozen<Cause> {
+    every other: Frozen<Cause> {
+      if look_alike(one, other, explanations, evidence) {
+        look_alike(one, one, explanations, evidence)
+      }
+    }
+  }
 }
 
 proof fn lists_show_likeness(
@@ -573,9 +579,4 @@ proof fn swapped_is_unconfirmed(
 
   prove faults.causes.has(cause)
   prove any found in explanations { not found.causes.has(cause) }
-  prove every found in explanations {
-    every each in found.causes { each == cause or each.name != cause.name }
-  } by {
-    prove faults.causes.has(each)
-  }
 }

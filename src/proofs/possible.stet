@@ -60,18 +60,6 @@ proof fn count_shows_hider(marks: [Bool], index: Index, row: Size, symptom: Size
     symptom < index.hiders.size
   claim has_hider(marks, index, row, symptom)
     == (marked_count(marks, index.hiders[symptom]) > Int(index.suspects[row].hides.has(symptom)))
-
-  count_shows_another(index.hiders[symptom], row, other => other < marks.size and marks[other])
-  prove every other, suspect in index.suspects {
-    index.hiders[symptom].has(other) == suspect.hides.has(symptom)
-  }
-}
-
-proof fn count_shows_another(rows: [Size], one: Size, test: fn(Size) -> Bool) {
-  require rows.all_distinct(row => row), test(one)
-  claim (any row in rows { row != one and test(row) }) == (rows.count(test) > Int(rows.has(one)))
-
-  prove rows.count(test) == rows.count(row => row != one and test(row)) + Int(rows.has(one))
 }
 
 // Each of these symptoms has one hider fewer, and is pending if that leaves too few.
@@ -105,7 +93,6 @@ proof fn striking_is_sound(sieve: Sieve, before: Sieve, index: Index, row: Size)
     sieve.hider_counts[symptom] == marked_count(sieve.is_left, rows)
   } by {
     unmarking_counts_once(sieve.is_left, before.is_left, row, rows)
-    prove rows.has(row) == index.suspects[row].hides.has(symptom)
   }
 
   prove every symptom, rows in index.lackers {

@@ -29,7 +29,6 @@ proof fn marked_make_a_group(index: Index, faults: Table, evidence: Evidence, ma
   prove every row, is_marked in marks { rows.has(row) == is_marked }
   prove index.is_viable(rows) and index.has_none_cleared(rows)
   viability_agrees(index, faults, evidence, rows, group)
-  cleared_agree(index, faults, evidence, rows, group)
 }
 
 proof fn marks_agree(index: Index, faults: Table, evidence: Evidence, marks: [Bool]) {
@@ -37,9 +36,6 @@ proof fn marks_agree(index: Index, faults: Table, evidence: Evidence, marks: [Bo
   claim show_possible(marks, faults, evidence)
 
   marked_make_a_group(index, faults, evidence, marks)
-  prove every row, cause in faults.causes {
-    if marks[row] { is_possible(cause, faults, evidence) }
-  }
 
   prove every group: List<Frozen<Cause>> {
     if is_within(group, faults.causes)
@@ -52,7 +48,6 @@ proof fn marks_agree(index: Index, faults: Table, evidence: Evidence, marks: [Bo
     has_rows(group, faults)
     viability_agrees(index, faults, evidence, rows, group)
     cleared_agree(index, faults, evidence, rows, group)
-    prove every row in rows { marks[row] }
   }
 }
 
@@ -71,14 +66,6 @@ proof fn only_contradictions_fit_no_size(
     marked_make_a_group(index, faults, evidence, marks)
     group = marked_causes(marks, faults)
     confirmed_by_name(group, faults, evidence)
-    prove is_eligible(group, faults, evidence, group.size)
-  } else {
-    prove every group: List<Frozen<Cause>> {
-      if is_eligible(group, faults, evidence, group.size) { false }
-    } by {
-      confirmed_by_name(group, faults, evidence)
-      prove every cause in group { is_possible(cause, faults, evidence) }
-    }
   }
 }
 
@@ -92,7 +79,6 @@ proof fn reach_agrees(index: Index, faults: Table, evidence: Evidence, max_size:
     rows = rows_of(group, faults)
     has_rows(group, faults)
     eligibility_agrees(index, faults, evidence, rows, group)
-    prove index.meets(rows, 0, max_size)
   }
 }
 
@@ -107,12 +93,6 @@ proof fn excuses_agree(
   claim has_no_excuse(symptom, faults, evidence)
     == (evidence.absent.position(symptom) is some(number)
       and not any row in index.hiders[number] { marks[row] })
-
-  if evidence.absent.position(symptom) is some(number) {
-    prove every row, cause in faults.causes {
-      index.hiders[number].has(row) == cause.hides.has(symptom)
-    }
-  }
 }
 
 // Otherwise it could join the group of all the possible causes.
@@ -137,6 +117,5 @@ proof fn impossible_has_reason(
     prove nothing_ruled_out(group, evidence)
       and has_none_cleared(group, evidence)
       and group.has(cause)
-    prove is_possible(cause, faults, evidence)
   }
 }

@@ -277,7 +277,4 @@ proof fn some_part_just_meets(index: Index, rows: [Size], goal: Int, max_size: I
     prove ordered.size < rows.size and is_ascending(ordered) and index.allows(ordered)
     some_part_just_meets(index, ordered, goal, max_size)
   }
-
-  prove index.just_meets(rows, goal, max_size)
-    or any part: List<Size> { index.just_meets(part, goal, max_size) }
 }
