@@ -1,5 +1,5 @@
 # troubleshoot
-A Stet package that picks the smallest sets of causes that explain some symptoms. You list the causes, with the symptoms that each always produces, sometimes produces or hides, and report what you've found. It ranks the explanations, allows for one fault masking another, names the causes that it can't tell apart, and suggests what to check next.
+A Stet package that picks the smallest sets of causes that explain some symptoms. You list the causes, with the symptoms that each always produces, sometimes produces or hides, and report what you've found. It ranks the explanations, allows for one fault masking another, names the causes that it can't tell apart, and suggests what to check or inspect next. As you inspect parts, you confirm or clear their causes.
 
 ## Getting started
 Add it to your project, where DIR is this folder:
@@ -27,6 +27,24 @@ fn main() {
   }
 
   for check in diagnosis.checks() { Console.print("check: {check.symptom}") }
+  for next in diagnosis.inspections() { Console.print("inspect: {next.cause}") }
+
+  // Every cause starts out uninspected. It hasn't rained, and nothing was spilled.
+  evidence.record("rain", :cleared)
+  evidence.record("spill", :cleared)
+  for next in diagnose(faults, evidence, max_size: 2).inspections() {
+    Console.print("now inspect: {next.cause}")
+  }
+
+  // Both faults turn out to be there.
+  evidence.record("leak", :confirmed)
+  evidence.record("dead bulb", :confirmed)
+  settled = diagnose(faults, evidence, max_size: 2)
+  if settled.inspections().is_empty() {
+    answer = settled.explanations[0]
+    Console.print("confirmed: {answer.names().join(" + ")}")
+    Console.print("still unexplained: {answer.unexplained().size}")
+  }
 }
 ```
 ```text
@@ -35,11 +53,17 @@ spill, leaving 0 unexplained
 leak + dead bulb, leaving 0 unexplained
 check: wet roof
 check: smell
+inspect: rain
+inspect: spill
+now inspect: leak
+now inspect: dead bulb
+confirmed: leak + dead bulb
+still unexplained: 0
 ```
-demo/main.stet prints a full diagnosis. Build and run it with `stet build demo/main.stet -o tmp/demo && tmp/demo`.
+demo/main.stet prints a full diagnosis at each step of a job, until its answer is confirmed. Build and run it with `stet build demo/main.stet -o tmp/demo && tmp/demo`.
 
 ## What you get
-`diagnose` finds every explanation of up to `max_size` causes that accounts for all the present symptoms. If there's none, it finds those that account for the most, so **look at `unexplained()`**. There's always at least one explanation, and it has no causes if nothing is present or nothing can be explained.
+`diagnose` finds every explanation of up to `max_size` causes that accounts for all the present symptoms. If there's none, it finds those that account for the most, so **look at `unexplained()`**. A diagnosis always has at least one explanation, which has no causes if nothing is confirmed and nothing can be explained.
 
 | On a diagnosis | What it gives |
 |-|-|
@@ -47,7 +71,8 @@ demo/main.stet prints a full diagnosis. Build and run it with `stet build demo/m
 | `leaders()` | The explanations of the smallest size. |
 | `checks()` | The unchecked symptoms that the leaders disagree about, most useful first. Each has its `symptom`, and how many leaders predict it `present`, `absent` or `either`. |
 | `checks_for_first(count)` | The same for the first few explanations, whatever their sizes. |
-| `lookalikes()` | Each set of `causes` that can replace one another in every explanation, or that are all inseparable. `differ_on` has the unchecked symptoms on which their signatures differ, and `inseparable` has each set of them that differ on none, and bear on the checked symptoms in the same way. No further check can separate those. |
+| `inspections()` | Each uninspected `cause` that's in a leader, with how many leaders have it (`leaders_with`) and how many don't (`leaders_without`). They're ranked by the smaller count, largest first, then least rare, then in the table's order. A lone leader's causes are listed until you've confirmed them. |
+| `lookalikes()` | Each set of `causes` that can replace one another in every explanation, or that are all inseparable. `differ_on` has the unchecked symptoms on which their signatures differ, and `inseparable` has each set of them that differ on none, and bear on the checked symptoms in the same way. No further check of a symptom can separate those, though an inspection can. A confirmed cause is never named. |
 
 | On an explanation | What it gives |
 |-|-|
@@ -60,16 +85,33 @@ demo/main.stet prints a full diagnosis. Build and run it with `stet build demo/m
 
 A rarity is a whole number from 0, the default, to 2^32 - 1. Since they're added, give one point for each step down in frequency, such as each tenfold drop.
 
-`Table` fails with a `TableError` if two causes share a name, or if one lists a symptom under both `always` and `sometimes`. `diagnose` fails with `UnknownSymptom` if the table doesn't have a symptom that's reported present or absent, so that a typo can't go unnoticed. To allow symptoms that no cause mentions, write `Table(causes, other_symptoms: ["rattle"])`.
+`Table` fails with a `TableError` if two causes share a name, or if one lists a symptom under both `always` and `sometimes`. To allow symptoms that no cause mentions, write `Table(causes, other_symptoms: ["rattle"])`.
+
+## Findings
+`evidence.record(cause, finding)` marks a cause `:confirmed`, `:cleared` or `:uninspected`, in place of any earlier finding, and `evidence.finding(cause)` reads it back. No symptom's status changes.
+- A cleared cause is in no explanation, so it hides nothing.
+- A confirmed cause is in every explanation, even if it explains nothing, and counts toward its size and rarity. If a symptom that it always produces is absent, another cause still has to hide that.
+
+## Refusals
+`diagnose` fails with the first of these that applies. Each is a type of its own, so you can catch one, as in `catch Contradiction(found) { … }`, or `match` on them all.
+
+| Failure | When |
+|-|-|
+| `UnknownSymptom { name }` | The table doesn't have a symptom that's present or absent. So a typo can't go unnoticed. |
+| `UnknownCause { name }` | The table doesn't have a cause that's confirmed or cleared. |
+| `Contradiction { cause, symptom }` | No size would do. A cause is *possible* if it's in some group of uncleared causes, of any size, with none ruled out. `cause` is the table's first confirmed cause that isn't possible, and `symptom` is the first in its `always` that's absent and that no possible cause hides. |
+| `SizeTooSmall { max_size }` | The confirmed causes and the hiders that they need only fit in a larger group. |
 
 ## Speed
 The work can grow exponentially with `max_size`, so start small, and set it yourself if tables come from strangers. In bench/main.stet, random tables of up to 10,000 causes take under 40 ms when the evidence narrows them down. Thin evidence is what costs: a case with 258,000 explanations takes 0.7 s to find them, as long again for its checks and lookalikes, and 70 MB.
 
+Findings narrow the search, which starts with the confirmed causes and never tries a cleared one. Five symptoms with 200 causes each have 200^5 explanations. With four of the five settled by findings, the 200 that are left take under 1 ms. A contradiction is found without searching, in 2 ms for a chain of 10,000 hiders. But clearing the one good answer can leave a great many poorer ones to list.
+
 Some costs grow faster than the input, even when there are few explanations:
 - The search makes a pass for each symptom that the best explanations leave for lack of room. Picking three of 2,000 causes for 2,000 symptoms takes 0.03 s, and ten times as many of each takes 3 s. If signatures overlap heavily, each pass is slow: picking two of 500 causes that each have half of 500 symptoms takes 4 s.
-- A cause that needs more hiders than `max_size` leaves room for is only given up once every mix of them has been tried.
+- A cause that needs more hiders than `max_size` leaves room for is only given up once every mix of them has been tried. For confirmed causes, that's skipped if they have more absent symptoms with no hider in common than there's room for.
 - Signatures are searched as lists. With two causes of 40,000 symptoms each, `checks()` takes 2 s, and so does `lookalikes()`.
-- Reporting a symptom again goes through the other reports, so repeating 20,000 takes 2 s. To refresh them all, start a new `Evidence`.
+- Reporting a symptom again goes through the other reports, so repeating 20,000 takes 2 s. Findings work the same way. To refresh them all, start a new `Evidence`.
 - Explanations of hundreds of causes are slow. A chain of 400 hiders takes 2 s.
 
 ## What's proved
@@ -78,15 +120,17 @@ These hold for every table and all evidence, of every call that returns.
 **Tables and evidence**
 - `Table` accepts exactly the lists whose names differ, and in which no cause has a symptom under both `always` and `sometimes`. It keeps your causes unchanged, and knows just the symptoms that they mention and `other_symptoms`.
 - A symptom is unchecked until it's reported, and then has the status of its latest report. The present symptoms and the absent ones are each kept in the order of those reports.
-- `diagnose` fails exactly when the table doesn't know a symptom that's present or absent.
-- A refusal names a cause or a symptom that really is at fault.
+- A cause is uninspected until a finding is recorded, and then has its latest one. Findings change no symptom's status, and reports change no finding.
+- `diagnose` fails exactly when one of the four refusals above applies, and gives the first that does. So findings are only called a contradiction when no group of any size could respect them.
+- A refusal that names a cause or a symptom names one that really is at fault, and a contradiction names just the two that are described above.
 
 **The explanations**
 - No cause is offered when a symptom that it always produces is absent, unless another cause in the same explanation hides it. An unchecked symptom doesn't count as absent.
-- No explanation could do without one of its causes, or several of them together.
+- Every explanation has each confirmed cause, and no cleared one.
+- No explanation could do without one of its unconfirmed causes, or several of them together.
 - An explanation has at most `max_size` of your table's causes, each once and in the table's order.
-- It explains as many present symptoms as any such group can without having a cause ruled out.
-- Every group that meets those four rules is listed, just once, and there's always at least one.
+- It explains as many present symptoms as any such group can while it respects the findings and has no cause ruled out.
+- Every group that meets those five rules is listed, just once, and a diagnosis always has at least one.
 - They're in order of size and then rarity, and the leaders are just those of the smallest size.
 - `diagnose` never runs forever. That says nothing of how long it takes.
 
@@ -96,9 +140,10 @@ These hold for every table and all evidence, of every call that returns.
 - Those lists of symptoms keep the evidence's order.
 - A symptom is predicted present exactly when finding it absent would rule the explanation out, and absent exactly when none of the causes produces it.
 
-**Checks and lookalikes**
+**Checks, inspections and lookalikes**
 - The checks are exactly the unchecked symptoms on which the leaders' predictions differ, each once, with the right counts. They're ranked by how many leaders their less helpful outcome contradicts, then by how many pairs of leaders predict differently, then by name. The same goes for `checks_for_first`.
-- Two causes that are in some explanation are in one set of lookalikes if each can replace the other in every one, leaving the same symptoms unexplained. So are two that have no such replacement, but meet the test for `inseparable` below. No others are. Every set has two or more causes, and no cause is in two sets.
+- The inspections are exactly the uninspected causes that are in a leader, each once, with the right counts and in the order given above.
+- Two causes that are in some explanation are in one set of lookalikes if each can replace the other in every one, leaving the same symptoms unexplained. So are two unconfirmed ones that have no such replacement, but meet the test for `inseparable` below. No others are. Every set has two or more causes, no cause is in two sets, and no confirmed cause is in any.
 - `differ_on` has exactly the unchecked symptoms that two of the set's signatures treat differently, sorted by name. Two of its causes are named together as `inseparable` exactly when there's no such symptom for them, they can produce the same present symptoms, and they always produce and hide the same absent ones.
 
 `stet prove --list-claims` prints the claims. Their longer proofs are in src/proofs/.
@@ -107,8 +152,8 @@ These hold for every table and all evidence, of every call that returns.
 It isn't proved that a call never panics. Indexes and arithmetic that the compiler can't prove safe are checked as it runs, and so is the stack, since the search goes one call deeper for each cause in a group.
 
 ## What's only tested
-- The order of explanations that tie, of the sets of lookalikes, and of the causes within them. The tests compare all of a diagnosis with a model that tries every combination, on every table of two causes and two symptoms, 20,000 random ones of up to eight causes, and 200 of twelve to forty.
-- That no run of checks separates `inseparable` causes, by trying every run on 5,000 random tables. On the same tables, that a cause is always named with a copy of itself.
-- The wording of a refusal, by examples.
-- That the search skips enough to be quick, by planting answers in tables of up to 3,000 causes and symptoms. The times above were measured by hand.
+- The order of explanations that tie, of the sets of lookalikes, and of the causes within them. The tests compare all of a diagnosis with a model that tries every combination, on every table of two causes and two symptoms, 20,000 random ones of up to eight causes, and 200 of twelve to forty. The random ones are each tried with and without findings.
+- That no run of checks separates `inseparable` causes, by trying every run on 5,000 random tables without findings and 10,000 with them. On the 5,000, that a cause is always named with a copy of itself.
+- The wording of a refusal, and which of several unknown causes it names, by examples.
+- That the search skips enough to be quick, by planting answers in tables of up to 5,000 causes and symptoms. The times above were measured by hand.
 - That the example above prints what it shows, and that a project which imports the package passes `stet prove`, by test/import.sh.
