@@ -483,11 +483,12 @@ proof fn loners_can_go(
   claim are_alike_groups(groups.filter(causes => causes.size > 1), explanations, evidence)
 
   // Without this step the proof needs a long search, which an importer would have to repeat.
-  prove every one: Frozen<Cause> {
-    every other: Frozen<Cause> {
-      if look_alike(one, other, explanations, evidence) {
-        look_alike(one, one, explanations, evidence)
-      }
+  filter_keeps_apart(groups)
+
+  // The same goes for this one.
+  prove every group in groups.filter(causes => causes.size > 1) {
+    group.size >= 2 and group.all_distinct(cause => cause) and every one in group {
+      every other in group { look_alike(one, other, explanations, evidence) }
     }
   }
 }
