@@ -1,20 +1,23 @@
 # Notes
 
 ## Open questions
-None.
+1. **Should a rarity limit skip a cause that I confirmed?** The ticket skips every cause above the limit, but rule 9 puts a confirmed cause in every explanation. For now it's kept, however rare it is, so it explains and hides as usual.
+2. **What if my confirmed causes need a hider that the limit skips?** Confirm the ticket's leak, at limit 1, and only the dead bulb could hide the dark lamp. Rule 2 forbids offering the leak alone, rule 10 forbids calling it a contradiction, and no size would help. For now it's refused with `RarityTooLow`, so that I can ask again with a higher limit. A caller that lists or matches all of `diagnose`'s refusals wouldn't compile with a fifth, so the limit has a function of its own, `diagnose_common`.
 
 ## Rules that must always hold
 1. A symptom that I haven't checked never counts as absent.
 2. I'm never offered a cause when a symptom that it always produces is absent, unless another cause in the same explanation hides that symptom.
 3. No explanation has a cause that it could do without, or several that it could do without together. It can't do without a cause that I confirmed.
-4. No explanation of up to the size that I chose is missed, and none is larger or listed twice.
+4. No explanation that can be made from the kept causes, of up to the size that I chose, is missed, and none is larger or listed twice. Without a rarity limit, every cause is kept.
 5. Smaller explanations come first, and among those of one size, the less rare.
 6. Each symptom that I saw is either credited to a cause that can produce it, or listed as unexplained.
 7. I'm only sent to check a symptom that's unchecked, and that the leaders disagree about.
 8. I'm never told that two causes are inseparable when a further check of a symptom could separate them.
 9. Every explanation has each cause that I confirmed, and none that I cleared.
-10. I'm told that my findings are a contradiction only when no explanation of any size could respect them.
+10. I'm told that my findings are a contradiction only when no explanation of any size, and of any rarity, could respect them.
 11. I'm only sent to inspect a cause that's uninspected and in a leader.
+12. With no rarity limit, or one that no cause is above, I get the same answer.
+13. A rarity limit never changes my table, my reports or my findings.
 
 ## Other rules
 - Names are compared exactly, so "Lamp" and "lamp" are different symptoms.
@@ -30,4 +33,5 @@ None.
 - Explained, masked and unexplained symptoms are in the order of their latest reports.
 - A cause that's in no explanation is never named as a lookalike, and rarity doesn't tell causes apart.
 - A difference that no check could show still keeps two causes from being inseparable, and `differ_on` lists its symptom if that's unchecked.
+- A rarity limit skips each unconfirmed cause whose own rarity is above it, for that one diagnosis. A skipped cause explains nothing and hides nothing, but it and its symptoms can still be named.
 - Tables have up to thousands of causes and symptoms, and explanations have a few causes.
