@@ -3,12 +3,12 @@
 
 pub module
 
-import ./src/causes
+import ./src/causes { narrowed }
 import ./src/checks { are_checks_for, separating_checks }
 import ./src/evidence
 import ./src/explain {
-  explains_most, find_explanations, fits_in, fits_some_size, is_first_contradiction,
-  is_in_table_order, misses_none, repeats_none,
+  contradiction_in, explains_most, find_explanations, fits_in, fits_some_size,
+  is_first_contradiction, is_in_table_order, misses_none, repeats_none,
 }
 import ./src/explanation { is_ranked }
 import ./src/inspections { are_inspections_for, next_inspections }
@@ -33,6 +33,7 @@ pub type Lookalikes = lookalikes.Lookalikes
 pub type UnknownSymptom = refusals.UnknownSymptom
 pub type UnknownCause = refusals.UnknownCause
 pub type Contradiction = refusals.Contradiction
+pub type RarityTooLow = refusals.RarityTooLow
 pub type SizeTooSmall = refusals.SizeTooSmall
 
 // There's always at least one explanation, though it has no causes if nothing is confirmed and
@@ -110,6 +111,30 @@ pub fn diagnose(faults: Table, evidence: Evidence, max_size: Size) -> Diagnosis
     causes: faults.causes,
     faults: proof_only(faults),
   }
+}
+
+// Does the same, but skips each unconfirmed cause whose own rarity is above `max_rarity`. It's a
+// function of its own so that callers of `diagnose` needn't handle RarityTooLow.
+pub fn diagnose_common(
+  faults: Table,
+  evidence: Evidence,
+  max_size: Size,
+  max_rarity: u32,
+) -> Diagnosis fails UnknownSymptom | UnknownCause | Contradiction | RarityTooLow | SizeTooSmall {
+  diagnose(common_causes(faults, evidence, max_rarity), evidence, max_size) catch Contradiction(_) {
+    // The findings aren't at fault if a skipped cause could have squared them with the symptoms.
+    if contradiction_in(faults, evidence) is some(found) { fail found }
+    fail RarityTooLow { max_rarity }
+  }
+}
+
+// An inspected cause stays, however rare it is. A confirmed one has to be in every explanation, and
+// a cleared one is in none, but its name has to be known.
+fn common_causes(faults: Table, evidence: Evidence, max_rarity: u32) -> Table {
+  narrowed(
+    faults,
+    cause => cause.rarity <= max_rarity or evidence.finding(cause.name) != :uninspected,
+  )
 }
 
 spec fn is_drawn_from(

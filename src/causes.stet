@@ -83,6 +83,12 @@ pub fn Table.new(causes: [Cause], other_symptoms: [Text] = []) -> Table fails Ta
   Table { causes: causes.map(cause => Frozen.of(cause)), cause_names: names, symptoms }
 }
 
+// Returns a table of just some of the causes, which still knows every symptom.
+pub fn narrowed(faults: Table, keep: fn(Frozen<Cause>) -> Bool) -> Table {
+  causes = faults.causes.filter(keep)
+  Table { causes, cause_names: Set.of(causes.map(cause => cause.name)), symptoms: faults.symptoms }
+}
+
 spec fn is_clear(cause: Cause) -> Bool {
   every symptom in cause.always { not cause.sometimes.has(symptom) }
 }

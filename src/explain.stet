@@ -191,6 +191,13 @@ pub fn find_explanations(
   explanations
 }
 
+// Returns none if some group, of any size, respects the findings.
+pub fn contradiction_in(faults: Table, evidence: Evidence) -> Contradiction? {
+  numbered = Index(faults.causes, evidence)
+  marks = possible_causes(numbered)
+  find_contradiction(faults, evidence, numbered, marks)
+}
+
 // `marks` says whether each cause is possible.
 fn find_contradiction(
   faults: Table,

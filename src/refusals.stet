@@ -22,6 +22,15 @@ Contradiction is Shown {
   }
 }
 
+// The confirmed causes need a hider that the rarity limit skips, so only a higher limit would do.
+pub data RarityTooLow { max_rarity: u32 }
+
+RarityTooLow is Shown {
+  fn text(self) -> Text {
+    "the confirmed causes need a max_rarity of more than {@max_rarity}"
+  }
+}
+
 // The confirmed causes and the hiders that they need only fit in a larger group.
 pub data SizeTooSmall { max_size: Size }
 

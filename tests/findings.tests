@@ -5,28 +5,10 @@ import troubleshoot {
   UnknownSymptom, diagnose,
 }
 import ../src/helpers { seen }
-
-const puddle_causes: List<Cause> = [
-  Cause { name: "leak", always: ["puddle", "warning lamp", "low level"], rarity: 1 },
-  Cause { name: "dead bulb", hides: ["warning lamp"], rarity: 2 },
-  Cause { name: "spill", always: ["puddle"], sometimes: ["smell"], rarity: 1 },
-  Cause { name: "rain", always: ["puddle", "wet roof"] },
-]
-
-fn puddle(confirmed: [Text] = [], cleared: [Text] = []) -> Evidence {
-  seen(["puddle"], ["warning lamp"], confirmed, cleared)
-}
+import ./examples { advice, answers, puddle, puddle_causes }
 
 fn diagnosed(evidence: Evidence, max_size: Size = 2) -> Diagnosis {
   diagnose(Table(puddle_causes), evidence, max_size)
-}
-
-fn answers(diagnosis: Diagnosis) -> List<Text> {
-  diagnosis.explanations.map(found => found.names().join(" + "))
-}
-
-fn advice(diagnosis: Diagnosis) -> List<Text> {
-  diagnosis.inspections().map(next => "{next.cause} ({next.leaders_with}, {next.leaders_without})")
 }
 
 test "clearing causes one by one ends with nothing explained, and can be taken back" {

@@ -2,7 +2,9 @@
 // tests mustn't set a time limit, which would lift the limit on steps.
 
 import random
-import troubleshoot { Cause, Contradiction, Evidence, SizeTooSmall, Table, diagnose }
+import troubleshoot {
+  Cause, Contradiction, Evidence, SizeTooSmall, Table, diagnose, diagnose_common,
+}
 import ../src/helpers { seen }
 
 fn expect_only_answer(planted: [Cause], decoys: [Cause], evidence: Evidence, max_size: Size) {
@@ -107,4 +109,22 @@ test "a size that's too small is refused without trying every mix of hiders" {
   )
   evidence = seen([], absent: lamps, confirmed: ["fire"], cleared: ["power cut"])
   expect diagnose(faults, evidence, 5) fails SizeTooSmall { max_size: 5 }
+}
+
+// Without the limit, there would be 200^5 explanations.
+test "skipping the rare causes leaves little to search" {
+  causes = List.filled_by(1000, at => Cause {
+    name: "c{at}",
+    always: ["s{at / 200}"],
+    rarity: if at % 100 == 7 { 0 } else { 1 },
+  })
+
+  evidence = seen(List.filled_by(5, number => "s{number}"))
+  diagnosis = diagnose_common(Table(causes), evidence, max_size: 5, max_rarity: 0)
+  expect diagnosis.explanations.map(found => found.causes.size) == List.filled(32, 5)
+  expect diagnosis.inspections()
+      .map(next => "{next.cause} {next.leaders_with} {next.leaders_without}")
+    == List.filled_by(10, at => "c{at * 100 + 7} 16 16")
+  expect diagnosis.lookalikes().map(alike => alike.causes.join(" ")).sorted()
+    == ["c207 c307", "c407 c507", "c607 c707", "c7 c107", "c807 c907"]
 }
