@@ -2,10 +2,12 @@
 // from the spec's words, and must call nothing of the package's.
 
 import troubleshoot {
-  Cause, Check, Contradiction, Inspection, Lookalikes, Prediction, Role, SizeTooSmall, Status,
+  Cause, Check, Contradiction, Inspection, Lookalikes, Prediction, RarityTooLow, Role, SizeTooSmall,
+  Status,
 }
 import ./worlds {
-  World, every_signature, inspected_world, large_inspected_world, large_world, random_world,
+  World, every_signature, inspected_world, large_inspected_world, large_world, limited_world,
+  random_world,
 }
 
 const world_count = 20_000
@@ -55,6 +57,15 @@ fn groups_respecting_findings(world: World, max_size: Size) -> List<List<Cause>>
   uncleared_groups(world, max_size).filter(group => required.all(cause => group.has(cause)))
 }
 
+fn is_skipped(world: World, cause: Cause) -> Bool {
+  world.max_rarity is some(limit) and cause.rarity > limit and world.finding(cause) != :confirmed
+}
+
+fn groups_within_limits(world: World, max_size: Size) -> List<List<Cause>> {
+  groups_respecting_findings(world, max_size)
+    .filter(group => not group.any(cause => is_skipped(world, cause)))
+}
+
 fn contradiction(world: World) -> Contradiction? {
   groups = uncleared_groups(world, world.causes.size)
   possible = world.causes.filter(cause => groups.any(group => group.has(cause)))
@@ -67,7 +78,7 @@ fn contradiction(world: World) -> Contradiction? {
 }
 
 fn explanations(world: World) -> List<List<Cause>> {
-  groups = groups_respecting_findings(world, world.max_size)
+  groups = groups_within_limits(world, world.max_size)
   fewest = groups.map(group => unexplained(world, group).size).min()
   best = groups.filter(group => unexplained(world, group).size == fewest)
   minimal = best.filter(group => {
@@ -189,11 +200,15 @@ fn lookalikes(world: World, groups: [List<Cause>]) -> List<Lookalikes> {
 }
 
 fn expect_refusal(world: World) {
-  is_too_small = not groups_respecting_findings(world, world.causes.size).is_empty()
+  is_contradiction = groups_respecting_findings(world, world.causes.size).is_empty()
+  is_too_small = not groups_within_limits(world, world.causes.size).is_empty()
   _ = world.diagnosis() catch refusal {
     match refusal {
       SizeTooSmall(given) => { expect is_too_small and given.max_size == world.max_size }
-      Contradiction(given) => { expect not is_too_small and given == contradiction(world) }
+      Contradiction(given) => { expect is_contradiction and given == contradiction(world) }
+      RarityTooLow(given) => {
+        expect not is_contradiction and not is_too_small and given.max_rarity == world.max_rarity
+      }
       else => panic("a world's names are all known")
     }
 
@@ -257,6 +272,39 @@ test "it agrees with the model on random findings, in tables of up to eight caus
 test "it agrees with the model on true findings, in tables of up to forty causes" {
   set_time_limit(120s)
   for seed in 0..large_world_count { expect_agreement(large_inspected_world(u64(seed))) }
+}
+
+test "it agrees with the model on rarity limits, in tables of up to eight causes" {
+  set_time_limit(120s)
+  for seed in 0..world_count { expect_agreement(limited_world(u64(seed))) }
+}
+
+test "it agrees with the model on rarity limits, in tables of up to forty causes" {
+  set_time_limit(120s)
+  for seed in 0..large_world_count {
+    expect_agreement(World { ..large_world(u64(seed)), max_rarity: u32(seed % 2) })
+  }
+}
+
+test "the random rarity limits reach the hard cases" {
+  set_time_limit(120s)
+  var new_answers = 0, rare_confirmed = 0, hiders_skipped = 0
+  for seed in 0..world_count {
+    world = limited_world(u64(seed))
+    unlimited = explanations(World { ..world, max_rarity: none })
+    if explanations(world).first() is some(first) {
+      new_answers += Int(not first.is_empty() and not unlimited.has(first))
+      rare_confirmed += Int(
+        world.max_rarity is some(limit) and first.any(each => each.rarity > limit)
+      )
+    } else {
+      hiders_skipped += Int(
+        not unlimited.is_empty() and groups_within_limits(world, world.causes.size).is_empty()
+      )
+    }
+  }
+
+  expect new_answers >= 500 and rare_confirmed >= 1000 and hiders_skipped >= 100
 }
 
 test "the random findings reach the hard cases" {

@@ -1,20 +1,25 @@
 // Tables and evidence to try the package on.
 
 import random
-import troubleshoot { Cause, Diagnosis, Evidence, Finding, Status, Table, diagnose }
+import troubleshoot {
+  Cause, Diagnosis, Evidence, Finding, Status, Table, diagnose, diagnose_common,
+}
 
 pub data World {
   causes: List<Cause>,
   statuses: Map<Text, Status>,
   max_size: Size,
   findings: Map<Text, Finding> = Map(),
+  max_rarity: u32? = none,
 }
 
 pub fn World.diagnosis(self) -> Diagnosis {
   var evidence = Evidence()
   for symptom, status in @statuses { evidence.report(symptom, status) }
   for cause, finding in @findings { evidence.record(cause, finding) }
-  diagnose(Table(@causes, other_symptoms: @statuses.keys()), evidence, @max_size)
+  faults = Table(@causes, other_symptoms: @statuses.keys())
+  max_rarity = @max_rarity else return diagnose(faults, evidence, @max_size)
+  diagnose_common(faults, evidence, @max_size, max_rarity)
 }
 
 pub fn World.symptoms(self, wanted: Status) -> List<Text> {
@@ -63,6 +68,12 @@ pub fn inspected_world(seed: u64) -> World {
   }
 
   world
+}
+
+// Half of these have findings. Rarities go up to 2, so a third of the limits skip nothing.
+pub fn limited_world(seed: u64) -> World {
+  world = if seed % 2 == 0 { random_world(seed) } else { inspected_world(seed) }
+  World { ..world, max_rarity: u32(seed % 3) }
 }
 
 // Each cause has few of the symptoms, so the search has to pick the best several of many. The more
