@@ -8,7 +8,8 @@ import ./src/checks { are_checks_for, separating_checks }
 import ./src/evidence
 import ./src/explain {
   contradiction_in, explains_most, find_explanations, fits_in, fits_some_size,
-  is_first_contradiction, is_in_table_order, misses_none, repeats_none,
+  is_first_contradiction, is_in_table_order, misses_none, narrowing_adds_no_group,
+  narrowing_keeps_order, repeats_none,
 }
 import ./src/explanation { is_ranked }
 import ./src/inspections { are_inspections_for, next_inspections }
@@ -121,6 +122,61 @@ pub fn diagnose_common(
   max_size: Size,
   max_rarity: u32,
 ) -> Diagnosis fails UnknownSymptom | UnknownCause | Contradiction | RarityTooLow | SizeTooSmall {
+  spec common = common_causes(faults, evidence, max_rarity)
+  spec knows_symptoms =
+    faults.symptoms.has_all(evidence.present) and faults.symptoms.has_all(evidence.absent)
+  spec knows_causes =
+    faults.cause_names.has_all(evidence.confirmed) and faults.cause_names.has_all(evidence.cleared)
+  spec knows_names = knows_symptoms and knows_causes
+
+  claim terminates
+
+  // Names and contradictions are judged by the whole table, so the limit has no say in them.
+  claim (fails UnknownSymptom) == not knows_symptoms
+  claim (fails UnknownCause) == (knows_symptoms and not knows_causes)
+  claim if fails UnknownSymptom { name } {
+    evidence.status(name) != :unchecked and not faults.symptoms.has(name)
+  }
+
+  claim if fails UnknownCause { name } {
+    evidence.finding(name) != :uninspected and every cause in faults.causes { cause.name != name }
+  }
+
+  claim (fails Contradiction) == (knows_names and not fits_some_size(faults, evidence))
+  claim if fails Contradiction(found) { is_first_contradiction(found, faults, evidence) }
+
+  claim (fails RarityTooLow)
+    == (knows_names and fits_some_size(faults, evidence) and not fits_some_size(common, evidence))
+  claim if fails RarityTooLow(found) { found.max_rarity == max_rarity }
+  claim if fails SizeTooSmall(found) { found.max_size == max_size }
+  claim succeeds == (knows_names and fits_in(common, evidence, max_size))
+
+  // The explanations are the best that the kept causes can make, and carry the caller's evidence.
+  claim if succeeds { identical(result.faults, common) }
+  claim if succeeds { misses_none(result.explanations, common, evidence, max_size) }
+  claim if succeeds {
+    every found in result.explanations {
+      is_drawn_from(found, faults, evidence, max_size)
+        and explains_most(found.causes, common, evidence, max_size)
+    }
+  }
+
+  // The user is only offered a rare cause that they confirmed themselves.
+  claim if succeeds {
+    every found in result.explanations {
+      every cause in found.causes {
+        cause.rarity <= max_rarity or evidence.confirmed.has(cause.name)
+      }
+    }
+  }
+
+  // A limit that no cause is above changes no answer.
+  claim if succeeds and every cause in faults.causes { cause.rarity <= max_rarity } {
+    identical(result, diagnose(faults, evidence, max_size))
+  }
+
+  proof narrowing_keeps_order(common, faults)
+  proof narrowing_adds_no_group(common, faults, evidence)
   diagnose(common_causes(faults, evidence, max_rarity), evidence, max_size) catch Contradiction(_) {
     // The findings aren't at fault if a skipped cause could have squared them with the symptoms.
     if contradiction_in(faults, evidence) is some(found) { fail found }
@@ -131,6 +187,23 @@ pub fn diagnose_common(
 // An inspected cause stays, however rare it is. A confirmed one has to be in every explanation, and
 // a cleared one is in none, but its name has to be known.
 fn common_causes(faults: Table, evidence: Evidence, max_rarity: u32) -> Table {
+  claim every cause: Frozen<Cause> {
+    result.causes.has(cause)
+      == (faults.causes.has(cause)
+        and (cause.rarity <= max_rarity
+          or evidence.confirmed.has(cause.name)
+          or evidence.cleared.has(cause.name)))
+  }
+
+  claim is_in_table_order(result.causes, faults) and identical(result.symptoms, faults.symptoms)
+  claim every name: Text {
+    if evidence.finding(name) != :uninspected {
+      result.cause_names.has(name) == faults.cause_names.has(name)
+    }
+  }
+
+  claim if every cause in faults.causes { cause.rarity <= max_rarity } { identical(result, faults) }
+
   narrowed(
     faults,
     cause => cause.rarity <= max_rarity or evidence.finding(cause.name) != :uninspected,

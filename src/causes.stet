@@ -85,6 +85,16 @@ pub fn Table.new(causes: [Cause], other_symptoms: [Text] = []) -> Table fails Ta
 
 // Returns a table of just some of the causes, which still knows every symptom.
 pub fn narrowed(faults: Table, keep: fn(Frozen<Cause>) -> Bool) -> Table {
+  claim result.causes == faults.causes.filter(keep)
+  claim identical(result.symptoms, faults.symptoms)
+  claim every name: Text {
+    result.cause_names.has(name)
+      == any cause in faults.causes { cause.name == name and keep(cause) }
+  }
+
+  claim if every cause in faults.causes { keep(cause) } { identical(result, faults) }
+
+  if faults.causes.all(keep) { return faults }
   causes = faults.causes.filter(keep)
   Table { causes, cause_names: Set.of(causes.map(cause => cause.name)), symptoms: faults.symptoms }
 }

@@ -193,8 +193,14 @@ pub fn find_explanations(
 
 // Returns none if some group, of any size, respects the findings.
 pub fn contradiction_in(faults: Table, evidence: Evidence) -> Contradiction? {
+  proved require faults.cause_names.has_all(evidence.confirmed)
+  claim terminates
+  claim (result is none) == fits_some_size(faults, evidence)
+  claim if result is some(found) { is_first_contradiction(found, faults, evidence) }
+
   numbered = Index(faults.causes, evidence)
   marks = possible_causes(numbered)
+  proof only_contradictions_fit_no_size(numbered, faults, evidence, marks)
   find_contradiction(faults, evidence, numbered, marks)
 }
 

@@ -292,3 +292,23 @@ proof fn order_makes_unique(explanations: [Explanation], faults: Table) {
     filter_same(faults.causes, cause => one.causes.has(cause), cause => other.causes.has(cause))
   }
 }
+
+pub proof fn narrowing_keeps_order(fewer: Table, faults: Table) {
+  require is_in_table_order(fewer.causes, faults)
+  claim every group: List<Frozen<Cause>> {
+    if is_in_table_order(group, fewer) { is_in_table_order(group, faults) }
+  } by {
+    filter_twice(faults.causes, cause => fewer.causes.has(cause), cause => group.has(cause))
+  }
+}
+
+proof fn filter_twice(
+  causes: [Frozen<Cause>],
+  wide: fn(Frozen<Cause>) -> Bool,
+  narrow: fn(Frozen<Cause>) -> Bool,
+) {
+  require every cause in causes { wide(cause) or not narrow(cause) }
+  claim causes.filter(wide).filter(narrow) == causes.filter(narrow)
+
+  if not causes.is_empty() { filter_twice(causes[..causes.size - 1], wide, narrow) }
+}

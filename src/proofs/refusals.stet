@@ -119,3 +119,8 @@ proof fn impossible_has_reason(
       and group.has(cause)
   }
 }
+
+pub proof fn narrowing_adds_no_group(fewer: Table, faults: Table, evidence: Evidence) {
+  require is_within(fewer.causes, faults.causes)
+  claim if fits_some_size(fewer, evidence) { fits_some_size(faults, evidence) }
+}
