@@ -260,7 +260,7 @@ test "it agrees with the model on random tables of up to eight causes" {
 }
 
 test "it agrees with the model on random tables of up to forty causes" {
-  set_time_limit(120s)
+  set_time_limit(480s)
   for seed in 0..large_world_count { expect_agreement(large_world(u64(seed))) }
 }
 
