@@ -7,7 +7,7 @@ Add it to your project, where DIR is this folder:
     stet add DIR local/troubleshoot
 
 ```stet
-import local/troubleshoot { Cause, Evidence, Table, diagnose }
+import local/troubleshoot { Cause, Evidence, Table, diagnose, diagnose_common }
 
 fn main() {
   faults = Table([
@@ -20,6 +20,12 @@ fn main() {
   var evidence = Evidence()  // Every symptom starts out unchecked.
   evidence.report("puddle", :present)
   evidence.report("warning lamp", :absent)
+
+  // A first pass over the everyday faults skips the dead bulb, so nothing can hide a leak's lamp.
+  first_pass = diagnose_common(faults, evidence, max_size: 2, max_rarity: 1)
+  for found in first_pass.explanations {
+    Console.print("first pass: {found.names().join(" + ")}, leaving {found.unexplained().size}")
+  }
 
   diagnosis = diagnose(faults, evidence, max_size: 2)
   for found in diagnosis.explanations {
@@ -48,6 +54,8 @@ fn main() {
 }
 ```
 ```text
+first pass: rain, leaving 0
+first pass: spill, leaving 0
 rain, leaving 0 unexplained
 spill, leaving 0 unexplained
 leak + dead bulb, leaving 0 unexplained
@@ -102,10 +110,21 @@ A rarity is a whole number from 0, the default, to 2^32 - 1. Since they're added
 | `Contradiction { cause, symptom }` | No size would do. A cause is *possible* if it's in some group of uncleared causes, of any size, with none ruled out. `cause` is the table's first confirmed cause that isn't possible, and `symptom` is the first in its `always` that's absent and that no possible cause hides. |
 | `SizeTooSmall { max_size }` | The confirmed causes and the hiders that they need only fit in a larger group. |
 
+## Skipping rare causes
+`diagnose_common(faults, evidence, max_size, max_rarity)` is `diagnose` with a rarity limit, for that one diagnosis. If it leaves something unexplained, ask again with a higher limit, or with `diagnose`.
+- A cause whose own rarity is above `max_rarity` is skipped, so it explains nothing and hides nothing. One that's exactly at the limit is kept, and an explanation's sum may be above it.
+- A cause that you confirmed is kept, however rare it is.
+- The explanations are those that account for the most among the kept causes, so you may get some that `diagnose` wouldn't give. Everything else follows from them as usual.
+- You can still report a skipped cause's symptoms, and record a finding for it.
+
+It has the same refusals, and one more. Unknown names and contradictions are judged by the whole table, just as they are with no limit. Next comes `RarityTooLow { max_rarity }`, when the confirmed causes need a hider that's skipped, so that no size would do at this limit. `SizeTooSmall` comes last, and means that a larger group of the kept causes would do.
+
 ## Speed
 The work can grow exponentially with `max_size`, so start small, and set it yourself if tables come from strangers. In bench/main.stet, random tables of up to 10,000 causes take under 40 ms when the evidence narrows them down. Thin evidence is what costs: a case with 258,000 explanations takes 0.7 s to find them, as long again for its checks and lookalikes, and 70 MB.
 
 Findings narrow the search, which starts with the confirmed causes and never tries a cleared one. Five symptoms with 200 causes each have 200^5 explanations. With four of the five settled by findings, the 200 that are left take under 1 ms. A contradiction is found without searching, in 2 ms for a chain of 10,000 hiders. But clearing the one good answer can leave a great many poorer ones to list.
+
+A rarity limit narrows the search too, since the skipped causes are dropped before it starts. If it keeps two of each of those 200, the 32 explanations take 0.1 ms.
 
 Some costs grow faster than the input, even when there are few explanations:
 - The search makes a pass for each symptom that the best explanations leave for lack of room. Picking three of 2,000 causes for 2,000 symptoms takes 0.03 s, and ten times as many of each takes 3 s. If signatures overlap heavily, each pass is slow: picking two of 500 causes that each have half of 500 symptoms takes 4 s.
@@ -146,13 +165,20 @@ These hold for every table and all evidence, of every call that returns.
 - Two causes that are in some explanation are in one set of lookalikes if each can replace the other in every one, leaving the same symptoms unexplained. So are two unconfirmed ones that have no such replacement, but meet the test for `inseparable` below. No others are. Every set has two or more causes, no cause is in two sets, and no confirmed cause is in any.
 - `differ_on` has exactly the unchecked symptoms that two of the set's signatures treat differently, sorted by name. Two of its causes are named together as `inseparable` exactly when there's no such symptom for them, they can produce the same present symptoms, and they always produce and hide the same absent ones.
 
+**With a rarity limit**
+- The causes that are offered are all within the limit or confirmed, and no cause is dropped unless it's above the limit and uninspected.
+- What's said above of explanations, checks, inspections and lookalikes holds of `diagnose_common` too, with the kept causes as the table. So no explanation that they can make is missed.
+- It refuses unknown names and contradictions exactly when `diagnose` would, and a contradiction names the same cause and symptom. It gives `RarityTooLow` exactly when the names are known and some group could respect the findings, but none of the kept causes could.
+- With a limit that no cause is above, it succeeds exactly when `diagnose` does, with the same diagnosis.
+- Its explanations carry your evidence unchanged. It can't change your table or your evidence, since it's only given them to read.
+
 `stet prove --list-claims` prints the claims. Their longer proofs are in src/proofs/.
 
 ## What's checked at run time
 It isn't proved that a call never panics. Indexes and arithmetic that the compiler can't prove safe are checked as it runs, and so is the stack, since the search goes one call deeper for each cause in a group.
 
 ## What's only tested
-- The order of explanations that tie, of the sets of lookalikes, and of the causes within them. The tests compare all of a diagnosis with a model that tries every combination, on every table of two causes and two symptoms, 20,000 random ones of up to eight causes, and 200 of twelve to forty. The random ones are each tried with and without findings.
+- The order of explanations that tie, of the sets of lookalikes, and of the causes within them. The tests compare all of a diagnosis with a model that tries every combination, on every table of two causes and two symptoms, 20,000 random ones of up to eight causes, and 200 of twelve to forty. The random ones are each tried with and without findings, and with a rarity limit.
 - That no run of checks separates `inseparable` causes, by trying every run on 5,000 random tables without findings and 10,000 with them. On the 5,000, that a cause is always named with a copy of itself.
 - The wording of a refusal, and which of several unknown causes it names, by examples.
 - That the search skips enough to be quick, by planting answers in tables of up to 5,000 causes and symptoms. The times above were measured by hand.
