@@ -134,41 +134,43 @@ Some costs grow faster than the input, even when there are few explanations:
 - Explanations of hundreds of causes are slow. A chain of 400 hiders takes 2 s.
 
 ## What's proved
-These hold for every table and all evidence, of every call that returns.
+These hold for every table and all evidence, whenever a call returns. Nothing is proved about how much time or memory a call takes, with or without a rarity limit.
 
 **Tables and evidence**
 - `Table` accepts exactly the lists whose names differ, and in which no cause has a symptom under both `always` and `sometimes`. It keeps your causes unchanged, and knows just the symptoms that they mention and `other_symptoms`.
 - A symptom is unchecked until it's reported, and then has the status of its latest report. The present symptoms and the absent ones are each kept in the order of those reports.
 - A cause is uninspected until a finding is recorded, and then has its latest one. Findings change no symptom's status, and reports change no finding.
 - `diagnose` fails exactly when one of the four refusals above applies, and gives the first that does. So findings are only called a contradiction when no group of any size could respect them.
-- A refusal that names a cause or a symptom names one that really is at fault, and a contradiction names just the two that are described above.
+- A refusal that names a cause or a symptom names one that really is at fault, and a contradiction names the cause and the symptom that are described under Refusals.
 
 **The explanations**
 - No cause is offered when a symptom that it always produces is absent, unless another cause in the same explanation hides it. An unchecked symptom doesn't count as absent.
 - Every explanation has each confirmed cause, and no cleared one.
 - No explanation could do without one of its unconfirmed causes, or several of them together.
 - An explanation has at most `max_size` of your table's causes, each once and in the table's order.
-- It explains as many present symptoms as any such group can while it respects the findings and has no cause ruled out.
+- No group within `max_size` explains more of the present symptoms, unless it goes against your findings or has a cause ruled out.
 - Every group that meets those five rules is listed, just once, and a diagnosis always has at least one.
 - They're in order of size and then rarity, and the leaders are just those of the smallest size.
-- `diagnose` never runs forever. That says nothing of how long it takes.
+- `diagnose` never runs forever.
 
 **What an explanation says**
-- A cause is credited with exactly the present symptoms that it can produce, and exactly those that no cause can produce are unexplained.
+- A cause is credited with exactly the present symptoms that it can produce. A present symptom is unexplained exactly when none of that explanation's causes can produce it, even if another cause in your table could.
 - A cause masks exactly the absent symptoms that it hides and another of the causes always produces.
 - Those lists of symptoms keep the evidence's order.
-- A symptom is predicted present exactly when finding it absent would rule the explanation out, and absent exactly when none of the causes produces it.
+- A symptom is predicted present exactly when finding it absent would rule the explanation out, and absent exactly when none of its causes can produce it.
 
 **Checks, inspections and lookalikes**
 - The checks are exactly the unchecked symptoms on which the leaders' predictions differ, each once, with the right counts. They're ranked by how many leaders their less helpful outcome contradicts, then by how many pairs of leaders predict differently, then by name. The same goes for `checks_for_first`.
 - The inspections are exactly the uninspected causes that are in a leader, each once, with the right counts and in the order given above.
-- Two causes that are in some explanation are in one set of lookalikes if each can replace the other in every one, leaving the same symptoms unexplained. So are two unconfirmed ones that have no such replacement, but meet the test for `inseparable` below. No others are. Every set has two or more causes, no cause is in two sets, and no confirmed cause is in any.
-- `differ_on` has exactly the unchecked symptoms that two of the set's signatures treat differently, sorted by name. Two of its causes are named together as `inseparable` exactly when there's no such symptom for them, they can produce the same present symptoms, and they always produce and hide the same absent ones.
+- Two causes are lookalikes if each can replace the other in every explanation that has it, leaving the same symptoms unexplained. Two causes that have no such partner are lookalikes if they're inseparable, as below. No others are.
+- Lookalikes are unconfirmed, and each is in some explanation. Every set has two or more, and no cause is in two sets.
+- `differ_on` has exactly the unchecked symptoms that two of the set's signatures treat differently, sorted by name.
+- Two causes in a set are called `inseparable` exactly when they treat every unchecked symptom alike, can produce the same present symptoms, always produce the same absent ones, and hide the same absent ones. That no further check can then separate them is only tested.
 
 **With a rarity limit**
-- The causes that are offered are all within the limit or confirmed, and no cause is dropped unless it's above the limit and uninspected.
-- What's said above of explanations, checks, inspections and lookalikes holds of `diagnose_common` too, with the kept causes as the table. So no explanation that they can make is missed.
-- It refuses unknown names and contradictions exactly when `diagnose` would, and a contradiction names the same cause and symptom. It gives `RarityTooLow` exactly when the names are known and some group could respect the findings, but none of the kept causes could.
+- A cause above the limit is only offered if you confirmed it. The limit never skips a cause that's within it, or a confirmed one.
+- What's said above of explanations, checks, inspections and lookalikes holds of `diagnose_common` too, with the kept causes as the table. So none of their best explanations within `max_size` is missed, though a skipped cause might explain more.
+- It refuses unknown names and contradictions exactly when `diagnose` would, and a contradiction names the same cause and symptom. It gives `RarityTooLow` exactly when neither of those applies, but the confirmed causes can't do without a skipped hider at any size.
 - With a limit that no cause is above, it succeeds exactly when `diagnose` does, with the same diagnosis.
 - Its explanations carry your evidence unchanged. It can't change your table or your evidence, since it's only given them to read.
 
