@@ -4,9 +4,9 @@
 I found no wrong answer and no panic, but three bugs of time or memory. Each is within the sizes that NOTES.md gives.
 
 ### What I tried
-Everything went through a built program that imports the package.
+I called the package from a built program that imports it.
 - 100,000 random jobs of up to nine causes, against a new brute-force model in Python. Explanations, roles, predictions, checks, inspections, lookalikes, their orders and all five refusals agreed. The jobs had rarity limits, changed reports and findings, copied causes, repeated symptoms, sizes of 0 and 2^56, rarities up to 2^32 - 1, and odd names: empty, with a NUL or a newline, and shared by a cause and a symptom.
-- The ticket's seven cases and the demo, which are right.
+- The ticket's last case, the project's own tests of its other six, and the demo. All passed.
 - Planted answers with the rows moved, with and without a limit, many ties, and 256 random jobs of 500 to 5,000 causes. Those 256 took seconds only when they had hundreds of thousands of explanations.
 - The slow cases that README.md lists, and the open questions in NOTES.md.
 
