@@ -1,4 +1,4 @@
-// The small table that the examples share, and short ways to read a diagnosis.
+// The tables that the examples share, and short ways to read a diagnosis.
 
 import troubleshoot { Cause, Diagnosis, Evidence }
 import ../src/helpers { seen }
@@ -12,6 +12,15 @@ pub const puddle_causes: List<Cause> = [
 
 pub fn puddle(confirmed: [Text] = [], cleared: [Text] = []) -> Evidence {
   seen(["puddle"], ["warning lamp"], confirmed, cleared)
+}
+
+pub fn numbered(prefix: Str, count: Size) -> List<Text> {
+  List.filled_by(count, number => "{prefix}{number}")
+}
+
+// Returns c0, c1 and so on: for each symptom, `count` causes that always produce just that.
+pub fn sources_of(symptoms: [Text], count: Size) -> List<Cause> {
+  List.filled_by(symptoms.size * count, at => Cause { name: "c{at}", always: [symptoms[at / count]] })
 }
 
 pub fn answers(diagnosis: Diagnosis) -> List<Text> {
