@@ -128,7 +128,7 @@ fn Search.explore(edit self, goal: Size, edit found: List<List<Size>>) {
     return
   }
 
-  // A second round looks for groups that leave the first round's symptom unexplained, and so on.
+  // Each round tries some causes, and leaves the groups that have none of them to the next.
   var set_aside = List<Size>()
   loop {
     decreases @is_free.count(is_free => is_free)
@@ -137,7 +137,7 @@ fn Search.explore(edit self, goal: Size, edit found: List<List<Size>>) {
     invariant @has_lost_nothing(old self, found, goal)
 
     open = @open_symptoms()
-    options = @options(unmasked, open, goal)
+    options = @most_useful(@options(unmasked, open, goal))
     if options.is_empty() { break }
 
     later_gain = @best_total_gain(@max_size - @chosen.size - 1, open)
@@ -250,6 +250,20 @@ fn Search.options(self, unmasked: Size?, open: [Size], goal: Size) -> List<Size>
 
   sources = @sources(open, goal)
   if sources.size < hiders.size { sources } else { hiders }
+}
+
+// Returns the options to try first. While a broad cause is free, any mix of narrow ones seems able
+// to meet the goal with its help, so they wait for a round in which it has been set aside.
+fn Search.most_useful(self, take rows: List<Size>) -> List<Size> {
+  proved require are_numbers(rows, @is_free.size)
+  claim are_numbers(result, @is_free.size) and is_subset(result, old rows)
+  claim result.is_empty() == (old rows).is_empty()
+
+  // The order doesn't matter for the last cause in a group.
+  if @chosen.size + 1 == @max_size { return rows }
+
+  most = rows.map(row => @gain(row)).max()
+  rows.filter(row => @gain(row) == most)
 }
 
 // Returns the free causes to try for explaining more.

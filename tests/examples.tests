@@ -20,7 +20,10 @@ pub fn numbered(prefix: Str, count: Size) -> List<Text> {
 
 // Returns c0, c1 and so on: for each symptom, `count` causes that always produce just that.
 pub fn sources_of(symptoms: [Text], count: Size) -> List<Cause> {
-  List.filled_by(symptoms.size * count, at => Cause { name: "c{at}", always: [symptoms[at / count]] })
+  List.filled_by(symptoms.size * count, at => Cause {
+    name: "c{at}",
+    always: [symptoms[at / count]],
+  })
 }
 
 pub fn answers(diagnosis: Diagnosis) -> List<Text> {
