@@ -1,6 +1,7 @@
 // The tables that the examples share, and short ways to read a diagnosis.
 
-import troubleshoot { Cause, Diagnosis, Evidence }
+import tasks
+import troubleshoot { Cause, Diagnosis, Evidence, Lookalikes }
 import ../src/helpers { seen }
 
 pub const puddle_causes: List<Cause> = [
@@ -32,4 +33,9 @@ pub fn answers(diagnosis: Diagnosis) -> List<Text> {
 
 pub fn advice(diagnosis: Diagnosis) -> List<Text> {
   diagnosis.inspections().map(next => "{next.cause} ({next.leaders_with}, {next.leaders_without})")
+}
+
+// The test fails if finding them takes more memory than this.
+pub fn lookalikes_within(diagnosis: Diagnosis, megabytes: Size) -> List<Lookalikes> {
+  tasks.isolated(limits: tasks.Limits { memory: megabytes << 20 }, () => diagnosis.lookalikes())
 }

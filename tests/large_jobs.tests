@@ -1,9 +1,9 @@
 // Large jobs with modest answers, each beside a small one whose answers mustn't be skipped. As in
 // scale.tests, needless work runs out of steps, so these mustn't set a time limit.
 
-import troubleshoot { Cause, Table, diagnose }
+import troubleshoot { Cause, Table, diagnose, diagnose_common }
 import ../src/helpers { seen }
-import ./examples { advice, answers, numbered, sources_of }
+import ./examples { advice, answers, lookalikes_within, numbered, sources_of }
 
 const flood = Cause { name: "flood", always: numbered("s", 6), rarity: 3 }
 
@@ -22,4 +22,19 @@ test "the narrow causes are still offered when there's room for enough of them" 
   expect diagnosis.explanations.map(found => found.causes.size) == [1] + List.filled(64, 6)
   expect answers(diagnosis)[..2] == ["flood", "c0 + c2 + c4 + c6 + c8 + c10"]
   expect diagnosis.lookalikes().map(alike => alike.causes.size) == List.filled(6, 2)
+}
+
+test "lookalikes take little memory, though many explanations each leave many symptoms" {
+  symptoms = numbered("s", 100)
+  diagnosis = diagnose(Table(sources_of(symptoms, 1)), seen(symptoms), 3)
+  expect diagnosis.explanations.map(found => found.unexplained().size) == List.filled(161_700, 97)
+  expect lookalikes_within(diagnosis, megabytes: 100).is_empty()
+}
+
+test "lookalikes take little memory when the one cause that explains everything is skipped" {
+  outage = Cause { name: "outage", always: numbered("s", 300), rarity: 1 }
+  faults = Table(sources_of(outage.always, 1) + [outage])
+  diagnosis = diagnose_common(faults, seen(outage.always), max_size: 2, max_rarity: 0)
+  expect diagnosis.explanations.map(found => found.unexplained().size) == List.filled(44_850, 298)
+  expect lookalikes_within(diagnosis, megabytes: 100).is_empty()
 }
