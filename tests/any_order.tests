@@ -4,7 +4,7 @@
 import random { Rng }
 import troubleshoot { Cause, Diagnosis, Evidence, Table, diagnose_common }
 import ../src/helpers { seen }
-import ./examples { numbered, sources_of }
+import ./examples { lookalikes_within, numbered, sources_of }
 
 fn shuffled<T: Owned>(edit rng: Rng, take items: List<T>) -> List<T> {
   rng.shuffle(edit items)
@@ -51,4 +51,19 @@ test "broad causes are found quickly among narrow ones that there's no room for"
 
   evidence = seen(symptoms + numbered("mystery ", rng.below(2)), absent: lamps)
   expect_groups(diagnose_shuffled(edit rng, causes, evidence, max_size), [floods])
+}
+
+test "lookalikes take memory for the explanations' causes, and not for their symptoms or names" {
+  var rng = random.new(u64(each(0..8)))
+  (symptom_count, rivals, max_size) =
+    [(40, 1, 3), (20, 2, 3), (140, 1, 2), (45, 3, 2)][rng.below(4)]
+  padding = "-".repeat(200 * rng.below(2))
+  symptoms = numbered("s{padding}", symptom_count)
+  causes = sources_of(symptoms, rivals).map(cause => Cause { ..cause, name: cause.name + padding })
+  evidence = seen(symptoms + numbered("mystery ", 1000 * rng.below(2)))
+  diagnosis = diagnose_shuffled(edit rng, causes, evidence, max_size)
+
+  expect 8000 < diagnosis.explanations.size < 10_000
+  expect lookalikes_within(diagnosis, megabytes: 3).map(alike => alike.causes.size)
+    == List.filled(if rivals > 1 { symptom_count } else { 0 }, rivals)
 }
