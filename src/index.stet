@@ -110,6 +110,12 @@ pub spec fn Index.covers(self, rows: [Size], symptom: Int) -> Bool {
   any row in rows { @explains(row, symptom) }
 }
 
+pub fn Index.has_source(self, rows: [Size], symptom: Size) -> Bool {
+  claim result == @covers(rows, symptom)
+
+  rows.any(row => @suspects[row].explains.has(symptom))
+}
+
 // How many present symptoms a group explains.
 pub spec fn Index.coverage(self, rows: [Size]) -> Int {
   range_list(0, @producers.size).count(symptom => @covers(rows, symptom))

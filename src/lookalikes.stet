@@ -6,6 +6,8 @@ import ./causes { Cause, Table }
 import ./evidence { Evidence }
 import ./explain { have_same_causes, is_in_table_order, repeats_none }
 import ./explanation { Explanation, left_unexplained }
+import ./index { Index }
+import ./roster { Roster, is_named }
 import ./rules { has_all_confirmed, has_source }
 
 // Two or more causes, any of which can take another's place in every explanation that has it, and
@@ -82,10 +84,6 @@ spec fn can_swap(one: Frozen<Cause>, other: Frozen<Cause>, explanations: [Explan
   is_named(one, explanations)
     and can_replace(one, other, explanations)
     and can_replace(other, one, explanations)
-}
-
-spec fn is_named(cause: Frozen<Cause>, explanations: [Explanation]) -> Bool {
-  any found in explanations { found.causes.has(cause) }
 }
 
 spec fn can_replace(
@@ -191,6 +189,7 @@ pub fn find_lookalikes(
   faults: ProofOnly<Table>,
 ) -> List<Lookalikes> {
   proved require are_from(explanations, faults)
+  proved require every found in explanations { identical(found.evidence.value, evidence) }
   proved require every found in explanations { has_all_confirmed(found.causes, evidence) }
   claim name_none_confirmed(result, evidence)
   claim are_lookalikes(result, explanations, faults, evidence)
@@ -216,9 +215,10 @@ fn alike_groups(
   faults: ProofOnly<Table>,
 ) -> List<List<Frozen<Cause>>> {
   proved require are_from(explanations, faults)
+  proved require every found in explanations { identical(found.evidence.value, evidence) }
   claim are_alike_groups(result, explanations, evidence)
 
-  swappable = swappable_groups(explanations, faults)
+  swappable = swappable_groups(explanations, evidence, faults)
 
   // Twins that hide each other's symptoms can share an explanation, where neither can replace the
   // other.
@@ -238,104 +238,61 @@ fn alike_groups(
 // A cause that can't swap with another has a group to itself.
 fn swappable_groups(
   explanations: [Explanation],
+  evidence: Evidence,
   faults: ProofOnly<Table>,
 ) -> List<List<Frozen<Cause>>> {
   proved require are_from(explanations, faults)
+  proved require every found in explanations { identical(found.evidence.value, evidence) }
   claim are_classes(result, (one, other) => can_swap(one, other, explanations))
 
-  filled = vacancies_by_cause(explanations, faults)
-  var alike = Map<List<Size>, List<Frozen<Cause>>>()
-  for cause, vacancies in filled {
-    invariant every key, group in alike {
-      group.all_distinct(member => member) and every member in group {
-        filled.has(member) and not _rest.has(member) and sorts_to(filled[member], key)
-      }
-    }
-
-    invariant every member, _ in filled {
-      _rest.has(member) or any _, group in alike { group.has(member) }
-    }
-
-    alike.get_or_insert(vacancies.sorted(), []).push(cause)
+  roster = Roster(explanations)
+  (vacancies, index) = (Vacancies(roster), Index(roster.causes, evidence))
+  var alike = Map<Niche, List<Frozen<Cause>>>()
+  for row, cause in roster.causes {
+    alike.get_or_insert(Niche(row, vacancies, index), []).push(cause)
   }
 
-  proof grouping_finds_alike(alike, filled, explanations)
   alike.values()
 }
 
-// An explanation with one of its causes taken out.
-type Vacancy { others: List<Text>, unexplained: List<Text> }
+// A vacancy is the rows of an explanation with one of its causes taken out.
+type Vacancies {
+  all: Set<List<Size>>,
+  // For each row, the positions of the vacancies that it fills.
+  filled: List<List<Size>>,
+}
 
-// Numbers the vacancies, and returns those that each cause fills.
-fn vacancies_by_cause(
-  explanations: [Explanation],
-  faults: ProofOnly<Table>,
-) -> Map<Frozen<Cause>, List<Size>> {
-  proved require are_from(explanations, faults)
-  claim shows_replacements(result, explanations)
-
-  var numbers = Map<Vacancy, Size>(), filled = Map<Frozen<Cause>, List<Size>>()
-  for done, explanation in explanations {
-    invariant is_numbering(numbers)
-    invariant every cause: Frozen<Cause> {
-      lists_vacancies(filled, cause, explanations[..done], numbers)
-    }
-
-    names = explanation.names()  // These are in the table's order, so equal sets are equal lists.
-    unexplained = explanation.unexplained()
-    for at, cause in explanation.causes {
-      invariant is_numbering(numbers)
-      invariant every other: Frozen<Cause> {
-        lists_vacancies(
-          filled,
-          other,
-          explanations[..done + Int(explanation.causes[..at].has(other))],
-          numbers,
-        )
-      }
-
-      others = names.filter(name => name != cause.name)
-      vacancy = Vacancy { others, unexplained: copy unexplained }
-      prove fills(explanation, cause, vacancy)
-      prove not explanation.causes[..at].has(cause)
-      proof vacancy_is_new(explanations, done, cause, vacancy, faults)
-      spec (numbers_before, filled_before, vacant) = (numbers, filled, vacancy)
-      number = numbers.get_or_insert(vacancy, numbers.size)
-      filled.get_or_insert(cause, []).push(number)
-      proof one_more_is_listed(
-        filled_before,
-        numbers_before,
-        filled,
-        numbers,
-        explanations[..done + 1],
-        cause,
-        vacant,
-        number,
-      )
-      prove every other: Frozen<Cause> {
-        if other != cause {
-          lists_vacancies(
-            filled,
-            other,
-            explanations[..done + Int(explanation.causes[..at].has(other))],
-            numbers,
-          )
-        }
-      } by {
-        others_stay_listed(
-          filled_before,
-          numbers_before,
-          filled,
-          numbers,
-          explanations[..done + Int(explanation.causes[..at].has(other))],
-          other,
-        )
-      }
+fn Vacancies.new(roster: Roster) -> Vacancies {
+  var all = Set<List<Size>>(), filled = List.filled(roster.causes.size, List<Size>())
+  for rows in roster.groups {
+    for row in rows {
+      // Causes are in the table's order, so equal sets are equal lists.
+      others = rows.filter(other => other != row)
+      position = all.position(others) else all.size
+      if position == all.size { all.put(others) }
+      filled[row].push(position)
     }
   }
 
-  proof vacancies_show_replacements(filled, numbers, explanations, faults)
-  filled
+  Vacancies { all, filled }
+}
+
+// Two causes can swap exactly when they have the same niche. Keeping what each explanation leaves
+// unexplained would show that too, but could take gigabytes.
+type Niche {
+  // The positions of the vacancies that the cause fills.
+  vacancies: List<Size>,
+  // The present symptoms that it alone explains, in one explanation or more.
+  symptoms: List<Size>,
+}
+
+fn Niche.new(row: Size, vacancies: Vacancies, index: Index) -> Niche {
+  filled = vacancies.filled[row]
+  symptoms = index.suspects[row].explains.filter(symptom => {
+    filled.any(position => not index.has_source(vacancies.all.key_at(position), symptom))
+  })
+
+  Niche { vacancies: filled.sorted(), symptoms: symptoms.sorted() }
 }
 
 fn describe(causes: [Frozen<Cause>], evidence: Evidence) -> Lookalikes {

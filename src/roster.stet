@@ -1,0 +1,54 @@
+// The causes that some explanations name, put into numbers. Very many explanations share a few
+// causes, so whatever takes a look at a cause's signature should be done just once for each.
+
+import ./causes { Cause }
+import ./explanation { Explanation }
+
+pub data Roster {
+  // In the order that the explanations first name them. A cause's number, or row, is its place
+  // here.
+  causes: List<Frozen<Cause>>,
+  // For each explanation, its causes' rows.
+  groups: List<List<Size>>,
+}
+
+// No two different causes share a name.
+pub spec fn have_unique_names(explanations: [Explanation]) -> Bool {
+  every one: Frozen<Cause> {
+    every other: Frozen<Cause> {
+      if is_named(one, explanations) and is_named(other, explanations) and one.name == other.name {
+        one == other
+      }
+    }
+  }
+}
+
+pub spec fn is_named(cause: Frozen<Cause>, explanations: [Explanation]) -> Bool {
+  any found in explanations { found.causes.has(cause) }
+}
+
+pub spec fn Roster.describes(self, explanations: [Explanation]) -> Bool {
+  @causes.all_distinct(cause => cause.name)
+    and (every cause in @causes { is_named(cause, explanations) })
+    and @groups.size == explanations.size
+    and every at, rows in @groups { pick_out(rows, explanations[at].causes, @causes) }
+}
+
+pub spec fn pick_out(rows: [Size], group: [Frozen<Cause>], causes: [Frozen<Cause>]) -> Bool {
+  rows.size == group.size
+    and every at, row in rows { row < causes.size and causes[row] == group[at] }
+}
+
+pub fn Roster.new(explanations: [Explanation]) -> Roster {
+  proved require have_unique_names(explanations)
+  claim result.describes(explanations)
+
+  var by_name = Map<Text, Frozen<Cause>>(), groups = List<List<Size>>()
+  for found in explanations {
+    var rows = List<Size>()
+    for cause in found.causes { rows.push(by_name.position_or_insert(cause.name, cause)) }
+    groups.push(rows)
+  }
+
+  Roster { causes: by_name.values(), groups }
+}
