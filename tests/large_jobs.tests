@@ -38,3 +38,18 @@ test "lookalikes take little memory when the one cause that explains everything 
   expect diagnosis.explanations.map(found => found.unexplained().size) == List.filled(44_850, 298)
   expect lookalikes_within(diagnosis, megabytes: 100).is_empty()
 }
+
+test "a cause with 2,000 symptoms slows nothing, whichever are reported first" {
+  outage = Cause { name: "outage", always: numbered("t", 2000) }
+  others = numbered("s", 2)
+  evidence = seen(each(outage.always + others, others + outage.always))
+  diagnosis = diagnose(Table([outage] + sources_of(others, 200)), evidence, 3)
+  expect answers(diagnosis)
+    == List.filled_by(40_000, at => "outage + c{at / 200} + c{200 + at % 200}")
+  expect diagnosis.explanations[..100].all(found => found.unexplained().is_empty())
+  expect diagnosis.checks().is_empty() and diagnosis.inspections().size == 401
+
+  lookalikes = diagnosis.lookalikes()
+  expect lookalikes.map(alike => alike.causes.size) == [200, 200]
+  expect lookalikes.all(alike => alike.inseparable == [alike.causes])
+}
