@@ -67,3 +67,38 @@ test "lookalikes take memory for the explanations' causes, and not for their sym
   expect lookalikes_within(diagnosis, megabytes: 3).map(alike => alike.causes.size)
     == List.filled(if rivals > 1 { symptom_count } else { 0 }, rivals)
 }
+
+// What's known of the tests that an outage fails.
+type Outcome = all_failed | one_failed | all_hidden
+
+test "long signatures slow nothing, whatever is known of their symptoms" {
+  (outcome, seed) = (each(Outcome.all), each(0..4))
+  var rng = random.new(u64(seed))
+  (tests, outages) = (numbered("t", 4000 + rng.below(1000)), numbered("outage ", 1 + seed % 2))
+  var causes = sources_of(["left", "right"], 20)
+  for name in outages {
+    sure = if seed < 2 { tests.size } else { tests.size / 2 }
+    causes.push(Cause { name, always: tests[..sure] + ["alarm"], sometimes: tests[sure..] })
+  }
+
+  if outcome == :all_hidden { causes.push(Cause { name: "stale cache", hides: tests }) }
+  others: List<Text> = ["left", "right", "alarm"]
+  evidence = match outcome {
+    :all_failed => seen(others + tests, absent: ["smoke"])
+    :one_failed => seen(others + tests[..1], absent: ["smoke"])
+    :all_hidden => seen(others, absent: tests)
+  }
+
+  diagnosis = diagnose_shuffled(edit rng, causes, evidence, 4)
+  expect diagnosis.explanations.size == 400 * outages.size
+  for found in diagnosis.explanations {
+    roles = found.roles()
+    expect found.unexplained().is_empty()
+    expect roles.sum(role => role.explains.size) == evidence.present.size
+    expect roles.any(role => not role.masks.is_empty()) == (outcome == :all_hidden)
+  }
+
+  expect diagnosis.checks().is_empty() and diagnosis.inspections().size == causes.size
+  expect diagnosis.lookalikes().map(alike => alike.inseparable[0].size).sorted()
+    == List.filled(outages.size - 1, 2) + [20, 20]
+}
