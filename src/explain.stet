@@ -1,4 +1,4 @@
-// Finds a table's explanations of some evidence. The search proposes groups, and the rules decide.
+// Finds a table's explanations of some evidence.
 
 part proofs/explain, proofs/refusals
 
@@ -6,6 +6,7 @@ import ./causes { Cause, Table }
 import ./evidence { Evidence }
 import ./explanation { Explanation, as_explanation, is_ranked, rank }
 import ./index { Index, is_ascending, is_subset }
+import ./needed { needs_every_cause }
 import ./possible { are_possible, possible_causes }
 import ./refusals { Contradiction, SizeTooSmall }
 import ./rules {
@@ -182,7 +183,7 @@ pub fn find_explanations(
       rows_are_unique(earlier, rows, group, faults)
     }
 
-    if as_explanation(group, evidence) is some(found) { explanations.push(found) }
+    if needs_every_cause(numbered, rows) { explanations.push(as_explanation(group, evidence)) }
   }
 
   proof answers_are_all(index, faults, evidence.value, max_size, explanations)

@@ -27,18 +27,12 @@ pub data Role {
 // symptom, or if one of them may be hiding it.
 pub type Prediction = present | absent | either
 
-// Returns none if one of the causes is ruled out, or isn't needed.
-pub fn as_explanation(
-  take causes: List<Frozen<Cause>>,
-  evidence: Frozen<Evidence>,
-) -> Explanation? {
+pub fn as_explanation(take causes: List<Frozen<Cause>>, evidence: Frozen<Evidence>) -> Explanation {
   proved require causes.all_distinct(cause => cause.name)
-  claim (result is not none) == rules.is_explanation(old causes, evidence.value)
-  claim if result is some(made) {
-    made.causes == old causes and identical(made.evidence, evidence)
-  }
+  proved require rules.nothing_ruled_out(causes, evidence.value)
+  proved require rules.nothing_to_spare(causes, evidence.value)
+  claim result.causes == old causes and identical(result.evidence, evidence)
 
-  if not rules.is_explanation(causes, evidence.value) { return none }
   Explanation { causes, evidence }
 }
 

@@ -1,8 +1,7 @@
-import ./helpers { explanation_of, fuse, group_of, leak, seen }
+import ./helpers { explanation_of, fuse, leak, seen, whole_group }
 
 test "a group that breaks a rule makes no explanation" {
-  evidence = Frozen.of(seen(["puddle"], absent: ["lamp"]))
-  expect as_explanation(group_of([each(leak, fuse)]), evidence) is none
+  expect whole_group([each(leak, fuse)], seen(["puddle"], absent: ["lamp"])) is none
 }
 
 test "an explanation shows what each cause explains and masks, and what's left" {

@@ -1,8 +1,9 @@
 // Short ways for tests to write their inputs.
 
-import ./causes { Cause }
+import ./causes { Cause, Table }
 import ./evidence { Evidence }
-import ./explanation { Explanation, as_explanation }
+import ./explain { find_explanations }
+import ./explanation { Explanation }
 
 pub fn seen(
   present: [Text],
@@ -20,8 +21,14 @@ pub fn seen(
 
 pub fn group_of(causes: [Cause]) -> List<Frozen<Cause>> { causes.map(cause => Frozen.of(cause)) }
 
+// Returns the explanation that has all these causes, unless they break a rule.
+pub fn whole_group(causes: [Cause], evidence: Evidence) -> Explanation? {
+  find_explanations(Table(causes), Frozen.of(evidence), causes.size)
+    .first_where(found => found.causes.size == causes.size)
+}
+
 pub fn explanation_of(causes: [Cause], evidence: Evidence) -> Explanation {
-  as_explanation(group_of(causes), Frozen.of(evidence)) else panic("that isn't an explanation")
+  whole_group(causes, evidence) else panic("that isn't an explanation")
 }
 
 // A leak lights a warning lamp, unless the fuse has blown.

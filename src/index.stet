@@ -31,6 +31,9 @@ pub type Index {
       and are_numbers(suspect.lacks, @hiders.size)
       and are_numbers(suspect.hides, @hiders.size)
   }
+  claim every suspect in @suspects {
+    is_ascending(suspect.explains) and is_ascending(suspect.hides)
+  }
   claim is_inverse(@producers, @suspects.map(suspect => suspect.explains))
   claim is_inverse(@hiders, @suspects.map(suspect => suspect.hides))
   claim @lackers.size == @hiders.size
@@ -113,7 +116,7 @@ pub spec fn Index.covers(self, rows: [Size], symptom: Int) -> Bool {
 pub fn Index.has_source(self, rows: [Size], symptom: Size) -> Bool {
   claim result == @covers(rows, symptom)
 
-  rows.any(row => @suspects[row].explains.has(symptom))
+  rows.any(row => has_number(@suspects[row].explains, symptom))
 }
 
 // How many present symptoms a group explains.
@@ -139,6 +142,12 @@ pub spec fn Index.masks(self, rows: [Size], row: Size, symptom: Size) -> Bool {
   any other in rows {
     other != row and other < @suspects.size and @suspects[other].hides.has(symptom)
   }
+}
+
+pub fn Index.is_masked(self, rows: [Size], row: Size, symptom: Size) -> Bool {
+  claim result == @masks(rows, row, symptom)
+
+  rows.any(other => other != row and has_number(@suspects[other].hides, symptom))
 }
 
 pub spec fn Index.has_none_cleared(self, rows: [Size]) -> Bool {
@@ -169,6 +178,15 @@ pub spec fn Index.just_meets(self, rows: [Size], goal: Int, max_size: Int) -> Bo
   }
 }
 
+// Every allowed part of the group explains less than all of it does.
+pub spec fn Index.is_minimal(self, rows: [Size]) -> Bool {
+  every fewer: List<Size> {
+    if is_subset(fewer, rows) and not is_subset(rows, fewer) and @allows(fewer) {
+      @coverage(fewer) < @coverage(rows)
+    }
+  }
+}
+
 // The group is allowed and small enough, and no other such group explains more.
 pub spec fn Index.is_best(self, rows: [Size], max_size: Int) -> Bool {
   @meets(rows, 0, max_size) and @is_out_of_reach(@coverage(rows) + 1, max_size)
@@ -187,6 +205,14 @@ pub spec fn is_ascending(rows: [Size]) -> Bool {
   every later in 0..rows.size {
     every earlier in 0..later { rows[earlier] < rows[later] }
   }
+}
+
+// A signature can have thousands of symptoms, so this is a binary search.
+pub fn has_number(numbers: [Size], number: Size) -> Bool {
+  proved require is_ascending(numbers)
+  claim result == numbers.has(number)
+
+  numbers.get(numbers.partition_point(each => each < number)) == number
 }
 
 pub spec fn is_subset(some_rows: [Size], rows: [Size]) -> Bool {
@@ -210,6 +236,7 @@ spec fn Suspect.describes(self, cause: Frozen<Cause>, evidence: Evidence) -> Boo
 
 spec fn are_numbers_of(numbers: [Size], symptoms: [Text], among: Set<Text>) -> Bool {
   are_numbers(numbers, among.size)
+    and is_ascending(numbers)
     and every number, symptom in among.keys() { numbers.has(number) == symptoms.has(symptom) }
 }
 
@@ -230,8 +257,10 @@ fn numbers_of(symptoms: [Text], among: Set<Text>) -> List<Size> {
 
   var numbers = List<Size>()
   for symptom in symptoms {
-    if among.position(symptom) is some(number) { numbers.push_unique(number) }
+    if among.position(symptom) is some(number) { numbers.push(number) }
   }
 
+  numbers.sort()
+  numbers.dedup()
   numbers
 }

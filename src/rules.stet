@@ -76,52 +76,3 @@ pub fn can_produce(group: [Frozen<Cause>], symptom: Str) -> Bool {
 pub fn can_mask(hider: Frozen<Cause>, cause: Frozen<Cause>, symptom: Str) -> Bool {
   hider.hides.has(symptom) and hider.name != cause.name
 }
-
-pub fn is_explanation(group: [Frozen<Cause>], evidence: Evidence) -> Bool {
-  claim result == (nothing_ruled_out(group, evidence) and nothing_to_spare(group, evidence))
-
-  group.all(cause => not is_ruled_out(cause, group, evidence))
-    and group.all(cause => is_needed(cause, group, evidence))
-}
-
-fn is_ruled_out(cause: Frozen<Cause>, group: [Frozen<Cause>], evidence: Evidence) -> Bool {
-  claim result == not is_excused(cause, group, evidence)
-
-  cause.always.any(symptom => {
-    evidence.absent.has(symptom) and not group.any(other => can_mask(other, cause, symptom))
-  })
-}
-
-// Whether the group explains less, or lacks a confirmed cause, once it loses this cause and all
-// that are ruled out without it.
-fn is_needed(cause: Frozen<Cause>, group: [Frozen<Cause>], evidence: Evidence) -> Bool {
-  claim result == every fewer: List<Frozen<Cause>> {
-    if is_within(fewer, group) and not fewer.has(cause) and nothing_ruled_out(fewer, evidence) {
-      explains_less(fewer, group, evidence) or not keeps_confirmed(fewer, group, evidence)
-    }
-  }
-
-  rest = survivors(group.filter(other => other != cause), evidence)
-  evidence.present.any(symptom => not can_produce(rest, symptom) and can_produce(group, symptom))
-    or group.any(other => evidence.confirmed.has(other.name) and not rest.has(other))
-}
-
-// Returns the largest part of the group in which no cause is ruled out.
-fn survivors(group: [Frozen<Cause>], evidence: Evidence) -> List<Frozen<Cause>> {
-  claim is_within(result, group) and nothing_ruled_out(result, evidence)
-  claim every fewer: List<Frozen<Cause>> {
-    if is_within(fewer, group) and nothing_ruled_out(fewer, evidence) { is_within(fewer, result) }
-  }
-
-  var left = copy group
-  while left.find_where(cause => is_ruled_out(cause, left, evidence)) is some(at) {
-    decreases left.size
-    invariant every fewer: List<Frozen<Cause>> {
-      if is_within(fewer, group) and nothing_ruled_out(fewer, evidence) { is_within(fewer, left) }
-    }
-
-    _ = left.remove(at)
-  }
-
-  left
-}

@@ -205,7 +205,9 @@ fn Search.unmasked_symptoms(self) -> List<Size> {
 
   var unmasked = List<Size>()
   for row in @chosen {
-    unmasked += @index.suspects[row].lacks.filter(symptom => not @is_masked(symptom, row))
+    unmasked += @index.suspects[row].lacks.filter(
+      symptom => not @index.is_masked(@chosen, row, symptom)
+    )
   }
 
   unmasked
@@ -231,10 +233,6 @@ fn Search.fewest_hiders(self) -> Int {
 
   proof needed_take_room(self, counted, count)
   count
-}
-
-fn Search.is_masked(self, symptom: Size, row: Size) -> Bool {
-  @chosen.any(other => other != row and @index.suspects[other].hides.has(symptom))
 }
 
 // Returns the free causes that can meet the next need, which is the one that the fewest can meet.
