@@ -1,7 +1,11 @@
 // The unchecked symptoms that would separate some explanations.
 
-import ./evidence { Evidence }
+import ./causes { Cause }
+import ./evidence { Evidence, supposing }
 import ./explanation { Explanation, Prediction }
+import ./index { Index }
+import ./roster { Roster, have_unique_names }
+import ./rules { has_source, possible_symptoms }
 
 // A symptom to check, and how many of the leaders make each prediction about it.
 pub data Check { symptom: Text, present: Size, absent: Size, either: Size }
@@ -52,9 +56,10 @@ spec fn votes(leaders: [Explanation], symptom: Str, prediction: Prediction) -> I
 
 // Returns the most useful check first.
 pub fn separating_checks(leaders: [Explanation], evidence: Evidence) -> List<Check> {
+  proved require have_unique_names(leaders)
   claim are_checks_for(result, leaders, evidence)
 
-  var checks = tally(leaders)
+  var checks = tally(leaders, evidence)
 
   // Two leaders disagree exactly when two of the predictions have votes.
   prove every check in checks {
@@ -63,64 +68,78 @@ pub fn separating_checks(leaders: [Explanation], evidence: Evidence) -> List<Che
     disputed_unless_unanimous(check, leaders)
   }
 
-  checks.retain(check => evidence.status(check.symptom) == :unchecked and not check.is_unanimous())
+  checks.retain(check => not check.is_unanimous())
   checks.sort_by(
     check => (-check.surely_contradicted(), -check.pairs_separated(), check.symptom[..])
   )
   checks
 }
 
-// Returns a check for each symptom that some leader can produce. Going by each leader's own
-// symptoms is far quicker than asking every leader about every symptom.
-fn tally(leaders: [Explanation]) -> List<Check> {
+// Returns a check for each unchecked symptom that some leader can produce.
+fn tally(leaders: [Explanation], evidence: Evidence) -> List<Check> {
+  proved require have_unique_names(leaders)
   claim result.all_distinct(check => check.symptom)
-  claim every check in result { is_tally_of(check, leaders) }
+  claim every check in result {
+    is_tally_of(check, leaders) and evidence.status(check.symptom) == :unchecked
+  }
+
   claim every symptom: Text {
-    if is_disputed(symptom, leaders) { result.any(check => check.symptom == symptom) }
-  }
-
-  var counts = Map<Text, Counts>()
-  for at, leader in leaders {
-    invariant every symptom: Text {
-      counts_of(counts, symptom).present == votes(leaders[..at], symptom, :present)
-        and counts_of(counts, symptom).either == votes(leaders[..at], symptom, :either)
+    if evidence.status(symptom) == :unchecked and is_disputed(symptom, leaders) {
+      result.any(check => check.symptom == symptom)
     }
-
-    add_votes(edit counts, leader)
   }
+
+  roster = Roster(leaders)
+  symptoms = unchecked_symptoms(roster.causes, evidence)
+
+  // A leader allows for a symptom that it would explain if present, and counts on one that would
+  // rule it out if absent.
+  if_present = Index(roster.causes, supposing(symptoms, :present))
+  if_absent = Index(roster.causes, supposing(symptoms, :absent))
+  possible = count_votes(roster.groups, symptoms.size, rows => {
+    rows.flat_map(row => if_present.suspects[row].explains)
+  })
+
+  sure = count_votes(roster.groups, symptoms.size, rows => if_absent.unmasked_symptoms(rows))
 
   // The leaders that weren't counted for a symptom are those that predict it absent.
   prove every symptom: Text { all_vote(leaders, symptom) } by { votes_add_up(leaders, symptom) }
-  counts.map((symptom, count) => {
-    absent = leaders.size - count.present - count.either
-    Check { symptom, present: count.present, absent, either: count.either }
+  List.filled_by(symptoms.size, number => Check {
+    symptom: symptoms.key_at(number),
+    present: sure[number],
+    absent: leaders.size - possible[number],
+    either: possible[number] - sure[number],
   })
 }
 
-type Counts { present: Size = 0, either: Size = 0 }
-
-spec fn counts_of(counts: Map<Text, Counts>, symptom: Str) -> Counts {
-  counts.get(symptom) else Counts {}
-}
-
-fn add_votes(edit counts: Map<Text, Counts>, leader: Explanation) {
+fn unchecked_symptoms(causes: [Frozen<Cause>], evidence: Evidence) -> Set<Text> {
   claim every symptom: Text {
-    has_one_vote_more(
-      counts_of(counts, symptom),
-      counts_of(old counts, symptom),
-      leader.predict(symptom),
-    )
+    result.has(symptom) == (evidence.status(symptom) == :unchecked and has_source(causes, symptom))
   }
 
-  for symptom in leader.possible_symptoms() {
-    edit count = counts.get_or_insert(symptom, Counts {})
-    if leader.predict(symptom) == :present { count.present += 1 } else { count.either += 1 }
-  }
+  possible_symptoms(causes).filter(symptom => evidence.status(symptom) == :unchecked)
 }
 
-spec fn has_one_vote_more(after: Counts, before: Counts, vote: Prediction) -> Bool {
-  after.present == before.present + Int(vote == :present)
-    and after.either == before.either + Int(vote == :either)
+// Returns how many of the groups vote for each symptom. A group's repeated votes count once.
+fn count_votes(
+  groups: [List<Size>],
+  symptom_count: Size,
+  votes_of: fn([Size]) -> List<Size>,
+) -> List<Int> {
+  claim result.size == symptom_count
+  claim every symptom, count in result {
+    count == groups.count(rows => votes_of(rows).has(symptom))
+  }
+
+  var counts = List.filled(symptom_count, 0), last_voters = List.filled(symptom_count, -1)
+  for voter, rows in groups {
+    for symptom in votes_of(rows) {
+      if last_voters[symptom] != voter { counts[symptom] += 1 }
+      last_voters[symptom] = voter
+    }
+  }
+
+  counts
 }
 
 spec fn all_vote(leaders: [Explanation], symptom: Str) -> Bool {

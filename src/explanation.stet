@@ -133,13 +133,7 @@ spec fn adds_absence(earlier: Evidence, later: Evidence, symptom: Str) -> Bool {
 pub fn Explanation.possible_symptoms(self) -> Set<Text> {
   claim every symptom: Text { result.has(symptom) == rules.has_source(@causes, symptom) }
 
-  var symptoms = Set<Text>()
-  for cause in @causes {
-    symptoms.extend(cause.always)
-    symptoms.extend(cause.sometimes)
-  }
-
-  symptoms
+  rules.possible_symptoms(@causes)
 }
 
 fn symptoms_where(symptoms: Set<Text>, keep: fn(Str) -> Bool) -> List<Text> {

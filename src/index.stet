@@ -150,6 +150,26 @@ pub fn Index.is_masked(self, rows: [Size], row: Size, symptom: Size) -> Bool {
   rows.any(other => other != row and has_number(@suspects[other].hides, symptom))
 }
 
+// The symptom rules out a cause in the group, because no other hides it.
+pub spec fn Index.rules_out(self, rows: [Size], symptom: Size) -> Bool {
+  any row in rows {
+    row < @suspects.size and @suspects[row].lacks.has(symptom) and not @masks(rows, row, symptom)
+  }
+}
+
+// A symptom comes once for each cause that it rules out.
+pub fn Index.unmasked_symptoms(self, rows: [Size]) -> List<Size> {
+  claim result.is_empty() == @is_viable(rows)
+  claim every symptom: Size { result.has(symptom) == @rules_out(rows, symptom) }
+
+  var unmasked = List<Size>()
+  for row in rows {
+    unmasked += @suspects[row].lacks.filter(symptom => not @is_masked(rows, row, symptom))
+  }
+
+  unmasked
+}
+
 pub spec fn Index.has_none_cleared(self, rows: [Size]) -> Bool {
   every row in rows { row < @suspects.size and @suspects[row].finding != :cleared }
 }

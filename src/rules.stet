@@ -72,6 +72,18 @@ pub fn can_produce(group: [Frozen<Cause>], symptom: Str) -> Bool {
   group.any(cause => cause.can_produce(symptom))
 }
 
+pub fn possible_symptoms(group: [Frozen<Cause>]) -> Set<Text> {
+  claim every symptom: Text { result.has(symptom) == has_source(group, symptom) }
+
+  var symptoms = Set<Text>()
+  for cause in group {
+    symptoms.extend(cause.always)
+    symptoms.extend(cause.sometimes)
+  }
+
+  symptoms
+}
+
 // A cause that both produces and hides a symptom can only hide it for others.
 pub fn can_mask(hider: Frozen<Cause>, cause: Frozen<Cause>, symptom: Str) -> Bool {
   hider.hides.has(symptom) and hider.name != cause.name

@@ -196,21 +196,7 @@ fn Search.unmasked_symptom(self) -> Size? {
   claim (result is none) == @index.is_viable(@chosen)
   claim if result is some(symptom) { @needs_hider(symptom) }
 
-  @unmasked_symptoms().min_by(symptom => @count_free(@index.hiders[symptom]))
-}
-
-fn Search.unmasked_symptoms(self) -> List<Size> {
-  claim result.is_empty() == @index.is_viable(@chosen)
-  claim every symptom in result { @needs_hider(symptom) }
-
-  var unmasked = List<Size>()
-  for row in @chosen {
-    unmasked += @index.suspects[row].lacks.filter(
-      symptom => not @index.is_masked(@chosen, row, symptom)
-    )
-  }
-
-  unmasked
+  @index.unmasked_symptoms(@chosen).min_by(symptom => @count_free(@index.hiders[symptom]))
 }
 
 // The chosen causes need at least this many more, since symptoms that share no hider need one each.
@@ -220,7 +206,8 @@ fn Search.fewest_hiders(self) -> Int {
   }
 
   var counted = Set<Size>(), count = 0
-  for symptom in @unmasked_symptoms().sorted_by(each => @count_free(@index.hiders[each])) {
+  for symptom in @index.unmasked_symptoms(@chosen)
+      .sorted_by(each => @count_free(@index.hiders[each])) {
     invariant @needs_some_of(counted, count)
 
     hiders = @free_among(@index.hiders[symptom])

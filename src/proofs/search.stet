@@ -97,11 +97,7 @@ spec fn Search.is_at_start(self, index: Index, max_size: Int) -> Bool {
     }
 }
 
-spec fn Search.needs_hider(self, symptom: Size) -> Bool {
-  any row in @chosen {
-    @index.suspects[row].lacks.has(symptom) and not @index.masks(@chosen, row, symptom)
-  }
-}
+spec fn Search.needs_hider(self, symptom: Size) -> Bool { @index.rules_out(@chosen, symptom) }
 
 // The group can be reached from here, and just meets the goal.
 spec fn Search.should_find(self, rows: [Size], goal: Int) -> Bool {
