@@ -31,9 +31,6 @@ pub type Index {
       and are_numbers(suspect.lacks, @hiders.size)
       and are_numbers(suspect.hides, @hiders.size)
   }
-  claim every suspect in @suspects {
-    is_ascending(suspect.explains) and is_ascending(suspect.hides)
-  }
   claim is_inverse(@producers, @suspects.map(suspect => suspect.explains))
   claim is_inverse(@hiders, @suspects.map(suspect => suspect.hides))
   claim @lackers.size == @hiders.size
@@ -116,7 +113,7 @@ pub spec fn Index.covers(self, rows: [Size], symptom: Int) -> Bool {
 pub fn Index.has_source(self, rows: [Size], symptom: Size) -> Bool {
   claim result == @covers(rows, symptom)
 
-  rows.any(row => has_number(@suspects[row].explains, symptom))
+  rows.any(row => are_paired(row, @suspects[row].explains, symptom, @producers[symptom]))
 }
 
 // How many present symptoms a group explains.
@@ -147,7 +144,19 @@ pub spec fn Index.masks(self, rows: [Size], row: Size, symptom: Size) -> Bool {
 pub fn Index.is_masked(self, rows: [Size], row: Size, symptom: Size) -> Bool {
   claim result == @masks(rows, row, symptom)
 
-  rows.any(other => other != row and has_number(@suspects[other].hides, symptom))
+  rows.any(other => other != row and @hides(other, symptom))
+}
+
+pub fn Index.hides(self, row: Size, symptom: Size) -> Bool {
+  claim result == @suspects[row].hides.has(symptom)
+
+  are_paired(row, @suspects[row].hides, symptom, @hiders[symptom])
+}
+
+// Whether a cause and a symptom list each other. Either list may have thousands, so this searches
+// the shorter.
+fn are_paired(row: Size, its_symptoms: [Size], symptom: Size, its_rows: [Size]) -> Bool {
+  if its_symptoms.size < its_rows.size { its_symptoms.has(symptom) } else { its_rows.has(row) }
 }
 
 // The symptom rules out a cause in the group, because no other hides it.
@@ -227,14 +236,6 @@ pub spec fn is_ascending(rows: [Size]) -> Bool {
   }
 }
 
-// A signature can have thousands of symptoms, so this is a binary search.
-pub fn has_number(numbers: [Size], number: Size) -> Bool {
-  proved require is_ascending(numbers)
-  claim result == numbers.has(number)
-
-  numbers.get(numbers.partition_point(each => each < number)) == number
-}
-
 pub spec fn is_subset(some_rows: [Size], rows: [Size]) -> Bool {
   every row in some_rows { rows.has(row) }
 }
@@ -256,7 +257,6 @@ spec fn Suspect.describes(self, cause: Frozen<Cause>, evidence: Evidence) -> Boo
 
 spec fn are_numbers_of(numbers: [Size], symptoms: [Text], among: Set<Text>) -> Bool {
   are_numbers(numbers, among.size)
-    and is_ascending(numbers)
     and every number, symptom in among.keys() { numbers.has(number) == symptoms.has(symptom) }
 }
 

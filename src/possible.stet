@@ -3,7 +3,7 @@
 
 part proofs/possible
 
-import ./index { Index, has_number }
+import ./index { Index }
 
 // The marked causes are the largest viable group that has none cleared.
 pub spec fn are_possible(marks: [Bool], index: Index) -> Bool {
@@ -87,7 +87,7 @@ fn Sieve.can_hide(self, index: Index, row: Size, symptom: Size) -> Bool {
 
   proof count_shows_hider(@is_left, index, row, symptom)
   count = @hider_counts[symptom]
-  count > 1 or (count == 1 and not has_number(index.suspects[row].hides, symptom))
+  count > 1 or (count == 1 and not index.hides(row, symptom))
 }
 
 fn Sieve.strike_out(edit self, index: Index, row: Size) {
