@@ -70,7 +70,8 @@ pub fn Table.new(causes: [Cause], other_symptoms: [Text] = []) -> Table fails Ta
     if not names.add(cause.name) { fail :repeated_cause(cause.name) }
 
     // There'd be no telling whether this symptom's absence should rule the cause out.
-    if cause.always.first_where(symptom => cause.sometimes.has(symptom)) is some(symptom) {
+    sometimes = Set.of(cause.sometimes)
+    if cause.always.first_where(symptom => sometimes.has(symptom)) is some(symptom) {
       fail :always_and_sometimes(cause.name, symptom)
     }
 

@@ -57,7 +57,8 @@ pub fn Explanation.unexplained(self) -> List<Text> {
 
   claim result == left_unexplained(@causes, @evidence.value)
 
-  symptoms_where(@evidence.present, symptom => not rules.can_produce(@causes, symptom))
+  is_produced = which_are_produced(@causes, @evidence.present)
+  symptoms_where(@evidence.present, number => not is_produced[number])
 }
 
 // The evidence keeps its symptoms in the order of their latest reports.
@@ -97,13 +98,27 @@ spec fn Explanation.is_masked_by(self, hider: Frozen<Cause>, symptom: Str) -> Bo
 fn Explanation.role_of(self, cause: Frozen<Cause>) -> Role {
   claim @is_role_of(cause, result)
 
+  is_produced = which_are_produced([cause], @evidence.present)
   Role {
     cause: cause.name,
-    explains: symptoms_where(@evidence.present, symptom => cause.can_produce(symptom)),
-    masks: symptoms_where(@evidence.absent, symptom => {
-      @causes.any(other => rules.can_mask(cause, other, symptom) and other.always.has(symptom))
-    }),
+    explains: symptoms_where(@evidence.present, number => is_produced[number]),
+    masks: @masked_by(cause),
   }
+}
+
+fn Explanation.masked_by(self, hider: Frozen<Cause>) -> List<Text> {
+  claim result == @evidence.absent.keys().filter(symptom => @is_masked_by(hider, symptom))
+
+  if hider.hides.is_empty() { return [] }
+
+  absent = @evidence.absent
+  var is_hidden = List.filled(absent.size, false), is_due = List.filled(absent.size, false)
+  mark(edit is_hidden, hider.hides, absent)
+  for other in @causes {
+    if other.name != hider.name { mark(edit is_due, other.always, absent) }
+  }
+
+  symptoms_where(absent, number => is_hidden[number] and is_due[number])
 }
 
 pub fn Explanation.predict(self, symptom: Str) -> Prediction {
@@ -136,10 +151,43 @@ pub fn Explanation.possible_symptoms(self) -> Set<Text> {
   rules.possible_symptoms(@causes)
 }
 
-fn symptoms_where(symptoms: Set<Text>, keep: fn(Str) -> Bool) -> List<Text> {
-  claim result == symptoms.keys().filter(symptom => keep(symptom))
+// Returns whether the group can produce each of the symptoms.
+fn which_are_produced(group: [Frozen<Cause>], symptoms: Set<Text>) -> List<Bool> {
+  claim result == symptoms.keys().map(symptom => rules.has_source(group, symptom))
 
-  symptoms.filter_map(symptom => if keep(symptom) { symptom } else { none })
+  var marks = List.filled(symptoms.size, false)
+  for cause in group {
+    mark(edit marks, cause.always, symptoms)
+    mark(edit marks, cause.sometimes, symptoms)
+  }
+
+  marks
+}
+
+// There's a mark for each of the symptoms, and this sets those that are listed. A signature can be
+// too long to search once for each symptom.
+fn mark(edit marks: List<Bool>, listed: [Text], symptoms: Set<Text>) {
+  proved require marks.size == symptoms.size
+  claim marks.size == symptoms.size
+  claim every number, symptom in symptoms.keys() {
+    marks[number] == ((old marks)[number] or listed.has(symptom))
+  }
+
+  for symptom in listed {
+    if symptoms.position(symptom) is some(number) { marks[number] = true }
+  }
+}
+
+// `keep` is given each symptom's position.
+fn symptoms_where(symptoms: Set<Text>, keep: fn(Int) -> Bool) -> List<Text> {
+  claim result == range_list(0, symptoms.size).filter(keep).map(number => symptoms.keys()[number])
+
+  var kept = List<Text>()
+  for number in 0..symptoms.size {
+    if keep(number) { kept.push(symptoms.key_at(number)) }
+  }
+
+  kept
 }
 
 // Smaller explanations come first, and among those of one size, the less rare.

@@ -364,16 +364,6 @@ fn disputed_symptoms(signatures: [List<Effect>]) -> List<Text> {
 // What a cause does to one symptom, as far as that can still matter.
 type Effect { symptom: Text, can_produce: Bool, always: Bool, hides: Bool }
 
-fn Effect.new(cause: Frozen<Cause>, symptom: Str, evidence: Evidence) -> Effect {
-  status = evidence.status(symptom)
-  Effect {
-    symptom,
-    can_produce: status != :absent and cause.can_produce(symptom),
-    always: status != :present and cause.always.has(symptom),
-    hides: status != :present and cause.hides.has(symptom),
-  }
-}
-
 fn Effect.matters(self) -> Bool { @can_produce or @always or @hides }
 
 // The result doesn't depend on the order of the cause's lists, or on repeats in them.
@@ -381,7 +371,18 @@ fn signature_of(cause: Frozen<Cause>, evidence: Evidence) -> List<Effect> {
   claim is_signature(result, cause, evidence)
 
   mentioned = sorted_once(cause.always + cause.sometimes + cause.hides)
-  mentioned.map(symptom => Effect(cause, symptom, evidence)).filter(effect => effect.matters())
+  (always, sometimes, hides) = (Set.of(cause.always), Set.of(cause.sometimes), Set.of(cause.hides))
+  effects = mentioned.map(symptom => {
+    status = evidence.status(symptom)
+    Effect {
+      symptom,
+      can_produce: status != :absent and (always.has(symptom) or sometimes.has(symptom)),
+      always: status != :present and always.has(symptom),
+      hides: status != :present and hides.has(symptom),
+    }
+  })
+
+  effects.filter(effect => effect.matters())
 }
 
 fn sorted_once(take symptoms: List<Text>) -> List<Text> {

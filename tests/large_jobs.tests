@@ -46,7 +46,7 @@ test "a cause with 2,000 symptoms slows nothing, whichever are reported first" {
   diagnosis = diagnose(Table([outage] + sources_of(others, 200)), evidence, 3)
   expect answers(diagnosis)
     == List.filled_by(40_000, at => "outage + c{at / 200} + c{200 + at % 200}")
-  expect diagnosis.explanations[..100].all(found => found.unexplained().is_empty())
+  expect diagnosis.explanations.all(found => found.unexplained().is_empty())
   expect diagnosis.checks().is_empty() and diagnosis.inspections().size == 401
 
   lookalikes = diagnosis.lookalikes()
