@@ -1,9 +1,9 @@
 // Large jobs with modest answers, each beside a small one whose answers mustn't be skipped. As in
 // scale.tests, needless work runs out of steps, so these mustn't set a time limit.
 
-import troubleshoot { Cause, Table, diagnose, diagnose_common }
+import troubleshoot { Cause, Evidence, Table, diagnose, diagnose_common }
 import ../src/helpers { seen }
-import ./examples { advice, answers, lookalikes_within, numbered, sources_of }
+import ./examples { advice, answers, hiders_of, lookalikes_within, numbered, sources_of }
 
 const flood = Cause { name: "flood", always: numbered("s", 6), rarity: 3 }
 
@@ -52,4 +52,37 @@ test "a cause with 2,000 symptoms slows nothing, whichever are reported first" {
   lookalikes = diagnosis.lookalikes()
   expect lookalikes.map(alike => alike.causes.size) == [200, 200]
   expect lookalikes.all(alike => alike.inseparable == [alike.causes])
+}
+
+// Each p needs a hider for the siren, and the power cut then hides all that the fire needs too.
+fn fire_and_puddles(hiders: Size, puddles: Size) -> List<Cause> {
+  lamps = numbered("s", 3)
+  [Cause { name: "fire", always: lamps + ["smoke"] }]
+    + hiders_of(lamps, hiders)
+    + numbered("p", puddles).map(name => Cause { name, always: ["puddle", "siren"] })
+    + [Cause { name: "power cut", hides: lamps + ["siren"] }]
+}
+
+fn smoke_and_puddle(cleared: [Text] = []) -> Evidence {
+  seen(["smoke", "puddle"], absent: ["s0", "s1", "s2", "siren"], cleared: cleared)
+}
+
+test "a hider that's needed at one remove is found quickly" {
+  diagnosis = diagnose(Table(fire_and_puddles(200, 201)), smoke_and_puddle(), each(3, 5, 6))
+  expect answers(diagnosis) == numbered("p", 201).map(name => "fire + {name} + power cut")
+  expect diagnosis.explanations.all(found => found.unexplained().is_empty())
+}
+
+test "clearing a few needless hiders doesn't make the search try all the rest" {
+  evidence = smoke_and_puddle(cleared: ["b0", "b200", "b400"])
+  expect answers(diagnose(Table(fire_and_puddles(200, 200)), evidence, 6))
+    == numbered("p", 200).map(name => "fire + {name} + power cut")
+}
+
+test "the narrow hiders are still offered when the broad one can be done without" {
+  faults = Table(fire_and_puddles(2, 3) + [Cause { name: "mute", hides: ["siren"] }])
+  diagnosis = diagnose(faults, smoke_and_puddle(), 6)
+  expect diagnosis.explanations.map(found => found.causes.size) == [3, 3, 3] + List.filled(24, 6)
+  expect answers(diagnosis)[..3] == numbered("p", 3).map(name => "fire + {name} + power cut")
+  expect answers(diagnosis)[3] == "fire + b0 + b2 + b4 + p0 + mute"
 }
