@@ -51,8 +51,7 @@ pub fn candidates(take index: Index, is_possible: [Bool], max_size: Size) -> Lis
 
 pub spec fn are_candidates(groups: [List<Size>], index: Index, max_size: Int) -> Bool {
   groups.all_distinct(rows => rows)
-    and (every rows in groups { index.is_best(rows, max_size) })
-    and (any rows in groups { index.is_answer(rows, max_size) })
+    and (every rows in groups { index.is_answer(rows, max_size) })
     and every rows: List<Size> {
       if index.is_answer(rows, max_size) { groups.has(rows) }
     }

@@ -4,7 +4,7 @@
 import random { Rng }
 import troubleshoot { Cause, Diagnosis, Evidence, Table, diagnose_common }
 import ../src/helpers { seen }
-import ./examples { lookalikes_within, numbered, sources_of }
+import ./examples { hiders_of, lookalikes_within, numbered, sources_of }
 
 fn shuffled<T: Owned>(edit rng: Rng, take items: List<T>) -> List<T> {
   rng.shuffle(edit items)
@@ -101,4 +101,48 @@ test "long signatures slow nothing, whatever is known of their symptoms" {
   expect diagnosis.checks().is_empty() and diagnosis.inspections().size == causes.size
   expect diagnosis.lookalikes().map(alike => alike.inseparable[0].size).sorted()
     == List.filled(outages.size - 1, 2) + [20, 20]
+}
+
+test "narrow causes aren't mixed when a hider that does their job is needed, at any remove" {
+  (removes, seed) = (each(1, 2, 3), each(0..8))
+  var rng = random.new(u64(removes * 8 + seed))
+  (lamps, rivals) = (numbered("lamp ", 8), 10 + rng.below(5))
+  var fire = Cause { name: "fire", always: ["smoke"] }
+  var power_cut = Cause { name: "power cut", hides: ["siren {removes}"] }
+  var causes = List<Cause>(), evidence = seen(["smoke", "puddle"], numbered("siren ", removes + 1))
+  if seed % 4 == 0 {
+    causes = sources_of(lamps, rivals)
+    power_cut.always = lamps
+    for lamp in lamps { evidence.report(lamp, :present) }
+  } else {
+    causes = hiders_of(lamps, rivals)
+    fire.always += lamps
+    power_cut.hides += lamps
+    for lamp in lamps { evidence.report(lamp, :absent) }
+  }
+
+  // The narrow causes may hide more than the power cut does, though nothing that matters.
+  for edit cause in causes {
+    cause.hides += numbered("{cause.name} hum ", rng.below(20))
+    for hum in cause.hides { evidence.report(hum, :absent) }
+    if rng.below(20) == 0 { evidence.record(cause.name, :cleared) }
+  }
+
+  // The first link explains the puddle. Each needs the next as a hider, and has more rivals than a
+  // narrow cause has.
+  var groups: List<List<Text>> = [["fire", "power cut"]]
+  for link in 0..removes {
+    names = numbered("link {link}.", rivals + 2)
+    groups = groups.flat_map(group => names.map(name => group + [name]))
+    causes += names.map(name => Cause {
+      name,
+      always: ["siren {link + 1}"],
+      sometimes: if link == 0 { ["puddle"] } else { [] },
+      hides: ["siren {link}"],
+    })
+  }
+
+  if rng.below(2) == 0 { evidence.record("fire", :confirmed) }
+  max_size = groups[0].size + lamps.size - rng.below(2)
+  expect_groups(diagnose_shuffled(edit rng, causes + [fire, power_cut], evidence, max_size), groups)
 }
