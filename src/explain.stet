@@ -6,7 +6,6 @@ import ./causes { Cause, Table }
 import ./evidence { Evidence }
 import ./explanation { Explanation, as_explanation, is_ranked, rank }
 import ./index { Index, is_ascending, is_subset }
-import ./needed { needs_every_cause }
 import ./possible { are_possible, possible_causes }
 import ./refusals { Contradiction, SizeTooSmall }
 import ./rules {
@@ -156,34 +155,32 @@ pub fn find_explanations(
   proof only_contradictions_fit_no_size(index, faults, evidence.value, marks)
   if find_contradiction(faults, evidence.value, numbered, marks) is some(found) { fail found }
 
-  candidates = search.candidates(numbered, marks, max_size)
+  answers = search.answers(numbered, marks, max_size)
   proof reach_agrees(index, faults, evidence.value, max_size)
-  if candidates.is_empty() { fail SizeTooSmall { max_size } }
+  if answers.is_empty() { fail SizeTooSmall { max_size } }
 
   var explanations = List<Explanation>()
-  for at, rows in candidates {
+  for at, rows in answers {
     invariant every found in explanations {
       identical(found.evidence, evidence)
         and is_in_table_order(found.causes, faults)
         and explains_most(found.causes, faults, evidence.value, max_size)
-        and any earlier in candidates[..at] { are_rows_of(earlier, found.causes, faults) }
+        and any earlier in answers[..at] { are_rows_of(earlier, found.causes, faults) }
     }
 
-    invariant every earlier in candidates[..at] {
-      if index.is_answer(earlier, max_size) {
-        any found in explanations { are_rows_of(earlier, found.causes, faults) }
-      }
+    invariant every earlier in answers[..at] {
+      any found in explanations { are_rows_of(earlier, found.causes, faults) }
     }
 
     group = rows.map(row => faults.causes[row])
     proof picking_keeps_order(rows, group, faults)
     proof best_agrees(index, faults, evidence.value, max_size, rows, group)
     proof answer_agrees(index, faults, evidence.value, max_size, rows, group)
-    prove every earlier in candidates[..at] { not are_rows_of(earlier, group, faults) } by {
+    prove every earlier in answers[..at] { not are_rows_of(earlier, group, faults) } by {
       rows_are_unique(earlier, rows, group, faults)
     }
 
-    if needs_every_cause(numbered, rows) { explanations.push(as_explanation(group, evidence)) }
+    explanations.push(as_explanation(group, evidence))
   }
 
   proof answers_are_all(index, faults, evidence.value, max_size, explanations)

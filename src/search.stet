@@ -8,17 +8,17 @@
 part proofs/bounds, proofs/search
 
 import ./index { Index, are_numbers, is_ascending, is_subset }
+import ./needed { needs_every_cause }
 import ./possible { are_possible }
 
-// Returns the rows of some groups of up to `max_size` causes, in the table's order. Each group
-// explains as many symptoms as any can. Every explanation that does so is among them, but so are
-// some groups that have a cause to spare. There are none if the confirmed causes and their hiders
-// don't fit.
-pub fn candidates(take index: Index, is_possible: [Bool], max_size: Size) -> List<List<Size>> {
+// Returns the rows of each group of up to `max_size` causes that explains as many symptoms as any
+// can, and has no cause to spare, in the table's order. There are none if the confirmed causes and
+// their hiders don't fit.
+pub fn answers(take index: Index, is_possible: [Bool], max_size: Size) -> List<List<Size>> {
   proved require are_possible(is_possible, index)
   claim terminates
   claim if result.is_empty() { (old index).is_out_of_reach(0, max_size) }
-  claim result.is_empty() or are_candidates(result, old index, max_size)
+  claim result.is_empty() or are_answers(result, old index, max_size)
 
   confirmed = index.confirmed_rows()
   proof confirmed_take_room(index, confirmed, max_size)
@@ -49,7 +49,7 @@ pub fn candidates(take index: Index, is_possible: [Bool], max_size: Size) -> Lis
   []
 }
 
-pub spec fn are_candidates(groups: [List<Size>], index: Index, max_size: Int) -> Bool {
+pub spec fn are_answers(groups: [List<Size>], index: Index, max_size: Int) -> Bool {
   groups.all_distinct(rows => rows)
     and (every rows in groups { index.is_answer(rows, max_size) })
     and every rows: List<Size> {
@@ -119,7 +119,8 @@ fn Search.explore(edit self, goal: Size, edit found: List<List<Size>>) {
     rows = @chosen.sorted()
     proof chosen_meets(self, rows, goal)
     proof more_is_needless(self, rows, goal)
-    return found.push(rows)
+    if needs_every_cause(@index, rows) { found.push(rows) }
+    return
   }
 
   if @chosen.size >= @max_size {

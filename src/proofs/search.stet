@@ -31,10 +31,11 @@ spec fn Search.is_fresh(self, found: [List<Size>]) -> Bool {
   found.all_distinct(rows => rows) and every rows in found { not @can_reach(rows) }
 }
 
-// No group has been lost, and each new one can be reached from here and meets the goal.
+// No group has been lost, and each new one can be reached from here, meets the goal and is minimal.
 spec fn Search.has_added(self, before: [List<Size>], found: [List<Size>], goal: Int) -> Bool {
   (every rows in before { found.has(rows) }) and every rows in found {
-    before.has(rows) or (@can_reach(rows) and @index.meets(rows, goal, @max_size))
+    before.has(rows)
+      or (@can_reach(rows) and @index.meets(rows, goal, @max_size) and @index.is_minimal(rows))
   }
 }
 
@@ -204,7 +205,7 @@ proof fn round_is_decisive(start: Search, found: [List<Size>], goal: Int) {
   claim if found.is_empty() {
     index.is_out_of_reach(goal, max_size)
   } else {
-    are_candidates(found, index, max_size)
+    are_answers(found, index, max_size)
   }
 
   prove every rows: List<Size> {
@@ -224,12 +225,15 @@ proof fn round_is_decisive(start: Search, found: [List<Size>], goal: Int) {
 proof fn highest_goal_gives_answers(index: Index, found: [List<Size>], goal: Int, max_size: Int) {
   require goal >= 0, index.is_out_of_reach(goal + 1, max_size)
   require not found.is_empty(), found.all_distinct(rows => rows)
-  require every rows in found { rows.size <= 1 << 48 and index.meets(rows, goal, max_size) }
+  require every rows in found {
+    rows.size <= 1 << 48 and index.meets(rows, goal, max_size) and index.is_minimal(rows)
+  }
+
   require every rows: List<Size> {
     if index.just_meets(rows, goal, max_size) { found.has(rows) }
   }
 
-  claim are_candidates(found, index, max_size)
+  claim are_answers(found, index, max_size)
 
   // No group meets a higher goal, so those that meet this one explain exactly that many.
   prove every rows in found { index.coverage(rows) == goal } by {
@@ -247,12 +251,6 @@ proof fn highest_goal_gives_answers(index: Index, found: [List<Size>], goal: Int
     // Nor does it explain more.
     prove not index.meets(rows, goal + 1, max_size)
   }
-
-  // Some part of that first group is an answer.
-  some_part_just_meets(index, found[0], goal, max_size)
-
-  // So that part was found as well.
-  prove any rows in found { index.just_meets(rows, goal, max_size) }
 }
 
 proof fn some_part_just_meets(index: Index, rows: [Size], goal: Int, max_size: Int) {
