@@ -114,8 +114,8 @@ fn Search.explore(edit self, goal: Size, edit found: List<List<Size>>) {
     return
   }
 
-  unmasked = @unmasked_symptom()
-  if unmasked is none and @explained >= goal {
+  unmasked = @index.unmasked_symptoms(@chosen)
+  if unmasked.is_empty() and @explained >= goal {
     rows = @chosen.sorted()
     proof chosen_meets(self, rows, goal)
     proof more_is_needless(self, rows, goal)
@@ -137,7 +137,7 @@ fn Search.explore(edit self, goal: Size, edit found: List<List<Size>>) {
     invariant @has_lost_nothing(old self, found, goal)
 
     open = @open_symptoms()
-    options = @most_useful(@options(unmasked, open, goal))
+    options = @most_useful(@options(unmasked, open, goal), unmasked)
     if options.is_empty() { break }
 
     later_gain = @best_total_gain(@max_size - @chosen.size - 1, open)
@@ -170,9 +170,44 @@ fn Search.explore(edit self, goal: Size, edit found: List<List<Size>>) {
       // And the search comes back from the choice as it was.
       proof bound_still_holds(self, before, row, later_gain)
     }
+
+    if @chosen.size + 1 < @max_size { set_aside += @set_aside_dependents(options) }
   }
 
   @free_again(set_aside)
+}
+
+// Sets aside the causes that can't do without the lost ones as hiders, at any remove, and returns
+// them. Otherwise they'd be tried again with every mix of the others.
+fn Search.set_aside_dependents(edit self, take lost: List<Size>) -> List<Size> {
+  claim terminates
+  claim @is_as_before(old self, result) and @reaches_viable_groups_of(old self)
+
+  var dependents = List<Size>()
+  while not lost.is_empty() {
+    decreases @is_free.count(is_free => is_free) + lost.size
+
+    var exposed = Set<Size>()
+    for row in lost { exposed.extend(@index.suspects[row].hides) }
+    lost = []
+    for symptom in exposed { lost += @set_aside_ruled_out(symptom) }
+    dependents += lost
+  }
+
+  dependents
+}
+
+// If no chosen or free cause hides the symptom, sets aside those that it rules out, and returns
+// them.
+fn Search.set_aside_ruled_out(edit self, symptom: Size) -> List<Size> {
+  claim @is_as_before(old self, result) and @reaches_viable_groups_of(old self)
+  claim @is_free.count(is_free => is_free) + result.size == (old @is_free).count(is_free => is_free)
+
+  if @index.hiders[symptom].any(row => @is_free[row] or @chosen.has(row)) { return [] }
+
+  ruled_out = @free_among(@index.lackers[symptom])
+  for row in ruled_out { @is_free[row] = false }
+  ruled_out
 }
 
 fn Search.free_again(edit self, rows: [Size]) {
@@ -188,15 +223,6 @@ fn Search.is_idle(self, row: Size) -> Bool {
   suspect.finding != :confirmed
     and suspect.hides.is_empty()
     and suspect.explains.all(symptom => @source_counts[symptom] > 1)
-}
-
-// Returns an absent symptom that rules out a chosen cause, because no other hides it yet. It's the
-// one with the fewest free hiders, since those may well hide the rest too.
-fn Search.unmasked_symptom(self) -> Size? {
-  claim (result is none) == @index.is_viable(@chosen)
-  claim if result is some(symptom) { @needs_hider(symptom) }
-
-  @index.unmasked_symptoms(@chosen).min_by(symptom => @count_free(@index.hiders[symptom]))
 }
 
 // The chosen causes need at least this many more, since symptoms that share no hider need one each.
@@ -223,12 +249,14 @@ fn Search.fewest_hiders(self) -> Int {
 }
 
 // Returns the free causes that can meet the next need, which is the one that the fewest can meet.
-fn Search.options(self, unmasked: Size?, open: [Size], goal: Size) -> List<Size> {
+fn Search.options(self, unmasked: [Size], open: [Size], goal: Size) -> List<Size> {
   proved require @are_open(open) and @chosen.size < @max_size
-  proved require if unmasked is some(symptom) { @needs_hider(symptom) } else { @explained < goal }
+  proved require every symptom in unmasked { @needs_hider(symptom) }
+  proved require not unmasked.is_empty() or @explained < goal
   claim @are_options(result, goal)
 
-  symptom = unmasked else return @sources(open, goal)
+  symptom =
+    unmasked.min_by(each => @count_free(@index.hiders[each])) else return @sources(open, goal)
   hiders = @free_among(@index.hiders[symptom])
   proof hiders_are_options(self, hiders, symptom, goal)
   if @explained >= goal { return hiders }
@@ -239,16 +267,25 @@ fn Search.options(self, unmasked: Size?, open: [Size], goal: Size) -> List<Size>
 
 // Returns the options to try first. While a broad cause is free, any mix of narrow ones seems able
 // to meet the goal with its help, so they wait for a round in which it has been set aside.
-fn Search.most_useful(self, take rows: List<Size>) -> List<Size> {
+fn Search.most_useful(self, take rows: List<Size>, unmasked: [Size]) -> List<Size> {
   proved require are_numbers(rows, @is_free.size)
   claim are_numbers(result, @is_free.size) and is_subset(result, old rows)
   claim result.is_empty() == (old rows).is_empty()
 
   // The order doesn't matter for the last cause in a group.
-  if @chosen.size + 1 == @max_size { return rows }
+  if rows.size < 2 or @chosen.size + 1 == @max_size { return rows }
 
-  most = rows.map(row => @gain(row)).max()
-  rows.filter(row => @gain(row) == most)
+  to_hide = Set.of(unmasked)
+  most = rows.map(row => @usefulness(row, to_hide)).max()
+  rows.filter(row => @usefulness(row, to_hide) == most)
+}
+
+// A cause is judged by how many needs it meets now, and then by how many it could meet as a hider.
+fn Search.usefulness(self, row: Size, to_hide: Set<Size>) -> (Int, Int) {
+  proved require row < @is_free.size
+
+  hides = @index.suspects[row].hides
+  (@gain(row) + hides.count(symptom => to_hide.has(symptom)), hides.size)
 }
 
 // Returns the free causes to try for explaining more.

@@ -29,7 +29,10 @@ pub fn sources_of(symptoms: [Text], count: Size) -> List<Cause> {
 
 // Returns b0, b1 and so on: for each symptom, `count` causes that just hide that.
 pub fn hiders_of(symptoms: [Text], count: Size) -> List<Cause> {
-  List.filled_by(symptoms.size * count, at => Cause { name: "b{at}", hides: [symptoms[at / count]] })
+  List.filled_by(symptoms.size * count, at => Cause {
+    name: "b{at}",
+    hides: [symptoms[at / count]],
+  })
 }
 
 pub fn answers(diagnosis: Diagnosis) -> List<Text> {

@@ -26,6 +26,12 @@ spec fn Search.reaches_part_of(self, before: Search, row: Size, having: Bool) ->
   }
 }
 
+spec fn Search.reaches_viable_groups_of(self, before: Search) -> Bool {
+  every rows: List<Size> {
+    if before.can_reach(rows) and before.index.is_viable(rows) { @can_reach(rows) }
+  }
+}
+
 // No group has been found twice, or can be found again from here.
 spec fn Search.is_fresh(self, found: [List<Size>]) -> Bool {
   found.all_distinct(rows => rows) and every rows in found { not @can_reach(rows) }
