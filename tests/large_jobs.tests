@@ -86,3 +86,28 @@ test "the narrow hiders are still offered when the broad one can be done without
   expect answers(diagnosis)[..3] == numbered("p", 3).map(name => "fire + {name} + power cut")
   expect answers(diagnosis)[3] == "fire + b0 + b2 + b4 + p0 + mute"
 }
+
+// Without the rare power cut, the fire needs five hiders.
+fn fire_in_the_dark(hiders: Size) -> Table {
+  lamps = numbered("s", 5)
+  fire = Cause { name: "fire", always: lamps + ["smoke"] }
+  power_cut = Cause { name: "power cut", sometimes: ["dark"], hides: lamps, rarity: 1 }
+  Table([fire, power_cut] + hiders_of(lamps, hiders))
+}
+
+fn smoke_and_dark() -> Evidence { seen(["smoke", "dark"], absent: numbered("s", 5)) }
+
+test "a cause is given up quickly when skipping a rare hider leaves no room for the others" {
+  faults = fire_in_the_dark(200)
+  common = diagnose_common(faults, smoke_and_dark(), max_size: 5, max_rarity: 0)
+  expect answers(common) == [""]
+  expect common.explanations[0].unexplained() == ["smoke", "dark"]
+  expect answers(diagnose(faults, smoke_and_dark(), 5)) == ["fire + power cut"]
+}
+
+test "that cause is still offered when there's just room for its hiders" {
+  common = diagnose_common(fire_in_the_dark(2), smoke_and_dark(), max_size: 6, max_rarity: 0)
+  expect answers(common)[0] == "fire + b0 + b2 + b4 + b6 + b8"
+  expect common.explanations.size == 32
+  expect common.explanations.all(found => found.unexplained() == ["dark"])
+}
