@@ -146,3 +146,31 @@ test "narrow causes aren't mixed when a hider that does their job is needed, at 
   max_size = groups[0].size + lamps.size - rng.below(2)
   expect_groups(diagnose_shuffled(edit rng, causes + [fire, power_cut], evidence, max_size), groups)
 }
+
+// What leaves the fire one place short of the room that its hiders need.
+type Shortage = small_size | another_source | source_and_its_hider
+
+test "hiders aren't mixed when there's no room for enough of them" {
+  (shortage, seed) = (each(Shortage.all), each(0..8))
+  var rng = random.new(u64(seed))
+  (lamps, rivals) = (numbered("lamp ", 5 + rng.below(3)), 100 + rng.below(100))
+  var causes = hiders_of(lamps, rivals), evidence = seen(["smoke"], absent: lamps + ["siren"])
+  causes += numbered("fire ", 1 + rng.below(3))
+    .map(name => Cause { name, always: lamps + ["smoke"] })
+
+  // The one cause that hides every lamp is either skipped or cleared.
+  causes.push(Cause { name: "power cut", hides: lamps, rarity: u32(seed % 2) })
+  if seed % 2 == 0 { evidence.record("power cut", :cleared) }
+
+  var groups: List<List<Text>> = [[]]
+  if shortage != :small_size {
+    (leaks, needs_mute) = (numbered("leak ", rivals + 1), shortage == :source_and_its_hider)
+    always: List<Text> = if needs_mute { ["siren"] } else { [] }
+    causes += leaks.map(name => Cause { name, always, sometimes: ["puddle", "drip"] })
+    causes.push(Cause { name: "mute", hides: ["siren"] })
+    for symptom in ["puddle", "drip"] { evidence.report(symptom, :present) }
+    groups = leaks.map(name => if needs_mute { [name, "mute"] } else { [name] })
+  }
+
+  expect_groups(diagnose_shuffled(edit rng, causes, evidence, lamps.size + groups[0].size), groups)
+}
