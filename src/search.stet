@@ -26,7 +26,7 @@ pub fn answers(take index: Index, is_possible: [Bool], max_size: Size) -> List<L
 
   symptom_count = index.producers.size
   var search = Search(index, is_possible, confirmed, max_size)
-  if search.chosen.size + search.fewest_hiders() > max_size { return [] }
+  if not search.has_room_for(search.chosen) { return [] }
 
   // Aiming high first means never collecting groups that a later one beats. At worst the goal falls
   // to what the confirmed causes explain by themselves.
@@ -171,7 +171,7 @@ fn Search.explore(edit self, goal: Size, edit found: List<List<Size>>) {
       proof bound_still_holds(self, before, row, later_gain)
     }
 
-    if @chosen.size + 1 < @max_size { set_aside += @set_aside_dependents(options) }
+    if @has_room_to_mix() { set_aside += @set_aside_dependents(options) }
   }
 
   @free_again(set_aside)
@@ -225,26 +225,41 @@ fn Search.is_idle(self, row: Size) -> Bool {
     and suspect.explains.all(symptom => @source_counts[symptom] > 1)
 }
 
-// The chosen causes need at least this many more, since symptoms that share no hider need one each.
-fn Search.fewest_hiders(self) -> Int {
-  claim every rows: List<Size> {
-    if @can_reach(rows) and @index.is_viable(rows) { @chosen.size + result <= rows.size }
-  }
+// Returns false if the group is sure to need more hiders than fit.
+fn Search.has_room_for(self, group: [Size]) -> Bool {
+  claim if group == @chosen and not result { @needs_at_least(@max_size + 1) }
+
+  unmasked = @index.unmasked_symptoms(group)
+  room = @max_size - group.size
+  unmasked.size <= room or (room > 0 and @fewest_hiders(unmasked) <= room)
+}
+
+// It takes at least this many free causes to hide the symptoms, since those that share no hider
+// need one each.
+fn Search.fewest_hiders(self, unmasked: [Size]) -> Int {
+  spec are_needs = every symptom in unmasked { @needs_hider(symptom) }
+
+  claim if are_needs { @needs_at_least(@chosen.size + result) }
 
   var counted = Set<Size>(), count = 0
-  for symptom in @index.unmasked_symptoms(@chosen)
-      .sorted_by(each => @count_free(@index.hiders[each])) {
-    invariant @needs_some_of(counted, count)
+  for symptom in unmasked.sorted_by(each => @count_free(@index.hiders[each])) {
+    invariant if are_needs { @needs_some_of(counted, count) }
 
     hiders = @free_among(@index.hiders[symptom])
     if hiders.any(row => counted.has(row)) { continue }
     spec before = counted
     counted.extend(hiders)
-    proof needs_one_more(self, before, counted, count, symptom)
+    prove if are_needs { @needs_some_of(counted, count + 1) } by {
+      needs_one_more(self, before, counted, count, symptom)
+    }
+
     count += 1
   }
 
-  proof needed_take_room(self, counted, count)
+  prove if are_needs { @needs_at_least(@chosen.size + count) } by {
+    needed_take_room(self, counted, count)
+  }
+
   count
 }
 
@@ -257,13 +272,26 @@ fn Search.options(self, unmasked: [Size], open: [Size], goal: Size) -> List<Size
 
   symptom =
     unmasked.min_by(each => @count_free(@index.hiders[each])) else return @sources(open, goal)
+  if not @has_room_for(@chosen) { return [] }
+
   hiders = @free_among(@index.hiders[symptom])
   proof hiders_are_options(self, hiders, symptom, goal)
   if @explained >= goal { return hiders }
 
   sources = @sources(open, goal)
-  if sources.size < hiders.size { sources } else { hiders }
+  if sources.size < hiders.size { return sources }
+
+  // If no source fits, that's cheaper to find out now than under each of many mixes of hiders.
+  has_many_mixes = @has_room_to_mix() and hiders.size * hiders.size > sources.size
+  if has_many_mixes and not sources.any(row => @has_room_for(copy @chosen + [row])) {
+    return sources
+  }
+
+  hiders
 }
+
+// With room for only one or two more causes, avoiding hopeless mixes costs more than trying them.
+fn Search.has_room_to_mix(self) -> Bool { @max_size - @chosen.size > 2 }
 
 // Returns the options to try first. While a broad cause is free, any mix of narrow ones seems able
 // to meet the goal with its help, so they wait for a round in which it has been set aside.
@@ -272,20 +300,21 @@ fn Search.most_useful(self, take rows: List<Size>, unmasked: [Size]) -> List<Siz
   claim are_numbers(result, @is_free.size) and is_subset(result, old rows)
   claim result.is_empty() == (old rows).is_empty()
 
-  // The order doesn't matter for the last cause in a group.
-  if rows.size < 2 or @chosen.size + 1 == @max_size { return rows }
+  if rows.size < 2 or not @has_room_to_mix() { return rows }
 
   to_hide = Set.of(unmasked)
   most = rows.map(row => @usefulness(row, to_hide)).max()
   rows.filter(row => @usefulness(row, to_hide) == most)
 }
 
-// A cause is judged by how many needs it meets now, and then by how many it could meet as a hider.
-fn Search.usefulness(self, row: Size, to_hide: Set<Size>) -> (Int, Int) {
+// A cause is judged by how many needs it meets now, and then by whether it hides anything else,
+// since a later cause may need it for that.
+fn Search.usefulness(self, row: Size, to_hide: Set<Size>) -> (Int, Bool) {
   proved require row < @is_free.size
 
   hides = @index.suspects[row].hides
-  (@gain(row) + hides.count(symptom => to_hide.has(symptom)), hides.size)
+  masks = hides.count(symptom => to_hide.has(symptom))
+  (@gain(row) + masks, hides.size > masks)
 }
 
 // Returns the free causes to try for explaining more.

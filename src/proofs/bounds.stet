@@ -291,6 +291,13 @@ proof fn count_either(
   claim items.count(test) <= items.count(one) + items.count(other)
 }
 
+// Every viable group from here has this many causes or more.
+spec fn Search.needs_at_least(self, size: Int) -> Bool {
+  every rows: List<Size> {
+    if @can_reach(rows) and @index.is_viable(rows) { size <= rows.size }
+  }
+}
+
 // Every viable group from here adds at least `count` of these causes.
 spec fn Search.needs_some_of(self, causes: Set<Size>, count: Int) -> Bool {
   every rows: List<Size> {
