@@ -1,10 +1,12 @@
 // The unchecked symptoms that would separate some explanations.
 
+part proofs/checks
+
 import ./causes { Cause }
 import ./evidence { Evidence, supposing }
 import ./explanation { Explanation, Prediction }
 import ./index { Index }
-import ./roster { Roster, have_unique_names }
+import ./roster { Roster, have_unique_names, pick_out, sources_agree }
 import ./rules { has_source, possible_symptoms }
 
 // A symptom to check, and how many of the leaders make each prediction about it.
@@ -96,19 +98,41 @@ fn tally(leaders: [Explanation], evidence: Evidence) -> List<Check> {
   // rule it out if absent.
   if_present = Index(roster.causes, supposing(symptoms, :present))
   if_absent = Index(roster.causes, supposing(symptoms, :absent))
-  possible = count_votes(roster.groups, symptoms.size, rows => {
-    rows.flat_map(row => if_present.suspects[row].explains)
-  })
+  var possible = Poll(symptoms.size), sure = Poll(symptoms.size)
+  for done, rows in roster.groups {
+    invariant possible.counts.size == symptoms.size and sure.counts.size == symptoms.size
+    invariant every number, count in possible.counts {
+      count == roster.groups[..done].count(each => if_present.covers(each, number))
+    }
 
-  sure = count_votes(roster.groups, symptoms.size, rows => if_absent.unmasked_symptoms(rows))
+    invariant every number, count in sure.counts {
+      count == roster.groups[..done].count(each => if_absent.rules_out(each, number))
+    }
+
+    possible.add_ballot(if_present.explained_symptoms(rows))
+    sure.add_ballot(if_absent.unmasked_symptoms(rows))
+  }
+
+  prove every number, symptom in symptoms.keys() {
+    sure.counts[number] == votes(leaders, symptom, :present)
+      and leaders.size - possible.counts[number] == votes(leaders, symptom, :absent)
+  } by {
+    votes_agree(leaders, roster, symptoms, if_present, if_absent, number)
+  }
+
+  prove every symptom: Text {
+    if is_disputed(symptom, leaders) { has_source(roster.causes, symptom) }
+  } by {
+    disputed_has_source(symptom, leaders, roster)
+  }
 
   // The leaders that weren't counted for a symptom are those that predict it absent.
   prove every symptom: Text { all_vote(leaders, symptom) } by { votes_add_up(leaders, symptom) }
   List.filled_by(symptoms.size, number => Check {
     symptom: symptoms.key_at(number),
-    present: sure[number],
-    absent: leaders.size - possible[number],
-    either: possible[number] - sure[number],
+    present: sure.counts[number],
+    absent: leaders.size - possible.counts[number],
+    either: possible.counts[number] - sure.counts[number],
   })
 }
 
@@ -120,40 +144,32 @@ fn unchecked_symptoms(causes: [Frozen<Cause>], evidence: Evidence) -> Set<Text> 
   possible_symptoms(causes).filter(symptom => evidence.status(symptom) == :unchecked)
 }
 
-// Returns how many of the groups vote for each symptom. A group's repeated votes count once.
-fn count_votes(
-  groups: [List<Size>],
-  symptom_count: Size,
-  votes_of: fn([Size]) -> List<Size>,
-) -> List<Int> {
-  claim result.size == symptom_count
-  claim every symptom, count in result {
-    count == groups.count(rows => votes_of(rows).has(symptom))
+// For each symptom, how many ballots have named it, and which did so last. They're numbered from 1.
+type Poll { counts: List<Int>, last_ballots: List<Int>, ballots: Int = 0 }
+  claim @last_ballots.size == @counts.size and every last in @last_ballots { last <= @ballots }
+
+fn Poll.new(symptom_count: Size) -> Poll {
+  Poll { counts: List.filled(symptom_count, 0), last_ballots: List.filled(symptom_count, 0) }
+}
+
+// A symptom that a ballot repeats counts once.
+fn Poll.add_ballot(edit self, symptoms: [Size]) {
+  claim @counts.size == old @counts.size
+  claim every symptom, count in @counts {
+    count == (old @counts)[symptom] + Int(symptoms.has(symptom))
   }
 
-  var counts = List.filled(symptom_count, 0), last_voters = List.filled(symptom_count, -1)
-  for voter, rows in groups {
-    for symptom in votes_of(rows) {
-      if last_voters[symptom] != voter { counts[symptom] += 1 }
-      last_voters[symptom] = voter
+  @ballots += 1
+  for at, symptom in symptoms {
+    invariant every each, count in @counts {
+      @last_ballots[each] <= @ballots
+        and (@last_ballots[each] == @ballots) == symptoms[..at].has(each)
+        and count == (old @counts)[each] + Int(symptoms[..at].has(each))
     }
+
+    if @last_ballots[symptom] != @ballots { @counts[symptom] += 1 }
+    @last_ballots[symptom] = @ballots
   }
-
-  counts
-}
-
-spec fn all_vote(leaders: [Explanation], symptom: Str) -> Bool {
-  votes(leaders, symptom, :present)
-      + votes(leaders, symptom, :absent)
-      + votes(leaders, symptom, :either)
-    == leaders.size
-}
-
-proof fn votes_add_up(leaders: [Explanation], symptom: Str) { claim all_vote(leaders, symptom) }
-
-proof fn disputed_unless_unanimous(check: Check, leaders: [Explanation]) {
-  require is_tally_of(check, leaders)
-  claim is_disputed(check.symptom, leaders) == not check.is_unanimous()
 }
 
 fn Check.is_unanimous(self) -> Bool { Int(@present > 0) + Int(@absent > 0) + Int(@either > 0) <= 1 }

@@ -58,7 +58,7 @@ pub fn Explanation.unexplained(self) -> List<Text> {
   claim result == left_unexplained(@causes, @evidence.value)
 
   is_produced = which_are_produced(@causes, @evidence.present)
-  symptoms_where(@evidence.present, number => not is_produced[number])
+  symptoms_where(@evidence.present, is_produced, wanted: false)
 }
 
 // The evidence keeps its symptoms in the order of their latest reports.
@@ -101,7 +101,7 @@ fn Explanation.role_of(self, cause: Frozen<Cause>) -> Role {
   is_produced = which_are_produced([cause], @evidence.present)
   Role {
     cause: cause.name,
-    explains: symptoms_where(@evidence.present, number => is_produced[number]),
+    explains: symptoms_where(@evidence.present, is_produced, wanted: true),
     masks: @masked_by(cause),
   }
 }
@@ -114,11 +114,25 @@ fn Explanation.masked_by(self, hider: Frozen<Cause>) -> List<Text> {
   absent = @evidence.absent
   var is_hidden = List.filled(absent.size, false), is_due = List.filled(absent.size, false)
   mark(edit is_hidden, hider.hides, absent)
-  for other in @causes {
+  for at, other in @causes {
+    invariant every number, symptom in absent.keys() {
+      is_due[number]
+        == any each in @causes[..at] { each.name != hider.name and each.always.has(symptom) }
+    }
+
     if other.name != hider.name { mark(edit is_due, other.always, absent) }
   }
 
-  symptoms_where(absent, number => is_hidden[number] and is_due[number])
+  is_masked = List.filled_by(absent.size, number => is_hidden[number] and is_due[number])
+  prove every number, symptom in absent.keys() {
+    is_masked[number] == @is_masked_by(hider, symptom)
+  }
+
+  prove every symptom in absent.keys() {
+    mark_of(symptom, absent, is_masked) == @is_masked_by(hider, symptom)
+  }
+
+  symptoms_where(absent, is_masked, wanted: true)
 }
 
 pub fn Explanation.predict(self, symptom: Str) -> Prediction {
@@ -178,16 +192,25 @@ fn mark(edit marks: List<Bool>, listed: [Text], symptoms: Set<Text>) {
   }
 }
 
-// `keep` is given each symptom's position.
-fn symptoms_where(symptoms: Set<Text>, keep: fn(Int) -> Bool) -> List<Text> {
-  claim result == range_list(0, symptoms.size).filter(keep).map(number => symptoms.keys()[number])
+// Returns the symptoms whose mark is the wanted one.
+fn symptoms_where(symptoms: Set<Text>, marks: [Bool], wanted: Bool) -> List<Text> {
+  proved require marks.size == symptoms.size
+  claim result == symptoms.keys().filter(symptom => mark_of(symptom, symptoms, marks) == wanted)
 
   var kept = List<Text>()
-  for number in 0..symptoms.size {
-    if keep(number) { kept.push(symptoms.key_at(number)) }
+  for number, is_marked in marks {
+    invariant kept
+      == symptoms.keys()[..number].filter(symptom => mark_of(symptom, symptoms, marks) == wanted)
+
+    prove mark_of(symptoms.keys()[number], symptoms, marks) == is_marked
+    if is_marked == wanted { kept.push(symptoms.key_at(number)) }
   }
 
   kept
+}
+
+spec fn mark_of(symptom: Str, symptoms: Set<Text>, marks: [Bool]) -> Bool {
+  any number, each in symptoms.keys() { each == symptom and number < marks.size and marks[number] }
 }
 
 // Smaller explanations come first, and among those of one size, the less rare.

@@ -116,9 +116,21 @@ pub fn Index.has_source(self, rows: [Size], symptom: Size) -> Bool {
   rows.any(row => are_paired(row, @suspects[row].explains, symptom, @producers[symptom]))
 }
 
+// A symptom comes once for each cause that explains it.
+pub fn Index.explained_symptoms(self, rows: [Size]) -> List<Size> {
+  claim every symptom: Size { result.has(symptom) == @covers(rows, symptom) }
+
+  rows.flat_map(row => @suspects[row].explains)
+}
+
 // How many present symptoms a group explains.
 pub spec fn Index.coverage(self, rows: [Size]) -> Int {
   range_list(0, @producers.size).count(symptom => @covers(rows, symptom))
+}
+
+pub proof fn coverage_grows(index: Index, fewer: [Size], rows: [Size]) {
+  require is_subset(fewer, rows)
+  claim index.coverage(fewer) <= index.coverage(rows)
 }
 
 // How many more it would explain with this cause.
@@ -276,9 +288,20 @@ fn numbers_of(symptoms: [Text], among: Set<Text>) -> List<Size> {
   claim are_numbers_of(result, symptoms, among)
 
   var numbers = List<Size>()
-  for symptom in symptoms {
+  for at, symptom in symptoms {
+    invariant every number in numbers { number < among.size }
+    invariant every number, each in among.keys() { numbers.has(number) == symptoms[..at].has(each) }
+
     if among.position(symptom) is some(number) { numbers.push(number) }
   }
+
+  ascending(numbers)
+}
+
+// Sorts the numbers, and drops repeats.
+pub fn ascending(take numbers: List<Size>) -> List<Size> {
+  claim is_ascending(result)
+    and every number: Size { result.has(number) == (old numbers).has(number) }
 
   numbers.sort()
   numbers.dedup()

@@ -1,13 +1,13 @@
 // Causes that the evidence can't tell apart.
 
-part proofs/lookalikes, proofs/signatures
+part proofs/lookalikes, proofs/niches, proofs/signatures
 
 import ./causes { Cause, Table }
 import ./evidence { Evidence }
 import ./explain { have_same_causes, is_in_table_order, repeats_none }
 import ./explanation { Explanation, left_unexplained }
-import ./index { Index }
-import ./roster { Roster, is_named }
+import ./index { Index, are_numbers, ascending, is_ascending, is_subset }
+import ./roster { Roster, is_named, pick_out, sources_agree }
 import ./rules { has_all_confirmed, has_source }
 
 // Two or more causes, any of which can take another's place in every explanation that has it, and
@@ -248,10 +248,21 @@ fn swappable_groups(
   roster = Roster(explanations)
   (vacancies, index) = (Vacancies(roster), Index(roster.causes, evidence))
   var alike = Map<Niche, List<Frozen<Cause>>>()
+  spec var niches: List<Niche> = []
   for row, cause in roster.causes {
-    alike.get_or_insert(Niche(row, vacancies, index), []).push(cause)
+    invariant niches.size == row and is_by_niche(alike, niches, roster.causes)
+    invariant every earlier, niche in niches {
+      is_niche(niche, earlier, roster.groups, vacancies.all.keys(), index)
+    }
+
+    niche = Niche(row, vacancies, index, proof_only(roster))
+    spec niches += [niche]
+    alike.get_or_insert(niche, []).push(cause)
   }
 
+  proof grouping_finds_alike(
+    alike, niches, vacancies.all, explanations, roster, index, faults, evidence,
+  )
   alike.values()
 }
 
@@ -263,13 +274,43 @@ type Vacancies {
 }
 
 fn Vacancies.new(roster: Roster) -> Vacancies {
+  proved require every rows in roster.groups { are_numbers(rows, roster.causes.size) }
+  claim result.filled.size == roster.causes.size
+  claim every row, positions in result.filled {
+    are_filled(positions, row, roster.groups, result.all.keys())
+  }
+
   var all = Set<List<Size>>(), filled = List.filled(roster.causes.size, List<Size>())
-  for rows in roster.groups {
-    for row in rows {
+  for done, rows in roster.groups {
+    invariant every row, positions in filled {
+      are_filled(positions, row, roster.groups[..done], all.keys())
+    }
+
+    for at, row in rows {
+      invariant every each, positions in filled {
+        are_filled(positions, each, roster.groups[..done + Int(rows[..at].has(each))], all.keys())
+      }
+
+      spec before = all.keys()
+
       // Causes are in the table's order, so equal sets are equal lists.
       others = rows.filter(other => other != row)
       position = all.position(others) else all.size
       if position == all.size { all.put(others) }
+      prove every each, positions in filled {
+        are_filled(positions, each, roster.groups[..done + Int(rows[..at].has(each))], all.keys())
+      } by {
+        positions_stay(
+          positions,
+          each,
+          roster.groups[..done + Int(rows[..at].has(each))],
+          before,
+          all.keys(),
+        )
+      }
+
+      prove not rows[..at].has(row)
+      proof one_more_is_filled(filled[row], position, row, roster.groups, done, all.keys())
       filled[row].push(position)
     }
   }
@@ -286,13 +327,17 @@ type Niche {
   symptoms: List<Size>,
 }
 
-fn Niche.new(row: Size, vacancies: Vacancies, index: Index) -> Niche {
+fn Niche.new(row: Size, vacancies: Vacancies, index: Index, roster: ProofOnly<Roster>) -> Niche {
+  proved require row < vacancies.filled.size
+    and are_filled(vacancies.filled[row], row, roster.groups, vacancies.all.keys())
+  claim is_niche(result, row, roster.groups, vacancies.all.keys(), index)
+
   filled = vacancies.filled[row]
   symptoms = index.suspects[row].explains.filter(symptom => {
     filled.any(position => not index.has_source(vacancies.all.key_at(position), symptom))
   })
 
-  Niche { vacancies: filled.sorted(), symptoms: symptoms.sorted() }
+  Niche { vacancies: ascending(filled), symptoms: ascending(symptoms) }
 }
 
 fn describe(causes: [Frozen<Cause>], evidence: Evidence) -> Lookalikes {
@@ -382,6 +427,8 @@ fn signature_of(cause: Frozen<Cause>, evidence: Evidence) -> List<Effect> {
     }
   })
 
+  prove every at, effect in effects { effect.symptom == mentioned[at] }
+  prove effects.strictly_sorted((one, other) => one.symptom < other.symptom)
   effects.filter(effect => effect.matters())
 }
 

@@ -2,7 +2,10 @@
 // causes, so whatever takes a look at a cause's signature should be done just once for each.
 
 import ./causes { Cause }
+import ./evidence { Evidence }
 import ./explanation { Explanation }
+import ./index { Index }
+import ./rules { has_source }
 
 pub data Roster {
   // In the order that the explanations first name them. A cause's number, or row, is its place
@@ -44,11 +47,60 @@ pub fn Roster.new(explanations: [Explanation]) -> Roster {
   claim result.describes(explanations)
 
   var by_name = Map<Text, Frozen<Cause>>(), groups = List<List<Size>>()
-  for found in explanations {
-    var rows = List<Size>()
-    for cause in found.causes { rows.push(by_name.position_or_insert(cause.name, cause)) }
-    groups.push(rows)
+  for done, found in explanations {
+    invariant groups.size == done
+    invariant every name, cause in by_name { cause.name == name and is_named(cause, explanations) }
+    invariant every at, rows in groups { pick_out(rows, explanations[at].causes, by_name.values()) }
+
+    groups.push(enroll(edit by_name, found.causes))
   }
 
   Roster { causes: by_name.values(), groups }
+}
+
+// Adds the causes that are new, and returns the group's rows.
+fn enroll(edit by_name: Map<Text, Frozen<Cause>>, group: [Frozen<Cause>]) -> List<Size> {
+  proved require group.all_distinct(cause => cause.name)
+  proved require every cause in group {
+    if by_name.get(cause.name) is some(known) { known == cause }
+  }
+
+  claim (old by_name).values().is_prefix_of(by_name.values())
+  claim every name, cause in by_name {
+    (old by_name).get(name) == cause or (cause.name == name and group.has(cause))
+  }
+
+  claim pick_out(result, group, by_name.values())
+
+  var rows = List<Size>()
+  for at, cause in group {
+    invariant (old by_name).values().is_prefix_of(by_name.values())
+    invariant every name, known in by_name {
+      (old by_name).get(name) == known or (known.name == name and group.has(known))
+    }
+
+    invariant pick_out(rows, group[..at], by_name.values())
+
+    rows.push(by_name.position_or_insert(cause.name, cause))
+  }
+
+  rows
+}
+
+pub proof fn sources_agree(
+  rows: [Size],
+  group: [Frozen<Cause>],
+  causes: [Frozen<Cause>],
+  index: Index,
+  evidence: Evidence,
+) {
+  require index.describes(causes, evidence), pick_out(rows, group, causes)
+  claim every number, symptom in evidence.present.keys() {
+    index.covers(rows, number) == has_source(group, symptom)
+  } by {
+    prove every at, cause in group {
+      index.explains(rows[at], number)
+        == (cause.always.has(symptom) or cause.sometimes.has(symptom))
+    }
+  }
 }

@@ -7,7 +7,7 @@
 
 part proofs/bounds, proofs/search
 
-import ./index { Index, are_numbers, is_ascending, is_subset }
+import ./index { Index, are_numbers, coverage_grows, is_ascending, is_subset }
 import ./needed { needs_every_cause }
 import ./possible { are_possible }
 
@@ -97,8 +97,8 @@ fn Search.new(take index: Index, is_possible: [Bool], confirmed: [Size], max_siz
   search
 }
 
-// Finds the ways to add free causes to the chosen ones so that `goal` symptoms are explained and no
-// cause is ruled out. It leaves the search as it was.
+// Finds the ways to add free causes to the chosen ones so that `goal` symptoms are explained, and
+// no cause is ruled out or could be spared. It leaves the search as it was.
 fn Search.explore(edit self, goal: Size, edit found: List<List<Size>>) {
   decreases @max_size - @chosen.size
   proved require @is_fresh(found) and @respects_findings()
@@ -186,11 +186,20 @@ fn Search.set_aside_dependents(edit self, take lost: List<Size>) -> List<Size> {
   var dependents = List<Size>()
   while not lost.is_empty() {
     decreases @is_free.count(is_free => is_free) + lost.size
+    invariant @is_as_before(old self, dependents) and @reaches_viable_groups_of(old self)
 
     var exposed = Set<Size>()
     for row in lost { exposed.extend(@index.suspects[row].hides) }
     lost = []
-    for symptom in exposed { lost += @set_aside_ruled_out(symptom) }
+    spec before = self
+    for symptom in exposed {
+      invariant @is_as_before(before, lost) and @reaches_viable_groups_of(before)
+      invariant @is_free.count(is_free => is_free) + lost.size
+        == before.is_free.count(is_free => is_free)
+
+      lost += @set_aside_ruled_out(symptom)
+    }
+
     dependents += lost
   }
 
@@ -231,7 +240,7 @@ fn Search.has_room_for(self, group: [Size]) -> Bool {
 
   unmasked = @index.unmasked_symptoms(group)
   room = @max_size - group.size
-  unmasked.size <= room or (room > 0 and @fewest_hiders(unmasked) <= room)
+  unmasked.size <= room or @fewest_hiders(unmasked) <= room
 }
 
 // It takes at least this many free causes to hide the symptoms, since those that share no hider
@@ -303,15 +312,15 @@ fn Search.most_useful(self, take rows: List<Size>, unmasked: [Size]) -> List<Siz
   if rows.size < 2 or not @has_room_to_mix() { return rows }
 
   to_hide = Set.of(unmasked)
-  most = rows.map(row => @usefulness(row, to_hide)).max()
-  rows.filter(row => @usefulness(row, to_hide) == most)
+  best = rows.max_by(row => @usefulness(row, to_hide)) else return rows
+  most = @usefulness(best, to_hide)
+  rows.retain(row => @usefulness(row, to_hide) == most)
+  rows
 }
 
 // A cause is judged by how many needs it meets now, and then by whether it hides anything else,
 // since a later cause may need it for that.
 fn Search.usefulness(self, row: Size, to_hide: Set<Size>) -> (Int, Bool) {
-  proved require row < @is_free.size
-
   hides = @index.suspects[row].hides
   masks = hides.count(symptom => to_hide.has(symptom))
   (@gain(row) + masks, hides.size > masks)

@@ -273,11 +273,6 @@ proof fn gains_add_up(search: Search, rows: [Size]) {
   }
 }
 
-proof fn coverage_grows(index: Index, fewer: [Size], rows: [Size]) {
-  require is_subset(fewer, rows)
-  claim index.coverage(fewer) <= index.coverage(rows)
-}
-
 proof fn count_either(
   items: [Int],
   test: fn(Int) -> Bool,
