@@ -59,10 +59,6 @@ pub fn Table.new(causes: [Cause], other_symptoms: [Text] = []) -> Table fails Ta
 
   var names = Set<Text>(), symptoms = Set<Text>()
   for at, cause in causes {
-    invariant every name: Text {
-      names.has(name) == any earlier in causes[..at] { earlier.name == name }
-    }
-
     invariant names.keys() == causes[..at].map(earlier => earlier.name)
     invariant causes[..at].all_distinct(earlier => earlier.name)
     invariant every symptom: Text { symptoms.has(symptom) == is_mentioned(symptom, causes[..at]) }

@@ -161,6 +161,7 @@ fn Poll.add_ballot(edit self, symptoms: [Size]) {
 
   @ballots += 1
   for at, symptom in symptoms {
+    // The symptoms that this ballot has named so far have its number, and one vote more.
     invariant every each, count in @counts {
       @last_ballots[each] <= @ballots
         and (@last_ballots[each] == @ballots) == symptoms[..at].has(each)

@@ -124,9 +124,6 @@ fn Explanation.masked_by(self, hider: Frozen<Cause>) -> List<Text> {
   }
 
   is_masked = List.filled_by(absent.size, number => is_hidden[number] and is_due[number])
-  prove every number, symptom in absent.keys() {
-    is_masked[number] == @is_masked_by(hider, symptom)
-  }
 
   prove every symptom in absent.keys() {
     mark_of(symptom, absent, is_masked) == @is_masked_by(hider, symptom)
@@ -199,10 +196,6 @@ fn symptoms_where(symptoms: Set<Text>, marks: [Bool], wanted: Bool) -> List<Text
 
   var kept = List<Text>()
   for number, is_marked in marks {
-    invariant kept
-      == symptoms.keys()[..number].filter(symptom => mark_of(symptom, symptoms, marks) == wanted)
-
-    prove mark_of(symptoms.keys()[number], symptoms, marks) == is_marked
     if is_marked == wanted { kept.push(symptoms.key_at(number)) }
   }
 

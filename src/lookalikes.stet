@@ -251,9 +251,6 @@ fn swappable_groups(
   spec var niches: List<Niche> = []
   for row, cause in roster.causes {
     invariant niches.size == row and is_by_niche(alike, niches, roster.causes)
-    invariant every earlier, niche in niches {
-      is_niche(niche, earlier, roster.groups, vacancies.all.keys(), index)
-    }
 
     niche = Niche(row, vacancies, index, proof_only(roster))
     spec niches += [niche]
@@ -282,10 +279,6 @@ fn Vacancies.new(roster: Roster) -> Vacancies {
 
   var all = Set<List<Size>>(), filled = List.filled(roster.causes.size, List<Size>())
   for done, rows in roster.groups {
-    invariant every row, positions in filled {
-      are_filled(positions, row, roster.groups[..done], all.keys())
-    }
-
     for at, row in rows {
       invariant every each, positions in filled {
         are_filled(positions, each, roster.groups[..done + Int(rows[..at].has(each))], all.keys())
@@ -309,8 +302,6 @@ fn Vacancies.new(roster: Roster) -> Vacancies {
         )
       }
 
-      prove not rows[..at].has(row)
-      proof one_more_is_filled(filled[row], position, row, roster.groups, done, all.keys())
       filled[row].push(position)
     }
   }

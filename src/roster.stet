@@ -73,16 +73,7 @@ fn enroll(edit by_name: Map<Text, Frozen<Cause>>, group: [Frozen<Cause>]) -> Lis
   claim pick_out(result, group, by_name.values())
 
   var rows = List<Size>()
-  for at, cause in group {
-    invariant (old by_name).values().is_prefix_of(by_name.values())
-    invariant every name, known in by_name {
-      (old by_name).get(name) == known or (known.name == name and group.has(known))
-    }
-
-    invariant pick_out(rows, group[..at], by_name.values())
-
-    rows.push(by_name.position_or_insert(cause.name, cause))
-  }
+  for cause in group { rows.push(by_name.position_or_insert(cause.name, cause)) }
 
   rows
 }
@@ -97,10 +88,5 @@ pub proof fn sources_agree(
   require index.describes(causes, evidence), pick_out(rows, group, causes)
   claim every number, symptom in evidence.present.keys() {
     index.covers(rows, number) == has_source(group, symptom)
-  } by {
-    prove every at, cause in group {
-      index.explains(rows[at], number)
-        == (cause.always.has(symptom) or cause.sometimes.has(symptom))
-    }
   }
 }

@@ -186,7 +186,6 @@ fn Search.set_aside_dependents(edit self, take lost: List<Size>) -> List<Size> {
   var dependents = List<Size>()
   while not lost.is_empty() {
     decreases @is_free.count(is_free => is_free) + lost.size
-    invariant @is_as_before(old self, dependents) and @reaches_viable_groups_of(old self)
 
     var exposed = Set<Size>()
     for row in lost { exposed.extend(@index.suspects[row].hides) }

@@ -5,8 +5,6 @@ part of checks
 proof fn disputed_has_source(symptom: Str, leaders: [Explanation], roster: Roster) {
   require roster.describes(leaders), is_disputed(symptom, leaders)
   claim has_source(roster.causes, symptom)
-
-  prove any leader in leaders { has_source(leader.causes, symptom) }
 }
 
 proof fn votes_agree(

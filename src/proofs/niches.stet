@@ -18,19 +18,6 @@ spec fn are_filled(positions: [Size], row: Size, groups: [List<Size>], all: [Lis
     }
 }
 
-proof fn one_more_is_filled(
-  positions: [Size],
-  position: Size,
-  row: Size,
-  groups: [List<Size>],
-  done: Size,
-  all: [List<Size>],
-) {
-  require done < groups.size, are_filled(positions, row, groups[..done], all)
-  require groups[done].has(row), position < all.size, all[position] == others_in(groups[done], row)
-  claim are_filled(positions + [position], row, groups[..done + 1], all)
-}
-
 proof fn positions_stay(
   positions: [Size],
   row: Size,
@@ -102,7 +89,6 @@ proof fn equal_niches_are_shared(
   require is_niche(niche, one, groups, all, index), is_niche(its_niche, other, groups, all, index)
   claim (niche == its_niche) == share_niche(one, other, groups, index)
 
-  positions_show_vacancies(niche.vacancies, one, its_niche.vacancies, other, groups, all)
   positions_show_vacancies(its_niche.vacancies, other, niche.vacancies, one, groups, all)
   if share_niche(one, other, groups, index) {
     same_members_sorted(niche.vacancies, its_niche.vacancies, (a, b) => a < b)
@@ -158,8 +144,9 @@ proof fn sharing_allows_replacing(out: Size, substitute: Size, groups: [List<Siz
       }
     }
   } by {
-    cover_splits(rows, out, index)
     cover_splits(swapped, substitute, index)
+
+    // If one cause explains such a symptom, it's in their niche, so the other explains it too.
     prove every symptom: Size {
       if not index.covers(others_in(rows, out), symptom) {
         index.explains(out, symptom) == index.explains(substitute, symptom)
@@ -184,9 +171,7 @@ proof fn replacing_takes_over(out: Size, substitute: Size, groups: [List<Size>],
           is some(rows)
         and groups.first_where(each => is_row_swap(rows, out, each, substitute, index))
           is some(swapped) {
-      cover_splits(rows, out, index)
       cover_splits(swapped, substitute, index)
-      prove index.covers(rows, symptom) and index.covers(swapped, symptom)
     }
   }
 }
@@ -247,10 +232,6 @@ proof fn rows_tell_causes(
 
   if have_same_causes(group, other) {
     filter_same(faults.causes, cause => group.has(cause), cause => other.has(cause))
-    prove group == other
-    prove every at, row in rows { row == its_rows[at] }
-  } else if rows == its_rows {
-    prove every at, cause in group { cause == other[at] }
   }
 }
 
@@ -278,17 +259,6 @@ proof fn covering_agrees(
       symptom => not has_source(group, symptom),
       symptom => not has_source(other, symptom),
     )
-  } else if left_unexplained(group, evidence) == left_unexplained(other, evidence) {
-    prove every symptom in present { has_source(group, symptom) == has_source(other, symptom) } by {
-      prove left_unexplained(group, evidence).has(symptom) == not has_source(group, symptom)
-      prove left_unexplained(other, evidence).has(symptom) == not has_source(other, symptom)
-    }
-
-    prove every number in 0..present.size {
-      index.covers(rows, number) == index.covers(its_rows, number)
-    } by {
-      prove has_source(group, present[number]) == has_source(other, present[number])
-    }
   }
 }
 
@@ -486,7 +456,6 @@ proof fn grouping_finds_alike(
   require every row, niche in niches { is_niche(niche, row, roster.groups, all.keys(), index) }
   claim are_classes(alike.values(), (one, other) => can_swap(one, other, explanations))
 
-  prove all.keys().all_distinct(vacancy => vacancy)
   prove every row, niche in niches {
     every its_row, its_niche in niches {
       (niche == its_niche) == share_niche(row, its_row, roster.groups, index)
