@@ -1,8 +1,7 @@
 # Notes
 
 ## Open questions
-1. **Should a rarity limit skip a cause that I confirmed?** The ticket skips every cause above the limit, but rule 9 puts a confirmed cause in every explanation. For now it's kept, however rare it is, so it explains and hides as usual.
-2. **What if my confirmed causes need a hider that the limit skips?** Confirm the ticket's leak, at limit 1, and only the dead bulb could hide the dark lamp. Rule 2 forbids offering the leak alone, rule 10 forbids calling it a contradiction, and no size would help. For now it's refused with `RarityTooLow`, so that I can ask again with a higher limit. A caller that lists or matches all of `diagnose`'s refusals wouldn't compile with a fifth, so the limit has a function of its own, `diagnose_common`.
+None.
 
 ## Rules that must always hold
 1. A symptom that I haven't checked never counts as absent.
@@ -18,6 +17,8 @@
 11. I'm only sent to inspect a cause that's uninspected and in a leader.
 12. With no rarity limit, or one that no cause is above, I get the same answer.
 13. A rarity limit never changes my table, my reports or my findings.
+14. No explanation, check or lookalike is dropped to save time or memory.
+15. The five kinds of job that README.md lists as quick stay quick and small, in whatever order I list my causes or report my symptoms.
 
 ## Other rules
 - Names are compared exactly, so "Lamp" and "lamp" are different symptoms.

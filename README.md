@@ -120,18 +120,32 @@ A rarity is a whole number from 0, the default, to 2^32 - 1. Since they're added
 It has the same refusals, and one more. Unknown names and contradictions are judged by the whole table, just as they are with no limit. Next comes `RarityTooLow { max_rarity }`, when the confirmed causes need a hider that's skipped, so that no size would do at this limit. `SizeTooSmall` comes last, and means that a larger group of the kept causes would do.
 
 ## Speed
-The work can grow exponentially with `max_size`, so start small, and set it yourself if tables come from strangers. In bench/main.stet, random tables of up to 10,000 causes take under 40 ms when the evidence narrows them down. Thin evidence is what costs: a case with 258,000 explanations takes 0.7 s to find them, as long again for its checks and lookalikes, and 70 MB.
+The work can grow exponentially with `max_size`, so start small, and set it yourself if tables come from strangers. In bench/main.stet, random tables of up to 10,000 causes take under 40 ms when the evidence narrows them down. With thin evidence, a case with 258,000 explanations takes 0.2 s to find them, as long again for its checks and lookalikes, and 70 MB.
 
-Findings narrow the search, which starts with the confirmed causes and never tries a cleared one. Five symptoms with 200 causes each have 200^5 explanations. With four of the five settled by findings, the 200 that are left take under 1 ms. A contradiction is found without searching, in 2 ms for a chain of 10,000 hiders. But clearing the one good answer can leave a great many poorer ones to list.
+Findings narrow the search, which starts with the confirmed causes and never tries a cleared one. Five symptoms with 200 causes each have 200^5 explanations. With four of the five settled by findings, the 200 that are left take under 1 ms. A contradiction is found without searching, in 2 ms for a chain of 10,000 hiders.
 
 A rarity limit narrows the search too, since the skipped causes are dropped before it starts. If it keeps two of each of those 200, the 32 explanations take 0.1 ms.
 
+### What's quick in any order
+Each of these takes under half a second and 30 MB, with its checks, inspections and lookalikes, in whatever order you list the causes or report the symptoms:
+- One cause explains everything, among 1,200 that each explain too little for `max_size`.
+- There are 161,700 explanations, and each leaves 97 symptoms unexplained.
+- A cause with 2,000 present symptoms is in each of 40,000 explanations.
+- One hider does the work of 600 others, and is needed anyway, by every cause of some other symptom.
+- A cause needs a separate hider for each of five symptoms, with 200 to choose from for each, and there's only room for four.
+
+### What's still slow
+**The answer itself can fill your memory.** There's no cap on explanations or on work, and no way to ask for just the leaders.
+- A rarity limit, like clearing a cause, can take away the one good answer and leave a great many poorer ones. If one rare cause explains those five symptoms and a sixth, skipping it leaves all 200^5 to list at size 5.
+- Hiders can multiply the larger explanations, even when most symptoms are checked. One table of 2,000 causes had over a million at size 4, for 64 leaders.
+
 Some costs grow faster than the input, even when there are few explanations:
-- The search makes a pass for each symptom that the best explanations leave for lack of room. Picking three of 2,000 causes for 2,000 symptoms takes 0.03 s, and ten times as many of each takes 3 s. If signatures overlap heavily, each pass is slow: picking two of 500 causes that each have half of 500 symptoms takes 4 s.
-- A cause that needs more hiders than `max_size` leaves room for is only given up once every mix of them has been tried. For confirmed causes, that's skipped if they have more absent symptoms with no hider in common than there's room for.
-- Signatures are searched as lists. With two causes of 40,000 symptoms each, `checks()` takes 2 s, and so does `lookalikes()`.
+- The search makes a pass for each symptom that the best explanations leave for lack of room. Picking three of 2,000 causes for 2,000 symptoms takes 0.05 s, and ten times as many of each takes 5 s.
+- Heavily overlapping signatures are slow. Picking two of 500 causes that each have half of 500 symptoms takes 10 s, and picking three takes minutes or more. Even two broad causes that share their symptoms can make it try every mix of a few narrow ones, if another broad cause is needed too.
+- A cause with no room for its hiders is given up at once if it has too many absent symptoms with no hider in common. If their hiders overlap, or need hiders of their own, every mix of them may be tried first.
+- If those 2,000 symptoms in 40,000 leaders are unchecked, `checks()` takes 1 s. `unexplained()` and `roles()` go through the symptoms on each call, so with all 2,000 present, asking every explanation takes 1 s and 2 s.
 - Reporting a symptom again goes through the other reports, so repeating 20,000 takes 2 s. Findings work the same way. To refresh them all, start a new `Evidence`.
-- Explanations of hundreds of causes are slow. A chain of 400 hiders takes 2 s.
+- Explanations of hundreds of causes are slow. A chain of 400 hiders takes 3 s.
 
 ## What's proved
 These hold for every table and all evidence, whenever a call returns. Nothing is proved about how much time or memory a call takes, with or without a rarity limit.
@@ -183,5 +197,6 @@ It isn't proved that a call never panics. Indexes and arithmetic that the compil
 - The order of explanations that tie, of the sets of lookalikes, and of the causes within them. The tests compare all of a diagnosis with a model that tries every combination, on every table of two causes and two symptoms, 20,000 random ones of up to eight causes, and 200 of twelve to forty. The random ones are each tried with and without findings, and with a rarity limit.
 - That no run of checks separates `inseparable` causes, by trying every run on 5,000 random tables without findings and 10,000 with them. On the 5,000, that a cause is always named with a copy of itself.
 - The wording of a refusal, and which of several unknown causes it names, by examples.
-- That the search skips enough to be quick, by planting answers in tables of up to 5,000 causes and symptoms. The times above were measured by hand.
+- That the search skips enough to be quick, by planting answers in tables of up to 5,000 causes and symptoms.
+- That the five kinds of job under Speed are quick in any order, by drawing shuffled jobs of each kind, and that lookalikes take little memory, by finding them under a limit. The times and sizes above were measured by hand.
 - That the example above prints what it shows, and that a project which imports the package passes `stet prove`, by test/import.sh.
