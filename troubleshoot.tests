@@ -1,4 +1,4 @@
-import ./src/helpers { fuse, leak, seen }
+import ./src/helpers { alarm_causes, fuse, leak, seen }
 
 fn names_in(explanations: [Explanation]) -> List<Text> {
   explanations.map(found => found.names().join(" + "))
@@ -57,6 +57,81 @@ test "a misspelled symptom is refused" {
   misspelled.report("Lamp", each(Status.present, Status.absent))
   expect diagnose(Table([leak]), misspelled, 2) fails UnknownSymptom { name: "Lamp" }
   expect UnknownSymptom { name: "Lamp" }.text() == `the table has no symptom called "Lamp"`
+}
+
+// This fuse shows itself, and no cause mentions the rattle.
+fn leak_and_fuse() -> Table {
+  Table([leak, Cause { ..fuse, always: ["dark"] }], other_symptoms: ["rattle"])
+}
+
+test "of several unknown symptoms, a present one is named first, and then the oldest" {
+  var evidence = seen([], absent: ["lmap"])
+  for symptom in ["pudle", "drak"] { evidence.report(symptom, :present) }
+  expect diagnose(leak_and_fuse(), evidence, 2) fails UnknownSymptom { name: "pudle" }
+
+  evidence.report("pudle", :present)
+  expect diagnose(leak_and_fuse(), evidence, 2) fails UnknownSymptom { name: "drak" }
+
+  for symptom in ["pudle", "drak"] { evidence.report(symptom, :unchecked) }
+  expect diagnose(leak_and_fuse(), evidence, 2) fails UnknownSymptom { name: "lmap" }
+}
+
+test "an explanation predicts any symptom, even one that the table doesn't know" {
+  var evidence = seen(["puddle", "dark"])
+  evidence.report("ghost", :unchecked)
+  diagnosis = diagnose(leak_and_fuse(), evidence, 2)
+  expect names_in(diagnosis.explanations) == ["leak + fuse"]
+
+  found = diagnosis.explanations[0]
+  expect ["puddle", "dark"].all(symptom => found.predict(symptom) == :present)
+  expect ["lamp", "smell"].all(symptom => found.predict(symptom) == :either)
+  expect ["rattle", "ghost"].all(symptom => found.predict(symptom) == :absent)
+  expect found.possible_symptoms().keys() == ["puddle", "lamp", "smell", "dark"]
+}
+
+test "a diagnosis stays as it was when the evidence changes" {
+  var evidence = seen(["puddle", "dark"])
+  evidence.report("ghost", :unchecked)
+  kept = diagnose(leak_and_fuse(), evidence, 2)
+
+  evidence.report("rattle", :present)
+  evidence.report("lamp", :absent)
+  evidence.record("leak", :confirmed)
+  expect kept.explanations[0].unexplained().is_empty()
+  expect kept.explanations[0].roles().all(role => role.masks.is_empty())
+  expect kept.inspections().map(next => next.cause) == ["leak", "fuse"]
+
+  fresh = diagnose(leak_and_fuse(), evidence, 2)
+  expect names_in(fresh.explanations) == ["leak + fuse"]
+  expect fresh.explanations[0].unexplained() == ["rattle"]
+  expect fresh.explanations[0].roles()[1]
+    == Role { cause: "fuse", explains: ["dark"], masks: ["lamp"] }
+  expect fresh.inspections().map(next => next.cause) == ["fuse"]
+}
+
+test "masked symptoms are in the order of their latest reports" {
+  var evidence = seen(["smoke"], absent: ["siren", "strobe"])
+  before = diagnose(Table(alarm_causes), evidence, 2)
+  expect names_in(before.explanations) == ["fire + power cut"]
+  expect before.explanations[0].roles()[1].masks == ["siren", "strobe"]
+
+  evidence.report("siren", :absent)
+  after = diagnose(Table(alarm_causes), evidence, 2)
+  expect after.explanations[0].roles()[1].masks == ["strobe", "siren"]
+}
+
+test "a leader counts once toward a check, though two of its causes produce the symptom" {
+  faults = Table([
+    Cause { name: "pump", always: ["hum", "heat"] },
+    Cause { name: "fan", always: ["rattle", "heat"] },
+    Cause { name: "belt", always: ["rattle"], sometimes: ["heat"] },
+    Cause { name: "motor", always: ["hum"] },
+  ])
+
+  diagnosis = diagnose(faults, seen(["hum", "rattle"]), 2)
+  expect names_in(diagnosis.explanations)
+    == ["pump + fan", "pump + belt", "fan + motor", "belt + motor"]
+  expect diagnosis.checks() == [Check { symptom: "heat", present: 3, absent: 0, either: 1 }]
 }
 
 test "the leaders are the smallest explanations, and a check settles between them" {

@@ -34,3 +34,11 @@ pub fn explanation_of(causes: [Cause], evidence: Evidence) -> Explanation {
 // A leak lights a warning lamp, unless the fuse has blown.
 pub const leak = Cause { name: "leak", always: ["puddle", "lamp"], sometimes: ["smell"] }
 pub const fuse = Cause { name: "fuse", hides: ["lamp"] }
+
+// A fire sets off a siren and a strobe, unless they're both hidden.
+pub const alarm_causes: List<Cause> = [
+  Cause { name: "fire", always: ["smoke", "siren", "strobe"] },
+  Cause { name: "mute", hides: ["siren"] },
+  Cause { name: "cover", hides: ["strobe"] },
+  Cause { name: "power cut", hides: ["siren", "strobe"], rarity: 1 },
+]

@@ -1,5 +1,6 @@
 import troubleshoot { Cause, Lookalikes, Table, diagnose }
 import ../src/helpers { fuse, leak, seen }
+import ./examples { answers }
 
 const spill = Cause { name: "spill", always: ["puddle"] }
 
@@ -55,4 +56,27 @@ test "causes with one signature look alike, even if it takes two of them to canc
 
   all = crossed.map(cause => cause.name)
   expect diagnosis.lookalikes() == [Lookalikes { causes: all, differ_on: [], inseparable: [all] }]
+}
+
+test "causes that can swap come before those that are only inseparable" {
+  crossed =
+    ["plug", "socket"].map(name => Cause { name, always: ["hum", "reversed"], hides: ["reversed"] })
+
+  faults = Table(crossed + [spill, Cause { name: "rain", always: ["puddle", "wet roof"] }])
+  diagnosis = diagnose(faults, seen(["hum", "puddle"], absent: ["reversed"]), 3)
+  expect answers(diagnosis) == ["plug + socket + spill", "plug + socket + rain"]
+  expect diagnosis.lookalikes() == [
+    Lookalikes { causes: ["spill", "rain"], differ_on: ["wet roof"], inseparable: [] },
+    Lookalikes { causes: ["plug", "socket"], differ_on: [], inseparable: [["plug", "socket"]] },
+  ]
+}
+
+test "a cause that leaves a different symptom unexplained isn't a lookalike" {
+  smelly = ["leak", "spill"].map(name => Cause { name, always: ["puddle", "smell"] })
+  faults = Table(smelly + [Cause { name: "rain", always: ["puddle", "mud"] }])
+  diagnosis = diagnose(faults, seen(["puddle", "smell", "mud"]), 1)
+  expect answers(diagnosis) == ["leak", "spill", "rain"]
+  expect diagnosis.explanations.map(found => found.unexplained()) == [["mud"], ["mud"], ["smell"]]
+  expect diagnosis.lookalikes()
+    == [Lookalikes { causes: ["leak", "spill"], differ_on: [], inseparable: [["leak", "spill"]] }]
 }

@@ -4,7 +4,7 @@ import troubleshoot {
   Cause, Contradiction, Diagnosis, Evidence, RarityTooLow, SizeTooSmall, Table, UnknownCause,
   UnknownSymptom, diagnose, diagnose_common,
 }
-import ../src/helpers { seen }
+import ../src/helpers { alarm_causes, seen }
 import ./examples { advice, answers, puddle, puddle_causes }
 
 fn limited(evidence: Evidence, max_rarity: u32, max_size: Size = 2) -> Diagnosis {
@@ -103,6 +103,14 @@ test "a confirmed cause whose hider is skipped needs a higher limit, and isn't a
 
   evidence.record("dead bulb", :cleared)
   expect limited(evidence, 1) fails Contradiction { cause: "leak", symptom: "warning lamp" }
+}
+
+test "a size is too small if a larger one would do, even when a higher limit would do too" {
+  faults = Table(alarm_causes)
+  evidence = seen(["smoke"], absent: ["siren", "strobe"], confirmed: ["fire"])
+  expect diagnose_common(faults, evidence, 2, max_rarity: 0) fails SizeTooSmall { max_size: 2 }
+  expect answers(diagnose_common(faults, evidence, 2, max_rarity: 1)) == ["fire + power cut"]
+  expect answers(diagnose_common(faults, evidence, 3, max_rarity: 0)) == ["fire + mute + cover"]
 }
 
 test "a contradiction never blames a cause that only the limit left without a hider" {
