@@ -1,8 +1,4 @@
-import ./src/helpers { alarm_causes, fuse, leak, seen }
-
-fn names_in(explanations: [Explanation]) -> List<Text> {
-  explanations.map(found => found.names().join(" + "))
-}
+import ./tests/helpers { alarm_causes, answers, fuse, joined_names, leak, numbered, seen }
 
 const spill = Cause { name: "spill", always: ["puddle"], rarity: 2 }
 const sensor = Cause { name: "sensor", sometimes: ["lamp"], rarity: 1 }
@@ -10,46 +6,46 @@ const sensor = Cause { name: "sensor", sometimes: ["lamp"], rarity: 1 }
 test "one rare cause comes before two common ones" {
   faults = Table([spill, sensor, Cause { ..leak, rarity: 9 }])
   diagnosis = diagnose(faults, seen(["puddle", "lamp"]), max_size: 3)
-  expect names_in(diagnosis.explanations) == ["leak", "spill + sensor"]
+  expect answers(diagnosis) == ["leak", "spill + sensor"]
 }
 
 test "a dark lamp rules out a leak, unless there's room for the fuse that hides it" {
   faults = Table([leak, fuse, spill])
   dark = seen(["puddle"], absent: ["lamp"])
-  expect names_in(diagnose(faults, seen(["puddle"]), 2).explanations) == ["leak", "spill"]
-  expect names_in(diagnose(faults, dark, 1).explanations) == ["spill"]
-  expect names_in(diagnose(faults, dark, 2).explanations) == ["spill", "leak + fuse"]
+  expect answers(diagnose(faults, seen(["puddle"]), 2)) == ["leak", "spill"]
+  expect answers(diagnose(faults, dark, 1)) == ["spill"]
+  expect answers(diagnose(faults, dark, 2)) == ["spill", "leak + fuse"]
 }
 
 test "a hider may need a hider of its own" {
   faults =
     Table([leak, Cause { ..fuse, always: ["beep"] }, Cause { name: "mute", hides: ["beep"] }])
   diagnosis = diagnose(faults, seen(["puddle"], absent: ["lamp", "beep"]), each(3, 1 << 56))
-  expect names_in(diagnosis.explanations) == ["leak + fuse + mute"]
+  expect answers(diagnosis) == ["leak + fuse + mute"]
 }
 
 test "when nothing explains it all, each explanation says what it leaves" {
   faults = Table([spill, sensor], other_symptoms: ["rattle"])
   diagnosis = diagnose(faults, seen(["puddle", "lamp", "rattle"]), max_size: 1)
-  expect names_in(diagnosis.explanations) == ["sensor", "spill"]
+  expect answers(diagnosis) == ["sensor", "spill"]
   expect diagnosis.explanations.map(found => found.unexplained().join(" "))
     == ["puddle rattle", "lamp rattle"]
 }
 
 test "with no symptom present, the one explanation has no causes" {
-  expect names_in(diagnose(Table([leak]), seen([], absent: ["lamp"]), 2).explanations) == [""]
-  expect names_in(diagnose(Table([]), seen([]), 2).explanations) == [""]
+  expect answers(diagnose(Table([leak]), seen([], absent: ["lamp"]), 2)) == [""]
+  expect answers(diagnose(Table([]), seen([]), 2)) == [""]
 }
 
 test "with every cause ruled out, or room for none, everything is unexplained" {
   diagnosis = diagnose(Table([leak]), seen(["puddle"], absent: ["lamp"]), each(0, 2))
-  expect names_in(diagnosis.explanations) == [""]
+  expect answers(diagnosis) == [""]
   expect diagnosis.explanations[0].unexplained() == ["puddle"]
 }
 
 test "a symptom that a cause lists twice counts once" {
   faults = Table([Cause { ..spill, always: ["puddle", "puddle"] }, sensor])
-  expect names_in(diagnose(faults, seen(["puddle", "lamp"]), 2).explanations) == ["spill + sensor"]
+  expect answers(diagnose(faults, seen(["puddle", "lamp"]), 2)) == ["spill + sensor"]
 }
 
 test "a misspelled symptom is refused" {
@@ -80,7 +76,7 @@ test "an explanation predicts any symptom, even one that the table doesn't know"
   var evidence = seen(["puddle", "dark"])
   evidence.report("ghost", :unchecked)
   diagnosis = diagnose(leak_and_fuse(), evidence, 2)
-  expect names_in(diagnosis.explanations) == ["leak + fuse"]
+  expect answers(diagnosis) == ["leak + fuse"]
 
   found = diagnosis.explanations[0]
   expect ["puddle", "dark"].all(symptom => found.predict(symptom) == :present)
@@ -102,7 +98,7 @@ test "a diagnosis stays as it was when the evidence changes" {
   expect kept.inspections().map(next => next.cause) == ["leak", "fuse"]
 
   fresh = diagnose(leak_and_fuse(), evidence, 2)
-  expect names_in(fresh.explanations) == ["leak + fuse"]
+  expect answers(fresh) == ["leak + fuse"]
   expect fresh.explanations[0].unexplained() == ["rattle"]
   expect fresh.explanations[0].roles()[1]
     == Role { cause: "fuse", explains: ["dark"], masks: ["lamp"] }
@@ -112,7 +108,7 @@ test "a diagnosis stays as it was when the evidence changes" {
 test "masked symptoms are in the order of their latest reports" {
   var evidence = seen(["smoke"], absent: ["siren", "strobe"])
   before = diagnose(Table(alarm_causes), evidence, 2)
-  expect names_in(before.explanations) == ["fire + power cut"]
+  expect answers(before) == ["fire + power cut"]
   expect before.explanations[0].roles()[1].masks == ["siren", "strobe"]
 
   evidence.report("siren", :absent)
@@ -129,8 +125,7 @@ test "a leader counts once toward a check, though two of its causes produce the 
   ])
 
   diagnosis = diagnose(faults, seen(["hum", "rattle"]), 2)
-  expect names_in(diagnosis.explanations)
-    == ["pump + fan", "pump + belt", "fan + motor", "belt + motor"]
+  expect answers(diagnosis) == ["pump + fan", "pump + belt", "fan + motor", "belt + motor"]
   expect diagnosis.checks() == [Check { symptom: "heat", present: 3, absent: 0, either: 1 }]
 }
 
@@ -143,31 +138,29 @@ test "the leaders are the smallest explanations, and a check settles between the
   ])
   var findings = seen(["puddle", "lamp"])
   before = diagnose(faults, findings, 2)
-  expect names_in(before.leaders()) == ["leak", "flood"]
+  expect joined_names(before.leaders()) == ["leak", "flood"]
   expect before.checks().map(check => check.symptom) == ["mud", "smell"]
 
   findings.report("mud", :absent)
   after = diagnose(faults, findings, 2)
-  expect names_in(after.leaders()) == ["leak"]
+  expect joined_names(after.leaders()) == ["leak"]
   expect after.checks().is_empty()
   expect after.checks_for_first(each(2, 99))
     == [Check { symptom: "smell", present: 0, absent: 1, either: 1 }]
 }
 
-fn numbered(count: Size) -> List<Text> { List.filled_by(count, number => "s{number}") }
-
 // There are some 8 * 10^12 groups of five here, so this only ends if the search skips nearly all.
 test "five broad causes are found among a thousand narrow ones" {
-  symptoms = numbered(50)
+  symptoms = numbered("s", 50)
   narrow = List.filled_by(1000, n => Cause { name: "narrow {n}", always: [symptoms[n % 50]] })
   broad = List.filled_by(5, n => Cause { name: "b{n}", sometimes: symptoms[n * 10..n * 10 + 8] })
   diagnosis = diagnose(Table(narrow + broad), seen(symptoms), max_size: 5)
-  expect names_in(diagnosis.explanations) == ["b0 + b1 + b2 + b3 + b4"]
+  expect answers(diagnosis) == ["b0 + b1 + b2 + b3 + b4"]
   expect diagnosis.explanations[0].unexplained().size == 10
 }
 
 test "a chain of a hundred hiders is followed to its end" {
-  symptoms = numbered(101)
+  symptoms = numbered("s", 101)
   hiders = List.filled_by(100, n => Cause {
     name: "h{n}",
     always: [symptoms[n + 1]],
@@ -181,18 +174,18 @@ test "a chain of a hundred hiders is followed to its end" {
 }
 
 test "the best single cause is found among three thousand symptoms" {
-  symptoms = numbered(3000)
+  symptoms = numbered("s", 3000)
   narrow = symptoms.map(symptom => Cause { name: symptom, always: [symptom] })
   faults = Table(narrow + [Cause { name: "broad", always: symptoms[..10] }])
-  expect names_in(diagnose(faults, seen(symptoms), max_size: 1).explanations) == ["broad"]
+  expect answers(diagnose(faults, seen(symptoms), max_size: 1)) == ["broad"]
 }
 
 test "one power cut is found without trying every way for ten lamps to fail" {
-  lamps = numbered(10)
+  lamps = numbered("s", 10)
   bulbs = List.filled_by(100, n => Cause { name: "bulb {n}", hides: [lamps[n / 10]] })
   fire = Cause { name: "fire", always: lamps + ["siren", "smoke"] }
   power_cut = Cause { name: "power cut", hides: lamps + ["siren"] }
   findings = seen(["smoke"], absent: lamps + ["siren"])
   diagnosis = diagnose(Table(bulbs + [fire, power_cut]), findings, max_size: 10)
-  expect names_in(diagnosis.explanations) == ["fire + power cut"]
+  expect answers(diagnosis) == ["fire + power cut"]
 }

@@ -1,5 +1,5 @@
 import ./causes { Cause }
-import ./helpers { explanation_of, fuse, leak, seen }
+import ../tests/helpers { explanation_of, fuse, leak, seen }
 
 fn checks_between(groups: [List<Cause>], evidence: Evidence) -> List<Check> {
   separating_checks(groups.map(group => explanation_of(group, evidence)), evidence)

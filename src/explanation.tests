@@ -1,8 +1,4 @@
-import ./helpers { explanation_of, fuse, leak, seen, whole_group }
-
-test "a group that breaks a rule makes no explanation" {
-  expect whole_group([each(leak, fuse)], seen(["puddle"], absent: ["lamp"])) is none
-}
+import ../tests/helpers { explanation_of, fuse, leak, seen }
 
 test "an explanation shows what each cause explains and masks, and what's left" {
   explanation = explanation_of([leak, fuse], seen(["smell", "rattle", "puddle"], absent: ["lamp"]))

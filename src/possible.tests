@@ -1,8 +1,8 @@
 import ./causes { Cause }
-import ./helpers { fuse, group_of, leak, seen }
+import ../tests/helpers { fuse, leak, seen }
 
 fn possible_among(causes: [Cause], absent: [Text], cleared: [Text] = []) -> List<Bool> {
-  possible_causes(Index(group_of(causes), seen([], absent, cleared: cleared)))
+  possible_causes(Index(causes.map(cause => Frozen.of(cause)), seen([], absent, cleared: cleared)))
 }
 
 test "clearing the last hider in a chain makes the rest impossible" {

@@ -3,8 +3,7 @@
 
 import random { Rng }
 import troubleshoot { Cause, Diagnosis, Evidence, Table, diagnose_common }
-import ../src/helpers { seen }
-import ./examples { hiders_of, lookalikes_within, numbered, sources_of }
+import ./helpers { hiders_of, lookalikes_within, numbered, seen, sources_of }
 
 fn shuffled<T: Owned>(edit rng: Rng, take items: List<T>) -> List<T> {
   rng.shuffle(edit items)

@@ -4,8 +4,7 @@ import troubleshoot {
   Cause, Contradiction, Diagnosis, Evidence, Lookalikes, Role, SizeTooSmall, Table, UnknownCause,
   UnknownSymptom, diagnose,
 }
-import ../src/helpers { seen }
-import ./examples { advice, answers, puddle, puddle_causes }
+import ./helpers { advice, answers, puddle, puddle_causes, seen }
 
 fn diagnosed(evidence: Evidence, max_size: Size = 2) -> Diagnosis {
   diagnose(Table(puddle_causes), evidence, max_size)

@@ -2,8 +2,7 @@
 // scale.tests, needless work runs out of steps, so these mustn't set a time limit.
 
 import troubleshoot { Cause, Evidence, Table, diagnose, diagnose_common }
-import ../src/helpers { seen }
-import ./examples { advice, answers, hiders_of, lookalikes_within, numbered, sources_of }
+import ./helpers { advice, answers, hiders_of, lookalikes_within, numbered, seen, sources_of }
 
 const flood = Cause { name: "flood", always: numbered("s", 6), rarity: 3 }
 

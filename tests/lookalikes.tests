@@ -1,6 +1,5 @@
 import troubleshoot { Cause, Lookalikes, Table, diagnose }
-import ../src/helpers { fuse, leak, seen }
-import ./examples { answers }
+import ./helpers { answers, fuse, leak, seen }
 
 const spill = Cause { name: "spill", always: ["puddle"] }
 
@@ -51,8 +50,7 @@ test "causes with one signature look alike, even if it takes two of them to canc
   })
 
   diagnosis = diagnose(Table(crossed), seen(["hum"], absent: ["reversed"]), 2)
-  expect diagnosis.explanations.map(found => found.names().join(" + "))
-    == ["plug + socket", "plug + panel", "socket + panel"]
+  expect answers(diagnosis) == ["plug + socket", "plug + panel", "socket + panel"]
 
   all = crossed.map(cause => cause.name)
   expect diagnosis.lookalikes() == [Lookalikes { causes: all, differ_on: [], inseparable: [all] }]

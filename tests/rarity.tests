@@ -4,8 +4,7 @@ import troubleshoot {
   Cause, Contradiction, Diagnosis, Evidence, RarityTooLow, SizeTooSmall, Table, UnknownCause,
   UnknownSymptom, diagnose, diagnose_common,
 }
-import ../src/helpers { alarm_causes, seen }
-import ./examples { advice, answers, puddle, puddle_causes }
+import ./helpers { advice, alarm_causes, answers, puddle, puddle_causes, seen }
 
 fn limited(evidence: Evidence, max_rarity: u32, max_size: Size = 2) -> Diagnosis {
   diagnose_common(Table(puddle_causes), evidence, max_size, max_rarity)

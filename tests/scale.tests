@@ -5,7 +5,7 @@ import random
 import troubleshoot {
   Cause, Contradiction, Evidence, SizeTooSmall, Table, diagnose, diagnose_common,
 }
-import ../src/helpers { seen }
+import ./helpers { seen }
 
 fn expect_only_answer(planted: [Cause], decoys: [Cause], evidence: Evidence, max_size: Size) {
   expect diagnose(Table(decoys + planted), evidence, max_size).explanations

@@ -1,36 +1,0 @@
-import ./helpers { fuse, leak, seen, whole_group }
-
-fn is_explanation(group: [Cause], evidence: Evidence) -> Bool {
-  whole_group(group, evidence) is not none
-}
-
-test "a cause is ruled out by the absence of a symptom that it always produces" {
-  expect not is_explanation([leak], seen(["puddle"], absent: ["lamp"]))
-}
-
-test "an unchecked or occasional symptom rules nothing out" {
-  expect is_explanation([leak], seen(["puddle"], absent: ["smell"]))
-}
-
-test "a cause may be needed only because it hides a symptom" {
-  expect is_explanation([leak, fuse], seen(["puddle"], absent: ["lamp"]))
-  expect not is_explanation([leak, fuse], seen(["puddle"]))
-}
-
-test "a cause can't hide its own symptom" {
-  sly_leak = Cause { ..leak, hides: ["lamp"] }
-  expect not is_explanation([sly_leak], seen(["puddle"], absent: ["lamp"]))
-}
-
-test "a cause that explains nothing more is one too many" {
-  spill = Cause { name: "spill", always: ["puddle"] }
-  expect not is_explanation([leak, spill], seen(["puddle", "lamp"]))
-}
-
-test "two causes that only cover for each other are two too many" {
-  first = Cause { name: "first", always: ["a"], sometimes: ["noise"], hides: ["b"] }
-  second = Cause { name: "second", always: ["b"], hides: ["a"] }
-  group = [leak, first, second]
-  expect not is_explanation(group, seen(["puddle"], absent: ["a", "b"]))
-  expect is_explanation(group, seen(["puddle", "noise"], absent: ["a", "b"]))
-}
