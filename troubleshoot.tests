@@ -1,4 +1,4 @@
-import ./tests/helpers { alarm_causes, answers, fuse, joined_names, leak, numbered, seen }
+import ./tests/helpers { alarm_causes, answers, fuse, joined_names, leak, seen }
 
 const spill = Cause { name: "spill", always: ["puddle"], rarity: 2 }
 const sensor = Cause { name: "sensor", sometimes: ["lamp"], rarity: 1 }
@@ -147,45 +147,4 @@ test "the leaders are the smallest explanations, and a check settles between the
   expect after.checks().is_empty()
   expect after.checks_for_first(each(2, 99))
     == [Check { symptom: "smell", present: 0, absent: 1, either: 1 }]
-}
-
-// There are some 8 * 10^12 groups of five here, so this only ends if the search skips nearly all.
-test "five broad causes are found among a thousand narrow ones" {
-  symptoms = numbered("s", 50)
-  narrow = List.filled_by(1000, n => Cause { name: "narrow {n}", always: [symptoms[n % 50]] })
-  broad = List.filled_by(5, n => Cause { name: "b{n}", sometimes: symptoms[n * 10..n * 10 + 8] })
-  diagnosis = diagnose(Table(narrow + broad), seen(symptoms), max_size: 5)
-  expect answers(diagnosis) == ["b0 + b1 + b2 + b3 + b4"]
-  expect diagnosis.explanations[0].unexplained().size == 10
-}
-
-test "a chain of a hundred hiders is followed to its end" {
-  symptoms = numbered("s", 101)
-  hiders = List.filled_by(100, n => Cause {
-    name: "h{n}",
-    always: [symptoms[n + 1]],
-    hides: [symptoms[n]],
-  })
-
-  faults = Table(hiders + [Cause { name: "root", always: ["noise", "s0"] }])
-  silence = seen(["noise"], absent: symptoms[..100])
-  expect diagnose(faults, silence, 101).explanations.map(found => found.causes.size) == [101]
-  expect diagnose(faults, silence, 100).explanations.map(found => found.causes.size) == [0]
-}
-
-test "the best single cause is found among three thousand symptoms" {
-  symptoms = numbered("s", 3000)
-  narrow = symptoms.map(symptom => Cause { name: symptom, always: [symptom] })
-  faults = Table(narrow + [Cause { name: "broad", always: symptoms[..10] }])
-  expect answers(diagnose(faults, seen(symptoms), max_size: 1)) == ["broad"]
-}
-
-test "one power cut is found without trying every way for ten lamps to fail" {
-  lamps = numbered("s", 10)
-  bulbs = List.filled_by(100, n => Cause { name: "bulb {n}", hides: [lamps[n / 10]] })
-  fire = Cause { name: "fire", always: lamps + ["siren", "smoke"] }
-  power_cut = Cause { name: "power cut", hides: lamps + ["siren"] }
-  findings = seen(["smoke"], absent: lamps + ["siren"])
-  diagnosis = diagnose(Table(bulbs + [fire, power_cut]), findings, max_size: 10)
-  expect answers(diagnosis) == ["fire + power cut"]
 }

@@ -1,7 +1,10 @@
 // What the tests share: causes, and short ways to write evidence and to read a diagnosis.
 
+import random { Rng }
 import tasks
-import troubleshoot { Cause, Diagnosis, Evidence, Explanation, Lookalikes, Table, diagnose }
+import troubleshoot {
+  Cause, Diagnosis, Evidence, Explanation, Lookalikes, Table, diagnose, diagnose_common,
+}
 
 // A leak lights a warning lamp, unless the fuse has blown.
 pub const leak = Cause { name: "leak", always: ["puddle", "lamp"], sometimes: ["smell"] }
@@ -88,4 +91,35 @@ pub fn advice(diagnosis: Diagnosis) -> List<Text> {
 // The test fails if finding them takes more memory than this.
 pub fn lookalikes_within(diagnosis: Diagnosis, megabytes: Size) -> List<Lookalikes> {
   tasks.isolated(limits: tasks.Limits { memory: megabytes << 20 }, () => diagnosis.lookalikes())
+}
+
+fn shuffled<T: Owned>(edit rng: Rng, take items: List<T>) -> List<T> {
+  rng.shuffle(edit items)
+  items
+}
+
+// Shuffles the rows, signatures and reports first. It skips any cause whose rarity isn't 0.
+pub fn diagnose_shuffled(
+  edit rng: Rng,
+  causes: [Cause],
+  evidence: Evidence,
+  max_size: Size,
+) -> Diagnosis {
+  var rows = shuffled(edit rng, copy causes)
+  for edit cause in rows {
+    rng.shuffle(edit cause.always)
+    rng.shuffle(edit cause.sometimes)
+    rng.shuffle(edit cause.hides)
+  }
+
+  present = shuffled(edit rng, evidence.present.keys())
+  absent = shuffled(edit rng, evidence.absent.keys())
+  reports = seen(present, absent, evidence.confirmed.keys(), evidence.cleared.keys())
+  diagnose_common(Table(rows, other_symptoms: present + absent), reports, max_size, max_rarity: 0)
+}
+
+// The explanations are just these groups, in any order.
+pub fn expect_groups(diagnosis: Diagnosis, groups: [List<Text>]) {
+  expect diagnosis.explanations.map(found => found.names().sorted()).sorted()
+    == groups.map(names => names.sorted()).sorted()
 }
