@@ -4,10 +4,10 @@ part proofs/checks
 
 import ./causes { Cause }
 import ./evidence { Evidence, supposing }
-import ./explanation { Explanation, Prediction }
+import ./explanation { Explanation, Prediction, symptoms_of }
 import ./index { Index }
 import ./roster { Roster, have_unique_names, pick_out, sources_agree }
-import ./rules { has_source, possible_symptoms }
+import ./rules { has_source }
 
 // A symptom to check, and how many of the leaders make each prediction about it.
 pub data Check { symptom: Text, present: Size, absent: Size, either: Size }
@@ -141,7 +141,7 @@ fn unchecked_symptoms(causes: [Frozen<Cause>], evidence: Evidence) -> Set<Text> 
     result.has(symptom) == (evidence.status(symptom) == :unchecked and has_source(causes, symptom))
   }
 
-  possible_symptoms(causes).filter(symptom => evidence.status(symptom) == :unchecked)
+  symptoms_of(causes).filter(symptom => evidence.status(symptom) == :unchecked)
 }
 
 // For each symptom, how many ballots have named it, and which did so last. They're numbered from 1.

@@ -7,6 +7,7 @@ import ./evidence { Evidence }
 import ./explanation { Explanation, as_explanation, is_ranked, rank }
 import ./index { Index, is_ascending, is_subset }
 import ./possible { are_possible, possible_causes }
+import ./proofs/common { filter_twice }
 import ./refusals { Contradiction, SizeTooSmall }
 import ./rules {
   explains_less, has_all_confirmed, has_none_cleared, has_source, is_excused, is_within,

@@ -50,11 +50,6 @@ pub fn Explanation.rarity(self) -> Int {
 
 // Returns the present symptoms that none of the causes can produce.
 pub fn Explanation.unexplained(self) -> List<Text> {
-  claim every symptom: Text {
-    result.has(symptom)
-      == (@evidence.present.has(symptom) and not rules.has_source(@causes, symptom))
-  }
-
   claim result == left_unexplained(@causes, @evidence.value)
 
   is_produced = which_are_produced(@causes, @evidence.present)
@@ -143,10 +138,21 @@ pub fn Explanation.predict(self, symptom: Str) -> Prediction {
   }
 
   must_show = @causes.any(cause => {
-    cause.always.has(symptom) and not @causes.any(other => rules.can_mask(other, cause, symptom))
+    cause.always.has(symptom) and not @causes.any(other => can_mask(other, cause, symptom))
   })
 
-  if must_show { :present } else if rules.can_produce(@causes, symptom) { :either } else { :absent }
+  if must_show { :present } else if can_produce(@causes, symptom) { :either } else { :absent }
+}
+
+fn can_produce(group: [Frozen<Cause>], symptom: Str) -> Bool {
+  claim result == rules.has_source(group, symptom)
+
+  group.any(cause => cause.can_produce(symptom))
+}
+
+// A cause that both produces and hides a symptom can only hide it for others.
+fn can_mask(hider: Frozen<Cause>, cause: Frozen<Cause>, symptom: Str) -> Bool {
+  hider.hides.has(symptom) and hider.name != cause.name
 }
 
 spec fn adds_absence(earlier: Evidence, later: Evidence, symptom: Str) -> Bool {
@@ -159,7 +165,19 @@ spec fn adds_absence(earlier: Evidence, later: Evidence, symptom: Str) -> Bool {
 pub fn Explanation.possible_symptoms(self) -> Set<Text> {
   claim every symptom: Text { result.has(symptom) == rules.has_source(@causes, symptom) }
 
-  rules.possible_symptoms(@causes)
+  symptoms_of(@causes)
+}
+
+pub fn symptoms_of(group: [Frozen<Cause>]) -> Set<Text> {
+  claim every symptom: Text { result.has(symptom) == rules.has_source(group, symptom) }
+
+  var symptoms = Set<Text>()
+  for cause in group {
+    symptoms.extend(cause.always)
+    symptoms.extend(cause.sometimes)
+  }
+
+  symptoms
 }
 
 // Returns whether the group can produce each of the symptoms.

@@ -3,6 +3,7 @@
 import ./causes { Cause }
 import ./evidence { Evidence }
 import ./explanation { Explanation }
+import ./proofs/common { is_count }
 
 // A cause to inspect, and how many of the leaders do and don't have it.
 pub data Inspection { cause: Text, leaders_with: Size, leaders_without: Size }
@@ -121,11 +122,6 @@ spec fn is_entry(
 }
 
 fn Inspection.smaller_count(self) -> Int { min(@leaders_with, @leaders_without) }
-
-// A map of counts leaves out the zeros.
-spec fn is_count(entry: Int?, count: Int) -> Bool {
-  if entry is some(kept) { kept == count and count > 0 } else { count == 0 }
-}
 
 // Returns how many leaders have each cause, for those that are in any.
 fn leader_counts(leaders: [Explanation]) -> Map<Text, Int> {

@@ -1,4 +1,5 @@
-// The rules that decide whether a group of causes is an explanation.
+// The rules that an explanation has to obey, as terms for claims. Nothing here runs. A group is any
+// list of causes, which may or may not turn out to be an explanation.
 
 import ./causes { Cause }
 import ./evidence { Evidence }
@@ -64,27 +65,4 @@ pub spec fn explains_less(
 // A cause in the group always or sometimes produces the symptom.
 pub spec fn has_source(group: [Frozen<Cause>], symptom: Str) -> Bool {
   any cause in group { cause.always.has(symptom) or cause.sometimes.has(symptom) }
-}
-
-pub fn can_produce(group: [Frozen<Cause>], symptom: Str) -> Bool {
-  claim result == has_source(group, symptom)
-
-  group.any(cause => cause.can_produce(symptom))
-}
-
-pub fn possible_symptoms(group: [Frozen<Cause>]) -> Set<Text> {
-  claim every symptom: Text { result.has(symptom) == has_source(group, symptom) }
-
-  var symptoms = Set<Text>()
-  for cause in group {
-    symptoms.extend(cause.always)
-    symptoms.extend(cause.sometimes)
-  }
-
-  symptoms
-}
-
-// A cause that both produces and hides a symptom can only hide it for others.
-pub fn can_mask(hider: Frozen<Cause>, cause: Frozen<Cause>, symptom: Str) -> Bool {
-  hider.hides.has(symptom) and hider.name != cause.name
 }

@@ -299,16 +299,10 @@ pub proof fn narrowing_keeps_order(fewer: Table, faults: Table) {
     if is_in_table_order(group, fewer) { is_in_table_order(group, faults) }
   } by {
     filter_twice(faults.causes, cause => fewer.causes.has(cause), cause => group.has(cause))
+    filter_same(
+      faults.causes,
+      cause => fewer.causes.has(cause) and group.has(cause),
+      cause => group.has(cause),
+    )
   }
-}
-
-proof fn filter_twice(
-  causes: [Frozen<Cause>],
-  wide: fn(Frozen<Cause>) -> Bool,
-  narrow: fn(Frozen<Cause>) -> Bool,
-) {
-  require every cause in causes { wide(cause) or not narrow(cause) }
-  claim causes.filter(wide).filter(narrow) == causes.filter(narrow)
-
-  if not causes.is_empty() { filter_twice(causes[..causes.size - 1], wide, narrow) }
 }

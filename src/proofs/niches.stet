@@ -208,14 +208,6 @@ proof fn others_are_picked(
   }
 }
 
-proof fn filter_twice(
-  causes: [Frozen<Cause>],
-  one: fn(Frozen<Cause>) -> Bool,
-  other: fn(Frozen<Cause>) -> Bool,
-) {
-  claim causes.filter(one).filter(other) == causes.filter(cause => one(cause) and other(cause))
-}
-
 // A set of causes can only be listed one way.
 proof fn rows_tell_causes(
   rows: [Size],

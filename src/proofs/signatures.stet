@@ -42,11 +42,6 @@ spec fn is_by_signature(
     }
 }
 
-// A map of counts leaves out the zeros.
-spec fn is_count(entry: Int?, count: Int) -> Bool {
-  if entry is some(kept) { kept == count and count > 0 } else { count == 0 }
-}
-
 spec fn has_extra(one: [Effect], other: [Effect], symptom: Str) -> Bool {
   any effect in one { effect.symptom == symptom and not other.has(effect) }
 }
