@@ -7,14 +7,17 @@ import ./src/causes { narrowed }
 import ./src/checks { are_checks_for, separating_checks }
 import ./src/evidence
 import ./src/explain {
-  contradiction_in, explains_most, find_explanations, fits_in, fits_some_size,
-  is_first_contradiction, is_in_table_order, misses_none, narrowing_adds_no_group,
-  narrowing_keeps_order, repeats_none,
+  explains_most, find_explanations, fits_in, fits_some_size, is_first_contradiction,
+  is_in_table_order, misses_none, narrowing_adds_no_group, narrowing_keeps_order, repeats_none,
+  screen_findings,
 }
 import ./src/explanation { is_ranked }
 import ./src/inspections { are_inspections_for, next_inspections }
 import ./src/lookalikes { are_described, are_lookalikes, find_lookalikes, name_none_confirmed }
-import ./src/refusals
+import ./src/refusals {
+  is_unknown_cause, is_unknown_symptom, knows_names, knows_symptoms, lacks_only_causes,
+  refuse_unknown_names,
+}
 
 pub type Cause = causes.Cause
 pub type Table = causes.Table
@@ -57,28 +60,18 @@ pub type Diagnosis {
 // causes, and none that's cleared.
 pub fn diagnose(faults: Table, evidence: Evidence, max_size: Size) -> Diagnosis
     fails UnknownSymptom | UnknownCause | Contradiction | SizeTooSmall {
-  spec knows_symptoms =
-    faults.symptoms.has_all(evidence.present) and faults.symptoms.has_all(evidence.absent)
-  spec knows_causes =
-    faults.cause_names.has_all(evidence.confirmed) and faults.cause_names.has_all(evidence.cleared)
-
   claim terminates
-  claim (fails UnknownSymptom) == not knows_symptoms
-  claim (fails UnknownCause) == (knows_symptoms and not knows_causes)
-  claim if fails UnknownSymptom { name } {
-    evidence.status(name) != :unchecked and not faults.symptoms.has(name)
-  }
-
-  claim if fails UnknownCause { name } {
-    evidence.finding(name) != :uninspected and every cause in faults.causes { cause.name != name }
-  }
+  claim (fails UnknownSymptom) == not knows_symptoms(faults, evidence)
+  claim (fails UnknownCause) == lacks_only_causes(faults, evidence)
+  claim if fails UnknownSymptom { name } { is_unknown_symptom(name, faults, evidence) }
+  claim if fails UnknownCause { name } { is_unknown_cause(name, faults, evidence) }
 
   // Findings are a contradiction only if no size would do, and are refused only if this one won't.
   claim (fails Contradiction)
-    == (knows_symptoms and knows_causes and not fits_some_size(faults, evidence))
+    == (knows_names(faults, evidence) and not fits_some_size(faults, evidence))
   claim if fails Contradiction(found) { is_first_contradiction(found, faults, evidence) }
   claim if fails SizeTooSmall(found) { found.max_size == max_size }
-  claim succeeds == (knows_symptoms and knows_causes and fits_in(faults, evidence, max_size))
+  claim succeeds == (knows_names(faults, evidence) and fits_in(faults, evidence, max_size))
 
   // So the claims on Diagnosis and Explanation are about this table, and this evidence.
   claim if succeeds { identical(result.faults, faults) }
@@ -93,17 +86,7 @@ pub fn diagnose(faults: Table, evidence: Evidence, max_size: Size) -> Diagnosis
 
   claim if succeeds { misses_none(result.explanations, faults, evidence, max_size) }
 
-  // A misspelled symptom that's reported absent would otherwise fail to rule anything out, unseen.
-  if first_unknown(evidence.present, faults.symptoms) is some(name) { fail UnknownSymptom { name } }
-  if first_unknown(evidence.absent, faults.symptoms) is some(name) { fail UnknownSymptom { name } }
-  if first_unknown(evidence.confirmed, faults.cause_names) is some(name) {
-    fail UnknownCause { name }
-  }
-
-  if first_unknown(evidence.cleared, faults.cause_names) is some(name) {
-    fail UnknownCause { name }
-  }
-
+  refuse_unknown_names(faults, evidence)
   shared_evidence = Frozen.of(evidence)
   explanations = find_explanations(faults, shared_evidence, max_size)
   Diagnosis {
@@ -123,33 +106,26 @@ pub fn diagnose_common(
   max_rarity: u32,
 ) -> Diagnosis fails UnknownSymptom | UnknownCause | Contradiction | RarityTooLow | SizeTooSmall {
   spec common = common_causes(faults, evidence, max_rarity)
-  spec knows_symptoms =
-    faults.symptoms.has_all(evidence.present) and faults.symptoms.has_all(evidence.absent)
-  spec knows_causes =
-    faults.cause_names.has_all(evidence.confirmed) and faults.cause_names.has_all(evidence.cleared)
-  spec knows_names = knows_symptoms and knows_causes
 
   claim terminates
 
   // Names and contradictions are judged by the whole table, so the limit has no say in them.
-  claim (fails UnknownSymptom) == not knows_symptoms
-  claim (fails UnknownCause) == (knows_symptoms and not knows_causes)
-  claim if fails UnknownSymptom { name } {
-    evidence.status(name) != :unchecked and not faults.symptoms.has(name)
-  }
+  claim (fails UnknownSymptom) == not knows_symptoms(faults, evidence)
+  claim (fails UnknownCause) == lacks_only_causes(faults, evidence)
+  claim if fails UnknownSymptom { name } { is_unknown_symptom(name, faults, evidence) }
+  claim if fails UnknownCause { name } { is_unknown_cause(name, faults, evidence) }
 
-  claim if fails UnknownCause { name } {
-    evidence.finding(name) != :uninspected and every cause in faults.causes { cause.name != name }
-  }
-
-  claim (fails Contradiction) == (knows_names and not fits_some_size(faults, evidence))
+  claim (fails Contradiction)
+    == (knows_names(faults, evidence) and not fits_some_size(faults, evidence))
   claim if fails Contradiction(found) { is_first_contradiction(found, faults, evidence) }
 
   claim (fails RarityTooLow)
-    == (knows_names and fits_some_size(faults, evidence) and not fits_some_size(common, evidence))
+    == (knows_names(faults, evidence)
+      and fits_some_size(faults, evidence)
+      and not fits_some_size(common, evidence))
   claim if fails RarityTooLow(found) { found.max_rarity == max_rarity }
   claim if fails SizeTooSmall(found) { found.max_size == max_size }
-  claim succeeds == (knows_names and fits_in(common, evidence, max_size))
+  claim succeeds == (knows_names(faults, evidence) and fits_in(common, evidence, max_size))
 
   // The explanations are the best that the kept causes can make, and carry the caller's evidence.
   claim if succeeds { identical(result.faults, common) }
@@ -178,8 +154,9 @@ pub fn diagnose_common(
   proof narrowing_keeps_order(common, faults)
   proof narrowing_adds_no_group(common, faults, evidence)
   diagnose(common_causes(faults, evidence, max_rarity), evidence, max_size) catch Contradiction(_) {
-    // The findings aren't at fault if a skipped cause could have squared them with the symptoms.
-    if contradiction_in(faults, evidence) is some(found) { fail found }
+    // The findings are only at fault if the whole table refuses them too. Otherwise a skipped cause
+    // could have squared them with the symptoms.
+    _ = screen_findings(faults, evidence)
     fail RarityTooLow { max_rarity }
   }
 }
@@ -226,14 +203,6 @@ spec fn respects_findings(found: Explanation, evidence: Evidence) -> Bool {
     and every name in evidence.confirmed {
       any cause in found.causes { cause.name == name }
     }
-}
-
-fn first_unknown(names: Set<Text>, known: Set<Text>) -> Text? {
-  for name in names {
-    if not known.has(name) { return name }
-  }
-
-  none
 }
 
 // Returns the explanations that have the fewest causes, however rare those are.

@@ -150,13 +150,9 @@ pub fn find_explanations(
     }
   }
 
-  numbered = Index(faults.causes, evidence.value)
+  (numbered, possible) = screen_findings(faults, evidence.value)
   spec index = numbered
-  marks = possible_causes(numbered)
-  proof only_contradictions_fit_no_size(index, faults, evidence.value, marks)
-  if find_contradiction(faults, evidence.value, numbered, marks) is some(found) { fail found }
-
-  answers = search.answers(numbered, marks, max_size)
+  answers = search.answers(numbered, possible, max_size)
   proof reach_agrees(index, faults, evidence.value, max_size)
   if answers.is_empty() { fail SizeTooSmall { max_size } }
 
@@ -190,41 +186,49 @@ pub fn find_explanations(
   explanations
 }
 
-// Returns none if some group, of any size, respects the findings.
-pub fn contradiction_in(faults: Table, evidence: Evidence) -> Contradiction? {
+// Refuses the findings unless some group, of any size, respects them. It returns what it worked out
+// on the way, which is the table in numbers, and whether each cause is possible.
+pub fn screen_findings(faults: Table, evidence: Evidence) -> (Index, List<Bool>)
+    fails Contradiction {
   proved require faults.cause_names.has_all(evidence.confirmed)
   claim terminates
-  claim (result is none) == fits_some_size(faults, evidence)
-  claim if result is some(found) { is_first_contradiction(found, faults, evidence) }
+  claim succeeds == fits_some_size(faults, evidence)
+  claim if fails Contradiction(found) { is_first_contradiction(found, faults, evidence) }
+  claim if succeeds {
+    result.0.describes(faults.causes, evidence) and are_possible(result.1, result.0)
+  }
 
-  numbered = Index(faults.causes, evidence)
-  marks = possible_causes(numbered)
-  proof only_contradictions_fit_no_size(numbered, faults, evidence, marks)
-  find_contradiction(faults, evidence, numbered, marks)
+  index = Index(faults.causes, evidence)
+  possible = possible_causes(index)
+  proof only_contradictions_fit_no_size(index, faults, evidence, possible)
+  if first_contradiction(faults, evidence, index, possible) is some(found) { fail found }
+  (index, possible)
 }
 
-// `marks` says whether each cause is possible.
-fn find_contradiction(
+fn first_contradiction(
   faults: Table,
   evidence: Evidence,
   index: Index,
-  marks: [Bool],
+  possible: [Bool],
 ) -> Contradiction? {
-  proved require index.describes(faults.causes, evidence) and are_possible(marks, index)
+  proved require index.describes(faults.causes, evidence) and are_possible(possible, index)
   claim (result is none)
     == every cause in faults.causes { not is_contradicted(cause, faults, evidence) }
   claim if result is some(found) { is_first_contradiction(found, faults, evidence) }
 
-  proof marks_agree(index, faults, evidence, marks)
+  proof possible_agree(index, faults, evidence, possible)
   for row, cause in faults.causes {
-    if index.suspects[row].finding != :confirmed or marks[row] { continue }
+    if index.suspects[row].finding != :confirmed or possible[row] { continue }
     symptom = cause.always.first_where(each => {
-      proof excuses_agree(index, faults, evidence, marks, each)
+      proof excuses_agree(index, faults, evidence, possible, each)
       evidence.absent.position(each) is some(number)
-        and not index.hiders[number].any(hider => marks[hider])
+        and not index.hiders[number].any(hider => possible[hider])
     }) else {
       // The claims would allow a panic, so this shows that there's none here.
-      prove false by { impossible_has_reason(index, faults, evidence, marks, row) }
+      prove false by {
+        impossible_has_reason(index, faults, evidence, possible, row)
+      }
+
       panic("an impossible cause lacks a symptom that no possible one hides")
     }
 

@@ -5,29 +5,30 @@ part proofs/possible
 
 import ./index { Index }
 
-// The marked causes are the largest viable group that has none cleared.
-pub spec fn are_possible(marks: [Bool], index: Index) -> Bool {
-  keeps_possible(marks, index) and every row, suspect in index.suspects {
-    if marks[row] {
-      every symptom in suspect.lacks { has_hider(marks, index, row, symptom) }
+// The list says whether each cause is possible. Those that are make up the largest viable group
+// that has none cleared.
+pub spec fn are_possible(possible: [Bool], index: Index) -> Bool {
+  keeps_possible(possible, index) and every row, suspect in index.suspects {
+    if possible[row] {
+      every symptom in suspect.lacks { has_hider(possible, index, row, symptom) }
     }
   }
 }
 
-// No cleared cause is marked, and every viable group of the others is.
-spec fn keeps_possible(marks: [Bool], index: Index) -> Bool {
-  marks.size == index.suspects.size
-    and (every row, suspect in index.suspects { not marks[row] or suspect.finding != :cleared })
+// No cleared cause is left, and every viable group of the others is.
+spec fn keeps_possible(is_left: [Bool], index: Index) -> Bool {
+  is_left.size == index.suspects.size
+    and (every row, suspect in index.suspects { not is_left[row] or suspect.finding != :cleared })
     and every rows: List<Size> {
       if index.is_viable(rows) and index.has_none_cleared(rows) {
-        every row in rows { marks[row] }
+        every row in rows { is_left[row] }
       }
     }
 }
 
-spec fn has_hider(marks: [Bool], index: Index, row: Int, symptom: Size) -> Bool {
+spec fn has_hider(is_left: [Bool], index: Index, row: Int, symptom: Size) -> Bool {
   any other, suspect in index.suspects {
-    other != row and other < marks.size and marks[other] and suspect.hides.has(symptom)
+    other != row and other < is_left.size and is_left[other] and suspect.hides.has(symptom)
   }
 }
 

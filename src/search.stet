@@ -14,8 +14,8 @@ import ./possible { are_possible }
 // Returns the rows of each group of up to `max_size` causes that explains as many symptoms as any
 // can, and has no cause to spare, in the table's order. There are none if the confirmed causes and
 // their hiders don't fit.
-pub fn answers(take index: Index, is_possible: [Bool], max_size: Size) -> List<List<Size>> {
-  proved require are_possible(is_possible, index)
+pub fn answers(take index: Index, possible: [Bool], max_size: Size) -> List<List<Size>> {
+  proved require are_possible(possible, index)
   claim terminates
   claim if result.is_empty() { (old index).is_out_of_reach(0, max_size) }
   claim result.is_empty() or are_answers(result, old index, max_size)
@@ -25,7 +25,7 @@ pub fn answers(take index: Index, is_possible: [Bool], max_size: Size) -> List<L
   if confirmed.size > max_size { return [] }
 
   symptom_count = index.producers.size
-  var search = Search(index, is_possible, confirmed, max_size)
+  var search = Search(index, possible, confirmed, max_size)
   if not search.has_room_for(search.chosen) { return [] }
 
   // Aiming high first means never collecting groups that a later one beats. At worst the goal falls
@@ -77,17 +77,17 @@ type Search {
   }
   claim @explained == @source_counts.count(count => count > 0)
 
-fn Search.new(take index: Index, is_possible: [Bool], confirmed: [Size], max_size: Size) -> Search {
+fn Search.new(take index: Index, possible: [Bool], confirmed: [Size], max_size: Size) -> Search {
   proved require index.are_confirmed(confirmed) and confirmed.size <= max_size
-  proved require are_possible(is_possible, index)
+  proved require are_possible(possible, index)
   claim result.is_at_start(old index, max_size)
 
   source_counts: List<Size> = List.filled(index.producers.size, 0)
-  var search = Search { index, max_size, is_free: is_possible, source_counts }
+  var search = Search { index, max_size, is_free: possible, source_counts }
   for at, row in confirmed {
     invariant search.chosen == confirmed[..at] and search.max_size == max_size
     invariant every other, is_free in search.is_free {
-      is_free == (is_possible[other] and not search.chosen.has(other))
+      is_free == (possible[other] and not search.chosen.has(other))
     }
 
     search.is_free[row] = false

@@ -7,13 +7,11 @@ spec fn Sieve.is_sound(self, index: Index) -> Bool {
   keeps_possible(@is_left, index)
     and @hider_counts.size == index.hiders.size
     and (every symptom in @pending { symptom < index.hiders.size })
-    and every symptom, rows in index.hiders {
-      @hider_counts[symptom] == marked_count(@is_left, rows)
-    }
+    and every symptom, rows in index.hiders { @hider_counts[symptom] == count_left(@is_left, rows) }
 }
 
-spec fn marked_count(marks: [Bool], rows: [Size]) -> Int {
-  rows.count(row => row < marks.size and marks[row])
+spec fn count_left(is_left: [Bool], rows: [Size]) -> Int {
+  rows.count(row => row < is_left.size and is_left[row])
 }
 
 spec fn Sieve.left_count(self) -> Int { @is_left.count(is_left => is_left) }
@@ -47,19 +45,19 @@ spec fn is_impossible(index: Index, row: Size) -> Bool {
   }
 }
 
-proof fn unhidden_is_impossible(marks: [Bool], index: Index, row: Size, symptom: Size) {
-  require keeps_possible(marks, index), row < marks.size, index.suspects[row].lacks.has(symptom)
-  require not has_hider(marks, index, row, symptom)
+proof fn unhidden_is_impossible(is_left: [Bool], index: Index, row: Size, symptom: Size) {
+  require keeps_possible(is_left, index), row < is_left.size, index.suspects[row].lacks.has(symptom)
+  require not has_hider(is_left, index, row, symptom)
   claim is_impossible(index, row)
 }
 
-proof fn count_shows_hider(marks: [Bool], index: Index, row: Size, symptom: Size) {
-  require marks.size == index.suspects.size,
-    row < marks.size,
-    marks[row],
+proof fn count_shows_hider(is_left: [Bool], index: Index, row: Size, symptom: Size) {
+  require is_left.size == index.suspects.size,
+    row < is_left.size,
+    is_left[row],
     symptom < index.hiders.size
-  claim has_hider(marks, index, row, symptom)
-    == (marked_count(marks, index.hiders[symptom]) > Int(index.suspects[row].hides.has(symptom)))
+  claim has_hider(is_left, index, row, symptom)
+    == (count_left(is_left, index.hiders[symptom]) > Int(index.suspects[row].hides.has(symptom)))
 }
 
 // Each of these symptoms has one hider fewer, and is pending if that leaves too few.
@@ -73,13 +71,13 @@ spec fn Sieve.has_discounted(self, before: Sieve, symptoms: [Size]) -> Bool {
     }
 }
 
-proof fn unmarking_counts_once(marks: [Bool], before: [Bool], row: Size, rows: [Size]) {
-  require row < before.size, before[row], marks == before.with_item_at(row, false)
+proof fn striking_counts_once(is_left: [Bool], before: [Bool], row: Size, rows: [Size]) {
+  require row < before.size, before[row], is_left == before.with_item_at(row, false)
   require rows.all_distinct(each => each)
-  claim marked_count(marks, rows) == marked_count(before, rows) - Int(rows.has(row))
+  claim count_left(is_left, rows) == count_left(before, rows) - Int(rows.has(row))
 
   if not rows.is_empty() {
-    unmarking_counts_once(marks, before, row, rows[..rows.size - 1])
+    striking_counts_once(is_left, before, row, rows[..rows.size - 1])
   }
 }
 
@@ -90,9 +88,9 @@ proof fn striking_is_sound(sieve: Sieve, before: Sieve, index: Index, row: Size)
   claim sieve.is_sound(index) and sieve.follows(before, index)
 
   prove every symptom, rows in index.hiders {
-    sieve.hider_counts[symptom] == marked_count(sieve.is_left, rows)
+    sieve.hider_counts[symptom] == count_left(sieve.is_left, rows)
   } by {
-    unmarking_counts_once(sieve.is_left, before.is_left, row, rows)
+    striking_counts_once(sieve.is_left, before.is_left, row, rows)
   }
 
   prove every symptom, rows in index.lackers {

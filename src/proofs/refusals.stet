@@ -2,46 +2,46 @@
 
 part of explain
 
-spec fn show_possible(marks: [Bool], faults: Table, evidence: Evidence) -> Bool {
-  marks.size == faults.causes.size
-    and every row, cause in faults.causes { marks[row] == is_possible(cause, faults, evidence) }
+spec fn show_possible(possible: [Bool], faults: Table, evidence: Evidence) -> Bool {
+  possible.size == faults.causes.size
+    and every row, cause in faults.causes { possible[row] == is_possible(cause, faults, evidence) }
 }
 
-spec fn marked_causes(marks: [Bool], faults: Table) -> [Frozen<Cause>] {
+spec fn possible_group(possible: [Bool], faults: Table) -> [Frozen<Cause>] {
   range_list(0, faults.causes.size)
-    .filter(row => row < marks.size and marks[row])
+    .filter(row => row < possible.size and possible[row])
     .map(row => faults.causes[row])
 }
 
-// All the marked causes together are a group with none cleared or ruled out.
-proof fn marked_make_a_group(index: Index, faults: Table, evidence: Evidence, marks: [Bool]) {
-  spec group = marked_causes(marks, faults)
+// All the possible causes together are a group with none cleared or ruled out.
+proof fn possible_make_a_group(index: Index, faults: Table, evidence: Evidence, possible: [Bool]) {
+  spec group = possible_group(possible, faults)
 
-  require index.describes(faults.causes, evidence), are_possible(marks, index)
+  require index.describes(faults.causes, evidence), are_possible(possible, index)
 
-  claim every row, cause in faults.causes { group.has(cause) == marks[row] }
+  claim every row, cause in faults.causes { group.has(cause) == possible[row] }
   claim group.size <= faults.causes.size and is_within(group, faults.causes)
   claim has_none_cleared(group, evidence) and nothing_ruled_out(group, evidence)
 
-  prove every row, cause in faults.causes { group.has(cause) == marks[row] }
+  prove every row, cause in faults.causes { group.has(cause) == possible[row] }
   rows = rows_of(group, faults)
   has_rows(group, faults)
-  prove every row, is_marked in marks { rows.has(row) == is_marked }
+  prove every row in 0..possible.size { rows.has(row) == possible[row] }
   prove index.is_viable(rows) and index.has_none_cleared(rows)
   viability_agrees(index, faults, evidence, rows, group)
 }
 
-proof fn marks_agree(index: Index, faults: Table, evidence: Evidence, marks: [Bool]) {
-  require index.describes(faults.causes, evidence), are_possible(marks, index)
-  claim show_possible(marks, faults, evidence)
+proof fn possible_agree(index: Index, faults: Table, evidence: Evidence, possible: [Bool]) {
+  require index.describes(faults.causes, evidence), are_possible(possible, index)
+  claim show_possible(possible, faults, evidence)
 
-  marked_make_a_group(index, faults, evidence, marks)
+  possible_make_a_group(index, faults, evidence, possible)
 
   prove every group: List<Frozen<Cause>> {
     if is_within(group, faults.causes)
         and has_none_cleared(group, evidence)
         and nothing_ruled_out(group, evidence) {
-      every row, cause in faults.causes { marks[row] or not group.has(cause) }
+      every row, cause in faults.causes { possible[row] or not group.has(cause) }
     }
   } by {
     rows = rows_of(group, faults)
@@ -55,16 +55,16 @@ proof fn only_contradictions_fit_no_size(
   index: Index,
   faults: Table,
   evidence: Evidence,
-  marks: [Bool],
+  possible: [Bool],
 ) {
-  require is_index_of(index, faults, evidence), are_possible(marks, index)
+  require is_index_of(index, faults, evidence), are_possible(possible, index)
   claim fits_some_size(faults, evidence)
     == every cause in faults.causes { not is_contradicted(cause, faults, evidence) }
 
   if every cause in faults.causes { not is_contradicted(cause, faults, evidence) } {
-    marks_agree(index, faults, evidence, marks)
-    marked_make_a_group(index, faults, evidence, marks)
-    group = marked_causes(marks, faults)
+    possible_agree(index, faults, evidence, possible)
+    possible_make_a_group(index, faults, evidence, possible)
+    group = possible_group(possible, faults)
     confirmed_by_name(group, faults, evidence)
   }
 }
@@ -86,13 +86,13 @@ proof fn excuses_agree(
   index: Index,
   faults: Table,
   evidence: Evidence,
-  marks: [Bool],
+  possible: [Bool],
   symptom: Text,
 ) {
-  require index.describes(faults.causes, evidence), show_possible(marks, faults, evidence)
+  require index.describes(faults.causes, evidence), show_possible(possible, faults, evidence)
   claim has_no_excuse(symptom, faults, evidence)
     == (evidence.absent.position(symptom) is some(number)
-      and not any row in index.hiders[number] { marks[row] })
+      and not any row in index.hiders[number] { possible[row] })
 }
 
 // Otherwise it could join the group of all the possible causes.
@@ -100,20 +100,20 @@ proof fn impossible_has_reason(
   index: Index,
   faults: Table,
   evidence: Evidence,
-  marks: [Bool],
+  possible: [Bool],
   row: Size,
 ) {
-  require index.describes(faults.causes, evidence), are_possible(marks, index)
-  require row < marks.size, not marks[row], index.suspects[row].finding != :cleared
+  require index.describes(faults.causes, evidence), are_possible(possible, index)
+  require row < possible.size, not possible[row], index.suspects[row].finding != :cleared
   claim any symptom in faults.causes[row].always { has_no_excuse(symptom, faults, evidence) }
 
   cause = faults.causes[row]
-  marks_agree(index, faults, evidence, marks)
-  marked_make_a_group(index, faults, evidence, marks)
+  possible_agree(index, faults, evidence, possible)
+  possible_make_a_group(index, faults, evidence, possible)
   if every symptom in cause.always { not has_no_excuse(symptom, faults, evidence) } {
-    marked = marked_causes(marks, faults)
-    group = faults.causes.filter(each => each == cause or marked.has(each))
-    prove is_excused(cause, marked, evidence)
+    others = possible_group(possible, faults)
+    group = faults.causes.filter(each => each == cause or others.has(each))
+    prove is_excused(cause, others, evidence)
     prove nothing_ruled_out(group, evidence)
       and has_none_cleared(group, evidence)
       and group.has(cause)
