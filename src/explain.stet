@@ -5,7 +5,8 @@ part proofs/explain, proofs/refusals
 import ./causes { Cause, Table }
 import ./evidence { Evidence }
 import ./explanation { Explanation, as_explanation, is_ranked, rank }
-import ./index { Index, is_ascending, is_subset }
+import ./index { Index }
+import ./numbering { is_ascending, is_subset }
 import ./possible { are_possible, possible_causes }
 import ./proofs/common { filter_twice }
 import ./refusals { Contradiction, SizeTooSmall }

@@ -2,6 +2,7 @@
 
 import ./causes { Cause }
 import ./evidence { Evidence }
+import ./numbering { Selection }
 import ./rules
 
 // A group of causes that fits the evidence. A diagnosis can have very many, so they share their
@@ -52,8 +53,7 @@ pub fn Explanation.rarity(self) -> Int {
 pub fn Explanation.unexplained(self) -> List<Text> {
   claim result == left_unexplained(@causes, @evidence.value)
 
-  is_produced = which_are_produced(@causes, @evidence.present)
-  symptoms_where(@evidence.present, is_produced, wanted: false)
+  produced_by(@causes, @evidence.present).unselected()
 }
 
 // The evidence keeps its symptoms in the order of their latest reports.
@@ -93,10 +93,9 @@ spec fn Explanation.is_masked_by(self, hider: Frozen<Cause>, symptom: Str) -> Bo
 fn Explanation.role_of(self, cause: Frozen<Cause>) -> Role {
   claim @is_role_of(cause, result)
 
-  is_produced = which_are_produced([cause], @evidence.present)
   Role {
     cause: cause.name,
-    explains: symptoms_where(@evidence.present, is_produced, wanted: true),
+    explains: produced_by([cause], @evidence.present).selected(),
     masks: @masked_by(cause),
   }
 }
@@ -107,24 +106,20 @@ fn Explanation.masked_by(self, hider: Frozen<Cause>) -> List<Text> {
   if hider.hides.is_empty() { return [] }
 
   absent = @evidence.absent
-  var is_hidden = List.filled(absent.size, false), is_due = List.filled(absent.size, false)
-  mark(edit is_hidden, hider.hides, absent)
+  var hidden = Selection(absent), due = Selection(absent)
+  hidden.add_all(hider.hides)
   for at, other in @causes {
-    invariant every number, symptom in absent.keys() {
-      is_due[number]
+    invariant identical(due.among, absent)
+    invariant every symptom in absent.keys() {
+      due.has(symptom)
         == any each in @causes[..at] { each.name != hider.name and each.always.has(symptom) }
     }
 
-    if other.name != hider.name { mark(edit is_due, other.always, absent) }
+    if other.name != hider.name { due.add_all(other.always) }
   }
 
-  is_masked = List.filled_by(absent.size, number => is_hidden[number] and is_due[number])
-
-  prove every symptom in absent.keys() {
-    mark_of(symptom, absent, is_masked) == @is_masked_by(hider, symptom)
-  }
-
-  symptoms_where(absent, is_masked, wanted: true)
+  hidden.keep_shared_with(due)
+  hidden.selected()
 }
 
 pub fn Explanation.predict(self, symptom: Str) -> Prediction {
@@ -180,48 +175,18 @@ pub fn symptoms_of(group: [Frozen<Cause>]) -> Set<Text> {
   symptoms
 }
 
-// Returns whether the group can produce each of the symptoms.
-fn which_are_produced(group: [Frozen<Cause>], symptoms: Set<Text>) -> List<Bool> {
-  claim result == symptoms.keys().map(symptom => rules.has_source(group, symptom))
+// Selects those of the symptoms that the group can produce.
+fn produced_by(group: [Frozen<Cause>], symptoms: Set<Text>) -> Selection {
+  claim identical(result.among, symptoms)
+  claim every symptom in symptoms.keys() { result.has(symptom) == rules.has_source(group, symptom) }
 
-  var marks = List.filled(symptoms.size, false)
+  var produced = Selection(symptoms)
   for cause in group {
-    mark(edit marks, cause.always, symptoms)
-    mark(edit marks, cause.sometimes, symptoms)
+    produced.add_all(cause.always)
+    produced.add_all(cause.sometimes)
   }
 
-  marks
-}
-
-// There's a mark for each of the symptoms, and this sets those that are listed. A signature can be
-// too long to search once for each symptom.
-fn mark(edit marks: List<Bool>, listed: [Text], symptoms: Set<Text>) {
-  proved require marks.size == symptoms.size
-  claim marks.size == symptoms.size
-  claim every number, symptom in symptoms.keys() {
-    marks[number] == ((old marks)[number] or listed.has(symptom))
-  }
-
-  for symptom in listed {
-    if symptoms.position(symptom) is some(number) { marks[number] = true }
-  }
-}
-
-// Returns the symptoms whose mark is the wanted one.
-fn symptoms_where(symptoms: Set<Text>, marks: [Bool], wanted: Bool) -> List<Text> {
-  proved require marks.size == symptoms.size
-  claim result == symptoms.keys().filter(symptom => mark_of(symptom, symptoms, marks) == wanted)
-
-  var kept = List<Text>()
-  for number, is_marked in marks {
-    if is_marked == wanted { kept.push(symptoms.key_at(number)) }
-  }
-
-  kept
-}
-
-spec fn mark_of(symptom: Str, symptoms: Set<Text>, marks: [Bool]) -> Bool {
-  any number, each in symptoms.keys() { each == symptom and number < marks.size and marks[number] }
+  produced
 }
 
 // Smaller explanations come first, and among those of one size, the less rare.

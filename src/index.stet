@@ -5,6 +5,7 @@
 
 import ./causes { Cause }
 import ./evidence { Evidence, Finding }
+import ./numbering { are_numbers, are_numbers_of, is_ascending, is_subset, numbers_of }
 
 // The part of a cause's signature that bears on the evidence, and what inspecting it found.
 pub data Suspect {
@@ -35,11 +36,6 @@ pub type Index {
   claim is_inverse(@hiders, @suspects.map(suspect => suspect.hides))
   claim @lackers.size == @hiders.size
   claim is_inverse(@lackers, @suspects.map(suspect => suspect.lacks))
-
-// They all differ, and are below the limit.
-pub spec fn are_numbers(numbers: [Size], limit: Int) -> Bool {
-  numbers.all_distinct(number => number) and every number in numbers { number < limit }
-}
 
 // Each symptom lists just the rows that list it.
 spec fn is_inverse(by_symptom: [List<Size>], by_row: [List<Size>]) -> Bool {
@@ -242,16 +238,6 @@ pub spec fn Index.is_answer(self, rows: [Size], max_size: Int) -> Bool {
   @is_best(rows, max_size) and @just_meets(rows, @coverage(rows), max_size)
 }
 
-pub spec fn is_ascending(rows: [Size]) -> Bool {
-  every later in 0..rows.size {
-    every earlier in 0..later { rows[earlier] < rows[later] }
-  }
-}
-
-pub spec fn is_subset(some_rows: [Size], rows: [Size]) -> Bool {
-  every row in some_rows { rows.has(row) }
-}
-
 // The numbers say just what the causes' signatures say about this evidence.
 pub spec fn Index.describes(self, causes: [Frozen<Cause>], evidence: Evidence) -> Bool {
   @suspects.size == causes.size
@@ -267,11 +253,6 @@ spec fn Suspect.describes(self, cause: Frozen<Cause>, evidence: Evidence) -> Boo
     and @finding == evidence.finding(cause.name)
 }
 
-spec fn are_numbers_of(numbers: [Size], symptoms: [Text], among: Set<Text>) -> Bool {
-  are_numbers(numbers, among.size)
-    and every number, symptom in among.keys() { numbers.has(number) == symptoms.has(symptom) }
-}
-
 fn Suspect.new(cause: Frozen<Cause>, evidence: Evidence) -> Suspect {
   claim result.describes(cause, evidence)
 
@@ -281,29 +262,4 @@ fn Suspect.new(cause: Frozen<Cause>, evidence: Evidence) -> Suspect {
     hides: numbers_of(cause.hides, evidence.absent),
     finding: evidence.finding(cause.name),
   }
-}
-
-// A symptom that a cause lists twice must only be counted once.
-fn numbers_of(symptoms: [Text], among: Set<Text>) -> List<Size> {
-  claim are_numbers_of(result, symptoms, among)
-
-  var numbers = List<Size>()
-  for at, symptom in symptoms {
-    invariant every number in numbers { number < among.size }
-    invariant every number, each in among.keys() { numbers.has(number) == symptoms[..at].has(each) }
-
-    if among.position(symptom) is some(number) { numbers.push(number) }
-  }
-
-  ascending(numbers)
-}
-
-// Sorts the numbers, and drops repeats.
-pub fn ascending(take numbers: List<Size>) -> List<Size> {
-  claim is_ascending(result)
-    and every number: Size { result.has(number) == (old numbers).has(number) }
-
-  numbers.sort()
-  numbers.dedup()
-  numbers
 }

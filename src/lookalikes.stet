@@ -6,7 +6,8 @@ import ./causes { Cause, Table }
 import ./evidence { Evidence }
 import ./explain { have_same_causes, is_in_table_order, repeats_none }
 import ./explanation { Explanation, left_unexplained }
-import ./index { Index, are_numbers, ascending, is_ascending, is_subset }
+import ./index { Index }
+import ./numbering { are_numbers, ascending, is_ascending, is_subset }
 import ./proofs/common { filter_twice, is_count }
 import ./roster { Roster, is_named, pick_out, sources_agree }
 import ./rules { has_all_confirmed, has_source }

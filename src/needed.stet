@@ -1,6 +1,7 @@
 // Decides whether a group has a cause to spare.
 
-import ./index { Index, coverage_grows, is_subset }
+import ./index { Index, coverage_grows }
+import ./numbering { is_subset }
 
 pub fn needs_every_cause(index: Index, rows: [Size]) -> Bool {
   proved require index.allows(rows)

@@ -7,8 +7,9 @@
 
 part proofs/bounds, proofs/search
 
-import ./index { Index, are_numbers, coverage_grows, is_ascending, is_subset }
+import ./index { Index, coverage_grows }
 import ./needed { needs_every_cause }
+import ./numbering { are_numbers, is_ascending, is_subset }
 import ./possible { are_possible }
 
 // Returns the rows of each group of up to `max_size` causes that explains as many symptoms as any
