@@ -3,7 +3,7 @@
 part proofs/checks
 
 import ./causes { Cause }
-import ./evidence { Evidence, supposing }
+import ./evidence { Evidence }
 import ./explanation { Explanation, Prediction, symptoms_of }
 import ./index { Index }
 import ./roster { Roster, have_unique_names, pick_out, sources_agree }
@@ -96,28 +96,27 @@ fn tally(leaders: [Explanation], evidence: Evidence) -> List<Check> {
 
   // A leader allows for a symptom that it would explain if present, and counts on one that would
   // rule it out if absent.
-  if_present = Index(roster.causes, supposing(symptoms, :present))
-  if_absent = Index(roster.causes, supposing(symptoms, :absent))
+  index = Index.for_checks(roster.causes, symptoms, evidence)
   var possible = Poll(symptoms.size), sure = Poll(symptoms.size)
   for done, rows in roster.groups {
     invariant possible.counts.size == symptoms.size and sure.counts.size == symptoms.size
     invariant every number, count in possible.counts {
-      count == roster.groups[..done].count(each => if_present.covers(each, number))
+      count == roster.groups[..done].count(each => index.covers(each, number))
     }
 
     invariant every number, count in sure.counts {
-      count == roster.groups[..done].count(each => if_absent.rules_out(each, number))
+      count == roster.groups[..done].count(each => index.rules_out(each, number))
     }
 
-    possible.add_ballot(if_present.explained_symptoms(rows))
-    sure.add_ballot(if_absent.unmasked_symptoms(rows))
+    possible.add_ballot(index.explained_symptoms(rows))
+    sure.add_ballot(index.unmasked_symptoms(rows))
   }
 
   prove every number, symptom in symptoms.keys() {
     sure.counts[number] == votes(leaders, symptom, :present)
       and leaders.size - possible.counts[number] == votes(leaders, symptom, :absent)
   } by {
-    votes_agree(leaders, roster, symptoms, if_present, if_absent, number)
+    votes_agree(leaders, roster, symptoms, index, number)
   }
 
   prove every symptom: Text {

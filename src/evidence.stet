@@ -22,16 +22,6 @@ pub fn Evidence.new() -> Evidence {
   Evidence { present: Set(), absent: Set(), confirmed: Set(), cleared: Set() }
 }
 
-// Returns what the evidence would be if just these symptoms were checked, and all had one outcome.
-pub fn supposing(symptoms: Set<Text>, status: Status) -> Evidence {
-  Evidence {
-    present: if status == :present { symptoms } else { Set() },
-    absent: if status == :absent { symptoms } else { Set() },
-    confirmed: Set(),
-    cleared: Set(),
-  }
-}
-
 // Records a symptom's status, in place of any earlier report of it.
 pub fn Evidence.report(edit self, symptom: Str, status: Status) {
   claim @status(symptom) == status

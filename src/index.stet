@@ -1,13 +1,18 @@
-// A table and some evidence, put into numbers for the search.
+// What some causes do to some symptoms, put into numbers as numbering.stet describes.
 //
-// Causes are numbered by their row in the table, and symptoms by their place among the present ones
-// or among the absent ones. Unchecked symptoms have no numbers, so they can't affect anything.
+// A row is a cause's place in the list that the index was made from. That's the table when finding
+// explanations, and a roster when finding checks or lookalikes.
+//
+// The symptoms are numbered twice over: those that count as present, and those that count as
+// absent. `Index.new` takes them from the evidence, so unchecked ones have no numbers there, and
+// can't affect anything. `Index.for_checks` numbers just the unchecked ones.
 
 import ./causes { Cause }
 import ./evidence { Evidence, Finding }
 import ./numbering { are_numbers, are_numbers_of, is_ascending, is_subset, numbers_of }
 
-// The part of a cause's signature that bears on the evidence, and what inspecting it found.
+// The part of a cause's signature that bears on the numbered symptoms, and what inspecting it
+// found.
 pub data Suspect {
   // The present symptoms that it can produce.
   explains: List<Size>,
@@ -48,15 +53,39 @@ spec fn is_inverse(by_symptom: [List<Size>], by_row: [List<Size>]) -> Bool {
 pub fn Index.new(causes: [Frozen<Cause>], evidence: Evidence) -> Index {
   claim result.describes(causes, evidence)
 
-  suspects = causes.map(cause => Suspect(cause, evidence))
-  var producers = List.filled(evidence.present.size, List<Size>())
-  var hiders = List.filled(evidence.absent.size, List<Size>())
-  var lackers = List.filled(evidence.absent.size, List<Size>())
+  index_of(causes, evidence.present, evidence.absent, evidence)
+}
+
+// Each symptom counts as both present and absent, with one number, so this index can say what
+// either outcome of checking it would mean for a group.
+pub fn Index.for_checks(
+  causes: [Frozen<Cause>],
+  unchecked: Set<Text>,
+  evidence: Evidence,
+) -> Index {
+  claim result.numbers(causes, unchecked, unchecked)
+
+  index_of(causes, unchecked, unchecked, evidence)
+}
+
+// Only the findings are read from the evidence.
+fn index_of(
+  causes: [Frozen<Cause>],
+  present: Set<Text>,
+  absent: Set<Text>,
+  evidence: Evidence,
+) -> Index {
+  claim result.numbers(causes, present, absent) and result.has_findings(causes, evidence)
+
+  suspects = causes.map(cause => Suspect(cause, present, absent, evidence.finding(cause.name)))
+  var producers = List.filled(present.size, List<Size>())
+  var hiders = List.filled(absent.size, List<Size>())
+  var lackers = List.filled(absent.size, List<Size>())
   for row, suspect in suspects {
-    invariant producers.size == evidence.present.size and hiders.size == evidence.absent.size
+    invariant producers.size == present.size and hiders.size == absent.size
     invariant is_inverse(producers, suspects[..row].map(suspect => suspect.explains))
     invariant is_inverse(hiders, suspects[..row].map(suspect => suspect.hides))
-    invariant lackers.size == evidence.absent.size
+    invariant lackers.size == absent.size
     invariant is_inverse(lackers, suspects[..row].map(suspect => suspect.lacks))
 
     add_row(edit producers, row, suspect.explains)
@@ -200,7 +229,7 @@ pub spec fn Index.allows(self, rows: [Size]) -> Bool {
   @is_viable(rows) and @has_none_cleared(rows) and @has_all_confirmed(rows)
 }
 
-// The group is in the table's order, is small enough and allowed, and explains `goal` symptoms or
+// The group's rows are in order, and it's small enough and allowed, and explains `goal` symptoms or
 // more.
 pub spec fn Index.meets(self, rows: [Size], goal: Int, max_size: Int) -> Bool {
   is_ascending(rows) and rows.size <= max_size and @allows(rows) and @coverage(rows) >= goal
@@ -238,28 +267,47 @@ pub spec fn Index.is_answer(self, rows: [Size], max_size: Int) -> Bool {
   @is_best(rows, max_size) and @just_meets(rows, @coverage(rows), max_size)
 }
 
-// The numbers say just what the causes' signatures say about this evidence.
+// The index says just what the causes' signatures and findings say about this evidence.
 pub spec fn Index.describes(self, causes: [Frozen<Cause>], evidence: Evidence) -> Bool {
+  @numbers(causes, evidence.present, evidence.absent) and @has_findings(causes, evidence)
+}
+
+// Its rows are these causes, and its symptoms are these two sets.
+pub spec fn Index.numbers(
+  self,
+  causes: [Frozen<Cause>],
+  present: Set<Text>,
+  absent: Set<Text>,
+) -> Bool {
   @suspects.size == causes.size
-    and @producers.size == evidence.present.size
-    and @hiders.size == evidence.absent.size
-    and every row, suspect in @suspects { suspect.describes(causes[row], evidence) }
+    and @producers.size == present.size
+    and @hiders.size == absent.size
+    and every row, suspect in @suspects { suspect.numbers(causes[row], present, absent) }
 }
 
-spec fn Suspect.describes(self, cause: Frozen<Cause>, evidence: Evidence) -> Bool {
-  are_numbers_of(@explains, cause.always + cause.sometimes, evidence.present)
-    and are_numbers_of(@lacks, cause.always, evidence.absent)
-    and are_numbers_of(@hides, cause.hides, evidence.absent)
-    and @finding == evidence.finding(cause.name)
+spec fn Index.has_findings(self, causes: [Frozen<Cause>], evidence: Evidence) -> Bool {
+  @suspects.size == causes.size
+    and every row, suspect in @suspects { suspect.finding == evidence.finding(causes[row].name) }
 }
 
-fn Suspect.new(cause: Frozen<Cause>, evidence: Evidence) -> Suspect {
-  claim result.describes(cause, evidence)
+spec fn Suspect.numbers(self, cause: Frozen<Cause>, present: Set<Text>, absent: Set<Text>) -> Bool {
+  are_numbers_of(@explains, cause.always + cause.sometimes, present)
+    and are_numbers_of(@lacks, cause.always, absent)
+    and are_numbers_of(@hides, cause.hides, absent)
+}
+
+fn Suspect.new(
+  cause: Frozen<Cause>,
+  present: Set<Text>,
+  absent: Set<Text>,
+  finding: Finding,
+) -> Suspect {
+  claim result.numbers(cause, present, absent) and result.finding == finding
 
   Suspect {
-    explains: numbers_of(cause.always + cause.sometimes, evidence.present),
-    lacks: numbers_of(cause.always, evidence.absent),
-    hides: numbers_of(cause.hides, evidence.absent),
-    finding: evidence.finding(cause.name),
+    explains: numbers_of(cause.always + cause.sometimes, present),
+    lacks: numbers_of(cause.always, absent),
+    hides: numbers_of(cause.hides, absent),
+    finding,
   }
 }

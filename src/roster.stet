@@ -2,14 +2,13 @@
 // causes, so whatever takes a look at a cause's signature should be done just once for each.
 
 import ./causes { Cause }
-import ./evidence { Evidence }
 import ./explanation { Explanation }
 import ./index { Index }
 import ./rules { has_source }
 
 pub data Roster {
-  // In the order that the explanations first name them. A cause's number, or row, is its place
-  // here.
+  // In the order that the explanations first name them. A cause's row is its place here, and not
+  // its place in the table.
   causes: List<Frozen<Cause>>,
   // For each explanation, its causes' rows.
   groups: List<List<Size>>,
@@ -83,10 +82,11 @@ pub proof fn sources_agree(
   group: [Frozen<Cause>],
   causes: [Frozen<Cause>],
   index: Index,
-  evidence: Evidence,
+  present: Set<Text>,
+  absent: Set<Text>,
 ) {
-  require index.describes(causes, evidence), pick_out(rows, group, causes)
-  claim every number, symptom in evidence.present.keys() {
+  require index.numbers(causes, present, absent), pick_out(rows, group, causes)
+  claim every number, symptom in present.keys() {
     index.covers(rows, number) == has_source(group, symptom)
   }
 }

@@ -11,42 +11,27 @@ proof fn votes_agree(
   leaders: [Explanation],
   roster: Roster,
   symptoms: Set<Text>,
-  if_present: Index,
-  if_absent: Index,
+  index: Index,
   number: Size,
 ) {
   require roster.describes(leaders), number < symptoms.size
-  require if_present.describes(roster.causes, supposing(symptoms, :present))
-  require if_absent.describes(roster.causes, supposing(symptoms, :absent))
+  require index.numbers(roster.causes, symptoms, symptoms)
   claim votes(leaders, symptoms.keys()[number], :present)
-    == roster.groups.count(rows => if_absent.rules_out(rows, number))
+    == roster.groups.count(rows => index.rules_out(rows, number))
   claim votes(leaders, symptoms.keys()[number], :absent)
-    == leaders.size - roster.groups.count(rows => if_present.covers(rows, number))
+    == leaders.size - roster.groups.count(rows => index.covers(rows, number))
 
   symptom = symptoms.keys()[number]
   prove every at, leader in leaders {
-    (leader.predict(symptom) == :absent) == not if_present.covers(roster.groups[at], number)
+    (leader.predict(symptom) == :absent) == not index.covers(roster.groups[at], number)
   } by {
-    sources_agree(
-      roster.groups[at],
-      leader.causes,
-      roster.causes,
-      if_present,
-      supposing(symptoms, :present),
-    )
+    sources_agree(roster.groups[at], leader.causes, roster.causes, index, symptoms, symptoms)
   }
 
   prove every at, leader in leaders {
-    (leader.predict(symptom) == :present) == if_absent.rules_out(roster.groups[at], number)
+    (leader.predict(symptom) == :present) == index.rules_out(roster.groups[at], number)
   } by {
-    ruling_out_agrees(
-      roster.groups[at],
-      leader,
-      roster.causes,
-      if_absent,
-      supposing(symptoms, :absent),
-      number,
-    )
+    ruling_out_agrees(roster.groups[at], leader, roster.causes, index, symptoms, number)
   }
 }
 
@@ -55,15 +40,14 @@ proof fn ruling_out_agrees(
   leader: Explanation,
   causes: [Frozen<Cause>],
   index: Index,
-  evidence: Evidence,
+  symptoms: Set<Text>,
   number: Size,
 ) {
-  require index.describes(causes, evidence), causes.all_distinct(cause => cause.name)
-  require pick_out(rows, leader.causes, causes), number < evidence.absent.size
-  claim index.rules_out(rows, number)
-    == (leader.predict(evidence.absent.keys()[number]) == :present)
+  require index.numbers(causes, symptoms, symptoms), causes.all_distinct(cause => cause.name)
+  require pick_out(rows, leader.causes, causes), number < symptoms.size
+  claim index.rules_out(rows, number) == (leader.predict(symptoms.keys()[number]) == :present)
 
-  symptom = evidence.absent.keys()[number]
+  symptom = symptoms.keys()[number]
   prove every at, cause in leader.causes {
     index.suspects[rows[at]].lacks.has(number) == cause.always.has(symptom)
       and index.suspects[rows[at]].hides.has(number) == cause.hides.has(symptom)

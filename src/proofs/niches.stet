@@ -242,8 +242,8 @@ proof fn covering_agrees(
   claim cover_alike(rows, its_rows, index)
     == (left_unexplained(group, evidence) == left_unexplained(other, evidence))
 
-  sources_agree(rows, group, causes, index, evidence)
-  sources_agree(its_rows, other, causes, index, evidence)
+  sources_agree(rows, group, causes, index, evidence.present, evidence.absent)
+  sources_agree(its_rows, other, causes, index, evidence.present, evidence.absent)
   present = evidence.present.keys()
   if cover_alike(rows, its_rows, index) {
     filter_same(
