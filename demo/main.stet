@@ -57,7 +57,7 @@ fn print_diagnosis(diagnosis: Diagnosis) {
 
   for alike in diagnosis.lookalikes() {
     print_list("Can't tell apart yet", alike.causes)
-    for twins in alike.inseparable { print_list("No check can separate", twins) }
+    for names in alike.inseparable { print_list("No check can separate", names) }
   }
 
   for check in diagnosis.checks() {

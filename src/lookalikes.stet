@@ -32,7 +32,7 @@ pub spec fn are_lookalikes(
   faults: Table,
   evidence: Evidence,
 ) -> Bool {
-  are_families(sets.map(set => set.causes), faults.causes) and every one in faults.causes {
+  are_name_sets(sets.map(set => set.causes), faults.causes) and every one in faults.causes {
     every other in faults.causes {
       if one != other {
         (any set in sets { set.causes.has(one.name) and set.causes.has(other.name) })
@@ -48,12 +48,12 @@ pub spec fn name_none_confirmed(sets: [Lookalikes], evidence: Evidence) -> Bool 
   }
 }
 
-// Each family names two or more of these causes, and no name comes twice.
-spec fn are_families(families: [List<Text>], causes: [Frozen<Cause>]) -> Bool {
-  every at, names in families {
+// Each set names two or more of these causes, and no name comes twice.
+spec fn are_name_sets(name_sets: [List<Text>], causes: [Frozen<Cause>]) -> Bool {
+  every at, names in name_sets {
     names.size >= 2 and names.all_distinct(name => name) and every name in names {
       (any cause in causes { cause.name == name })
-        and every earlier in families[..at] { not earlier.has(name) }
+        and every earlier in name_sets[..at] { not earlier.has(name) }
     }
   }
 }
@@ -124,7 +124,8 @@ pub spec fn are_described(sets: [Lookalikes], faults: Table, evidence: Evidence)
 }
 
 spec fn describes(set: Lookalikes, causes: [Frozen<Cause>], evidence: Evidence) -> Bool {
-  are_differences(set.differ_on, causes, evidence) and are_twins(set.inseparable, causes, evidence)
+  are_differences(set.differ_on, causes, evidence)
+    and are_inseparable_sets(set.inseparable, causes, evidence)
 }
 
 spec fn are_differences(symptoms: [Text], causes: [Frozen<Cause>], evidence: Evidence) -> Bool {
@@ -135,11 +136,15 @@ spec fn are_differences(symptoms: [Text], causes: [Frozen<Cause>], evidence: Evi
   }
 }
 
-spec fn are_twins(families: [List<Text>], causes: [Frozen<Cause>], evidence: Evidence) -> Bool {
-  are_families(families, causes) and every one in causes {
+spec fn are_inseparable_sets(
+  name_sets: [List<Text>],
+  causes: [Frozen<Cause>],
+  evidence: Evidence,
+) -> Bool {
+  are_name_sets(name_sets, causes) and every one in causes {
     every other in causes {
       if one != other {
-        (any names in families { names.has(one.name) and names.has(other.name) })
+        (any names in name_sets { names.has(one.name) and names.has(other.name) })
           == are_inseparable(one, other, evidence)
       }
     }
@@ -197,55 +202,55 @@ pub fn find_lookalikes(
   claim are_lookalikes(result, explanations, faults, evidence)
     and are_described(result, faults, evidence)
 
-  groups = alike_groups(explanations, evidence, faults)
-  proof groups_are_from_table(groups, explanations, faults, evidence)
-  sets = groups.map(causes => describe(causes, evidence))
-  proof confirmed_are_left_out(sets, groups, explanations, faults, evidence)
-  proof naming_keeps_groups(sets, groups, explanations, faults, evidence)
-  prove every at, set in sets {
-    describes(set, faults.causes.filter(cause => set.causes.has(cause.name)), evidence)
+  sets = alike_sets(explanations, evidence, faults)
+  proof sets_are_from_table(sets, explanations, faults, evidence)
+  described = sets.map(causes => describe(causes, evidence))
+  proof confirmed_are_left_out(described, sets, explanations, faults, evidence)
+  proof naming_keeps_sets(described, sets, explanations, faults, evidence)
+  prove every at, alike in described {
+    describes(alike, faults.causes.filter(cause => alike.causes.has(cause.name)), evidence)
   } by {
-    order_is_ignored(set, groups[at], faults, evidence)
+    order_is_ignored(alike, sets[at], faults, evidence)
   }
 
-  sets
+  described
 }
 
-fn alike_groups(
+fn alike_sets(
   explanations: [Explanation],
   evidence: Evidence,
   faults: ProofOnly<Table>,
 ) -> List<List<Frozen<Cause>>> {
   proved require are_from(explanations, faults)
   proved require every found in explanations { identical(found.evidence.value, evidence) }
-  claim are_alike_groups(result, explanations, evidence)
+  claim are_alike_sets(result, explanations, evidence)
 
-  swappable = swappable_groups(explanations, evidence, faults)
+  swappable = swappable_sets(explanations, evidence, faults)
 
-  // Twins that hide each other's symptoms can share an explanation, where neither can replace the
-  // other.
+  // Inseparable causes that hide each other's symptoms can share an explanation, where neither can
+  // replace the other.
   loners = swappable.filter(causes => causes.size == 1).map(causes => causes[0])
   proof singles_are_loners(loners, swappable, explanations, faults)
 
   // A confirmed cause is in every explanation, so it's always a loner.
   unconfirmed = loners.filter(cause => not evidence.confirmed.has(cause.name))
-  twins = group_by_signature(unconfirmed, evidence)
+  inseparable = sets_by_signature(unconfirmed, evidence)
 
-  groups = swappable.filter(causes => causes.size > 1) + twins.values()
-  proof twins_complete_groups(groups, swappable, twins, unconfirmed, explanations, evidence)
-  proof loners_can_go(groups, explanations, evidence)
-  groups.filter(causes => causes.size > 1)
+  sets = swappable.filter(causes => causes.size > 1) + inseparable.values()
+  proof inseparable_complete_sets(sets, swappable, inseparable, unconfirmed, explanations, evidence)
+  proof loners_can_go(sets, explanations, evidence)
+  sets.filter(causes => causes.size > 1)
 }
 
-// A cause that can't swap with another has a group to itself.
-fn swappable_groups(
+// A cause that can't swap with another has a set to itself.
+fn swappable_sets(
   explanations: [Explanation],
   evidence: Evidence,
   faults: ProofOnly<Table>,
 ) -> List<List<Frozen<Cause>>> {
   proved require are_from(explanations, faults)
   proved require every found in explanations { identical(found.evidence.value, evidence) }
-  claim are_classes(result, (one, other) => can_swap(one, other, explanations))
+  claim are_sets_by(result, (one, other) => can_swap(one, other, explanations))
 
   roster = Roster(explanations)
   (vacancies, index) = (Vacancies(roster), Index(roster.causes, evidence))
@@ -259,7 +264,7 @@ fn swappable_groups(
     alike.get_or_insert(niche, []).push(cause)
   }
 
-  proof grouping_finds_alike(
+  proof niches_show_swaps(
     alike, niches, vacancies.all, explanations, roster, index, faults, evidence,
   )
   alike.values()
@@ -338,43 +343,41 @@ fn describe(causes: [Frozen<Cause>], evidence: Evidence) -> Lookalikes {
   claim result.causes == causes.map(cause => cause.name)
   claim describes(result, causes, evidence)
 
-  by_signature = group_by_signature(causes, evidence)
+  by_signature = sets_by_signature(causes, evidence)
   set = Lookalikes {
     causes: names_of(causes),
-    differ_on: disputed_symptoms(by_signature.keys())
+    differ_on: differing_symptoms(by_signature.keys())
       .filter(symptom => evidence.status(symptom) == :unchecked),
-    inseparable: by_signature.values()
-      .filter(twins => twins.size > 1)
-      .map(twins => names_of(twins)),
+    inseparable: by_signature.values().filter(same => same.size > 1).map(same => names_of(same)),
   }
 
   proof signatures_show_differences(set.differ_on, by_signature, causes, evidence)
-  proof signatures_show_twins(set.inseparable, by_signature, causes, evidence)
+  proof signatures_show_inseparable(set.inseparable, by_signature, causes, evidence)
   set
 }
 
-fn group_by_signature(
+fn sets_by_signature(
   causes: [Frozen<Cause>],
   evidence: Evidence,
 ) -> Map<List<Effect>, List<Frozen<Cause>>> {
   proved require causes.all_distinct(cause => cause.name)
   claim is_by_signature(result, causes, evidence)
 
-  var groups = Map<List<Effect>, List<Frozen<Cause>>>()
+  var sets = Map<List<Effect>, List<Frozen<Cause>>>()
   for at, cause in causes {
-    invariant is_by_signature(groups, causes[..at], evidence)
+    invariant is_by_signature(sets, causes[..at], evidence)
 
-    groups.get_or_insert(signature_of(cause, evidence), []).push(cause)
+    sets.get_or_insert(signature_of(cause, evidence), []).push(cause)
   }
 
-  groups
+  sets
 }
 
 // Returns the symptoms of the effects that some signatures have and others lack.
-fn disputed_symptoms(signatures: [List<Effect>]) -> List<Text> {
+fn differing_symptoms(signatures: [List<Effect>]) -> List<Text> {
   proved require every signature in signatures { signature.all_distinct(effect => effect) }
   claim result.strictly_sorted((one, other) => one < other)
-  claim every symptom: Text { result.has(symptom) == is_disputed(symptom, signatures) }
+  claim every symptom: Text { result.has(symptom) == some_differ_on(symptom, signatures) }
 
   var sharers = Map<Effect, Int>()
   for done, signature in signatures {

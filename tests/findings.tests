@@ -101,7 +101,7 @@ test "a contradiction names the first confirmed cause that no possible cause can
   }
 }
 
-test "a confirmed cause isn't named as a lookalike of its twins" {
+test "a confirmed cause isn't named as a lookalike of its copies" {
   faults = Table(["A", "B", "C"].map(name => Cause { name, always: ["hum"], hides: ["hum"] }))
   var evidence = seen([], absent: ["hum"])
   expect answers(diagnose(faults, evidence, 2)) == [""]

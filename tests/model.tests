@@ -170,14 +170,14 @@ fn act_alike(one: Cause, other: Cause, symptom: Str, status: Status) -> Bool {
   }
 }
 
-fn are_twins(world: World, one: Cause, other: Cause) -> Bool {
+fn are_inseparable(world: World, one: Cause, other: Cause) -> Bool {
   world.statuses.all((symptom, status) => act_alike(one, other, symptom, status))
 }
 
 // Returns each set of two or more causes that are related to each other.
-fn families(causes: [Cause], are_related: fn(Cause, Cause) -> Bool) -> List<List<Cause>> {
+fn related_sets(causes: [Cause], are_related: fn(Cause, Cause) -> Bool) -> List<List<Cause>> {
   relatives = causes.map(one => causes.filter(other => are_related(one, other)))
-  Set.of(relatives).keys().filter(family => family.size > 1)
+  Set.of(relatives).keys().filter(set => set.size > 1)
 }
 
 fn lookalikes(world: World, groups: [List<Cause>]) -> List<Lookalikes> {
@@ -185,16 +185,18 @@ fn lookalikes(world: World, groups: [List<Cause>]) -> List<Lookalikes> {
   named = Set.of(groups.flat_map(group => group))
     .keys()
     .filter(cause => world.finding(cause) != :confirmed)
-  alike = families(named, (a, b) => can_swap(world, groups, a, b) or are_twins(world, a, b))
-    .sorted_by(family => not can_swap(world, groups, family[0], family[1]))
-  alike.map(family => {
-    twins = families(family, (a, b) => are_twins(world, a, b))
+  alike = related_sets(
+    named,
+    (a, b) => can_swap(world, groups, a, b) or are_inseparable(world, a, b),
+  ).sorted_by(set => not can_swap(world, groups, set[0], set[1]))
+  alike.map(set => {
+    inseparable = related_sets(set, (a, b) => are_inseparable(world, a, b))
     Lookalikes {
-      causes: family.map(cause => cause.name),
+      causes: set.map(cause => cause.name),
       differ_on: unchecked.filter(
-        symptom => family.any(cause => not treat_alike(cause, family[0], symptom))
+        symptom => set.any(cause => not treat_alike(cause, set[0], symptom))
       ),
-      inseparable: twins.map(causes => causes.map(cause => cause.name)),
+      inseparable: inseparable.map(causes => causes.map(cause => cause.name)),
     }
   })
 }

@@ -37,16 +37,16 @@ fn fare_alike(world: World, one: Text, other: Text) -> Bool {
 test "no run of checks separates causes that were called inseparable" {
   set_time_limit(120s)
 
-  // Findings leave fewer twins to try, so they need more worlds.
+  // Findings leave fewer inseparable causes to try, so they need more worlds.
   (has_findings, count) = each((false, world_count), (true, 2 * world_count))
   var tried = 0
   for seed in 0..count {
     world = if has_findings { inspected_world(u64(seed)) } else { random_world(u64(seed)) }
     diagnosis = unless_refused(world) else continue
-    for twins in diagnosis.lookalikes().flat_map(alike => alike.inseparable) {
+    for names in diagnosis.lookalikes().flat_map(alike => alike.inseparable) {
       tried += 1
       for future in futures(world) {
-        expect twins[1..].all(twin => fare_alike(future, twins[0], twin))
+        expect names[1..].all(other => fare_alike(future, names[0], other))
       }
     }
   }

@@ -1,64 +1,64 @@
-// Why the groups that can swap, and the twins among the rest, are just the lookalikes.
+// Why the sets that can swap, and the inseparable ones among the rest, are just the lookalikes.
 
 part of lookalikes
 
-// Each cause that's related to itself is in one group, along with just those that it's related to.
-spec fn are_classes(
-  groups: [List<Frozen<Cause>>],
+// Each cause that's related to itself is in one set, along with just those that it's related to.
+spec fn are_sets_by(
+  sets: [List<Frozen<Cause>>],
   are_related: fn(Frozen<Cause>, Frozen<Cause>) -> Bool,
 ) -> Bool {
-  are_apart(groups)
+  are_apart(sets)
     and (every one: Frozen<Cause> {
       if are_related(one, one) {
-        any group in groups { group.has(one) }
+        any set in sets { set.has(one) }
       }
     })
-    and every group in groups {
-      group.all_distinct(cause => cause) and every one in group {
-        every other: Frozen<Cause> { group.has(other) == are_related(one, other) }
+    and every set in sets {
+      set.all_distinct(cause => cause) and every one in set {
+        every other: Frozen<Cause> { set.has(other) == are_related(one, other) }
       }
     }
 }
 
-spec fn are_alike_groups(
-  groups: [List<Frozen<Cause>>],
+spec fn are_alike_sets(
+  sets: [List<Frozen<Cause>>],
   explanations: [Explanation],
   evidence: Evidence,
 ) -> Bool {
-  (every at, group in groups {
-    group.size >= 2 and group.all_distinct(cause => cause) and every one in group {
-      (every other in group { look_alike(one, other, explanations, evidence) })
-        and every earlier in groups[..at] { not earlier.has(one) }
+  (every at, set in sets {
+    set.size >= 2 and set.all_distinct(cause => cause) and every one in set {
+      (every other in set { look_alike(one, other, explanations, evidence) })
+        and every earlier in sets[..at] { not earlier.has(one) }
     }
   })
     and every one: Frozen<Cause> {
       every other: Frozen<Cause> {
         if one != other and look_alike(one, other, explanations, evidence) {
-          any group in groups { group.has(one) and group.has(other) }
+          any set in sets { set.has(one) and set.has(other) }
         }
       }
     }
 }
 
-proof fn naming_keeps_groups(
-  sets: [Lookalikes],
-  groups: [List<Frozen<Cause>>],
+proof fn naming_keeps_sets(
+  described: [Lookalikes],
+  sets: [List<Frozen<Cause>>],
   explanations: [Explanation],
   faults: Table,
   evidence: Evidence,
 ) {
   require are_from(explanations, faults),
-    are_alike_groups(groups, explanations, evidence),
-    sets.size == groups.size
-  require every at, set in sets { set.causes == groups[at].map(cause => cause.name) }
-  claim are_lookalikes(sets, explanations, faults, evidence)
+    are_alike_sets(sets, explanations, evidence),
+    described.size == sets.size
+  require every at, alike in described { alike.causes == sets[at].map(cause => cause.name) }
+  claim are_lookalikes(described, explanations, faults, evidence)
 
-  prove every group in groups {
-    every cause in group { faults.causes.has(cause) }
+  prove every set in sets {
+    every cause in set { faults.causes.has(cause) }
   }
 
-  prove every at, set in sets {
-    every cause in faults.causes { set.causes.has(cause.name) == groups[at].has(cause) }
+  prove every at, alike in described {
+    every cause in faults.causes { alike.causes.has(cause.name) == sets[at].has(cause) }
   }
 }
 
@@ -69,7 +69,7 @@ proof fn singles_are_loners(
   faults: Table,
 ) {
   require are_from(explanations, faults)
-  require are_classes(swappable, (one, other) => can_swap(one, other, explanations))
+  require are_sets_by(swappable, (one, other) => can_swap(one, other, explanations))
   require loners == swappable.filter(causes => causes.size == 1).map(causes => causes[0])
   claim every cause: Frozen<Cause> { loners.has(cause) == is_loner(cause, explanations) }
   claim loners.all_distinct(cause => cause.name)
@@ -80,50 +80,50 @@ proof fn singles_are_loners(
   prove every cause in loners { faults.causes.has(cause) }
 }
 
-proof fn singles_are_distinct(singles: [Frozen<Cause>], groups: [List<Frozen<Cause>>]) {
-  require are_apart(groups)
-  require singles == groups.filter(causes => causes.size == 1).map(causes => causes[0])
+proof fn singles_are_distinct(singles: [Frozen<Cause>], sets: [List<Frozen<Cause>>]) {
+  require are_apart(sets)
+  require singles == sets.filter(causes => causes.size == 1).map(causes => causes[0])
   claim singles.all_distinct(cause => cause)
   claim every cause: Frozen<Cause> {
-    singles.has(cause) == any group in groups { group.size == 1 and group.has(cause) }
+    singles.has(cause) == any set in sets { set.size == 1 and set.has(cause) }
   }
 
-  prove are_apart(groups.filter(causes => causes.size == 1))
+  prove are_apart(sets.filter(causes => causes.size == 1))
 }
 
 proof fn size_shows_loners(swappable: [List<Frozen<Cause>>], explanations: [Explanation]) {
-  require are_classes(swappable, (one, other) => can_swap(one, other, explanations))
-  claim every group in swappable {
-    every cause in group { is_loner(cause, explanations) == (group.size == 1) }
+  require are_sets_by(swappable, (one, other) => can_swap(one, other, explanations))
+  claim every set in swappable {
+    every cause in set { is_loner(cause, explanations) == (set.size == 1) }
   } by {
-    if group.size > 1 {
-      prove can_swap(cause, group[0], explanations) and can_swap(cause, group[1], explanations)
+    if set.size > 1 {
+      prove can_swap(cause, set[0], explanations) and can_swap(cause, set[1], explanations)
     }
   }
 }
 
-proof fn twins_complete_groups(
-  groups: [List<Frozen<Cause>>],
+proof fn inseparable_complete_sets(
+  sets: [List<Frozen<Cause>>],
   swappable: [List<Frozen<Cause>>],
-  twins: Map<List<Effect>, List<Frozen<Cause>>>,
+  inseparable: Map<List<Effect>, List<Frozen<Cause>>>,
   loners: [Frozen<Cause>],
   explanations: [Explanation],
   evidence: Evidence,
 ) {
-  require are_classes(swappable, (one, other) => can_swap(one, other, explanations))
+  require are_sets_by(swappable, (one, other) => can_swap(one, other, explanations))
   require every cause: Frozen<Cause> {
     loners.has(cause) == is_unconfirmed_loner(cause, explanations, evidence)
   }
 
-  require is_by_signature(twins, loners, evidence)
-  require groups == swappable.filter(causes => causes.size > 1) + twins.values()
-  claim are_classes(groups, (one, other) => look_alike(one, other, explanations, evidence))
+  require is_by_signature(inseparable, loners, evidence)
+  require sets == swappable.filter(causes => causes.size > 1) + inseparable.values()
+  claim are_sets_by(sets, (one, other) => look_alike(one, other, explanations, evidence))
 
   size_shows_loners(swappable, explanations)
-  signatures_make_classes(twins, loners, evidence)
-  singles_can_regroup(
+  signatures_make_sets(inseparable, loners, evidence)
+  singles_can_form_sets(
     swappable,
-    twins.values(),
+    inseparable.values(),
     cause => is_loner(cause, explanations),
     (one, other) => can_swap(one, other, explanations),
     (one, other) => loners.has(one) and loners.has(other) and are_inseparable(one, other, evidence),
@@ -131,18 +131,18 @@ proof fn twins_complete_groups(
   )
 }
 
-// Any of the causes that are alone in their classes can be put into new classes among themselves.
-proof fn singles_can_regroup(
-  classes: [List<Frozen<Cause>>],
-  regrouped: [List<Frozen<Cause>>],
+// Any of the causes that are alone in their sets can be put into new sets among themselves.
+proof fn singles_can_form_sets(
+  first_sets: [List<Frozen<Cause>>],
+  second_sets: [List<Frozen<Cause>>],
   is_single: fn(Frozen<Cause>) -> Bool,
   first: fn(Frozen<Cause>, Frozen<Cause>) -> Bool,
   second: fn(Frozen<Cause>, Frozen<Cause>) -> Bool,
   either: fn(Frozen<Cause>, Frozen<Cause>) -> Bool,
 ) {
-  require are_classes(classes, first), are_classes(regrouped, second)
-  require every group in classes {
-    every cause in group { is_single(cause) == (group.size == 1) }
+  require are_sets_by(first_sets, first), are_sets_by(second_sets, second)
+  require every set in first_sets {
+    every cause in set { is_single(cause) == (set.size == 1) }
   }
 
   require every one: Frozen<Cause> {
@@ -153,69 +153,69 @@ proof fn singles_can_regroup(
     }
   }
 
-  claim are_classes(classes.filter(causes => causes.size > 1) + regrouped, either)
+  claim are_sets_by(first_sets.filter(causes => causes.size > 1) + second_sets, either)
 
-  larger = classes.filter(causes => causes.size > 1)
-  filter_keeps_apart(classes)
-  prove every group in larger {
-    every cause in group { not is_single(cause) }
+  larger = first_sets.filter(causes => causes.size > 1)
+  filter_keeps_apart(first_sets)
+  prove every set in larger {
+    every cause in set { not is_single(cause) }
   }
 
-  prove every group in regrouped {
-    every cause in group { is_single(cause) }
+  prove every set in second_sets {
+    every cause in set { is_single(cause) }
   }
 }
 
 proof fn loners_can_go(
-  groups: [List<Frozen<Cause>>],
+  sets: [List<Frozen<Cause>>],
   explanations: [Explanation],
   evidence: Evidence,
 ) {
-  require are_classes(groups, (one, other) => look_alike(one, other, explanations, evidence))
-  claim are_alike_groups(groups.filter(causes => causes.size > 1), explanations, evidence)
+  require are_sets_by(sets, (one, other) => look_alike(one, other, explanations, evidence))
+  claim are_alike_sets(sets.filter(causes => causes.size > 1), explanations, evidence)
 
   // Without this step the proof needs a long search, which an importer would have to repeat.
-  filter_keeps_apart(groups)
+  filter_keeps_apart(sets)
 
   // The same goes for this one.
-  prove every group in groups.filter(causes => causes.size > 1) {
-    group.size >= 2 and group.all_distinct(cause => cause) and every one in group {
-      every other in group { look_alike(one, other, explanations, evidence) }
+  prove every set in sets.filter(causes => causes.size > 1) {
+    set.size >= 2 and set.all_distinct(cause => cause) and every one in set {
+      every other in set { look_alike(one, other, explanations, evidence) }
     }
   }
 }
 
-proof fn groups_are_from_table(
-  groups: [List<Frozen<Cause>>],
+proof fn sets_are_from_table(
+  sets: [List<Frozen<Cause>>],
   explanations: [Explanation],
   faults: Table,
   evidence: Evidence,
 ) {
-  require are_from(explanations, faults), are_alike_groups(groups, explanations, evidence)
-  claim every group in groups {
-    every cause in group { faults.causes.has(cause) }
+  require are_from(explanations, faults), are_alike_sets(sets, explanations, evidence)
+  claim every set in sets {
+    every cause in set { faults.causes.has(cause) }
   }
 
-  claim every group in groups { group.all_distinct(cause => cause.name) }
+  claim every set in sets { set.all_distinct(cause => cause.name) }
 }
 
 proof fn confirmed_are_left_out(
-  sets: [Lookalikes],
-  groups: [List<Frozen<Cause>>],
+  described: [Lookalikes],
+  sets: [List<Frozen<Cause>>],
   explanations: [Explanation],
   faults: Table,
   evidence: Evidence,
 ) {
-  require are_from(explanations, faults), are_alike_groups(groups, explanations, evidence)
+  require are_from(explanations, faults), are_alike_sets(sets, explanations, evidence)
   require every found in explanations { has_all_confirmed(found.causes, evidence) }
-  require sets.size == groups.size
-  require every at, set in sets { set.causes == groups[at].map(cause => cause.name) }
-  claim name_none_confirmed(sets, evidence)
+  require described.size == sets.size
+  require every at, alike in described { alike.causes == sets[at].map(cause => cause.name) }
+  claim name_none_confirmed(described, evidence)
 
-  prove every group in groups {
-    every cause in group { not evidence.confirmed.has(cause.name) }
+  prove every set in sets {
+    every cause in set { not evidence.confirmed.has(cause.name) }
   } by {
-    other = if group[0] == cause { group[1] } else { group[0] }
+    other = if set[0] == cause { set[1] } else { set[0] }
     prove other != cause and look_alike(cause, other, explanations, evidence)
     if can_swap(cause, other, explanations) {
       swapped_is_unconfirmed(cause, other, explanations, faults, evidence)

@@ -386,14 +386,14 @@ spec fn is_by_niche(
 ) -> Bool {
   niches.size <= causes.size
     and (every row, niche in niches { alike.has(niche) and alike[niche].has(causes[row]) })
-    and every key, group in alike {
-      group.all_distinct(cause => cause) and every cause in group {
+    and every key, set in alike {
+      set.all_distinct(cause => cause) and every cause in set {
         any row, niche in niches { niche == key and causes[row] == cause }
       }
     }
 }
 
-proof fn niches_make_classes(
+proof fn niches_make_sets(
   alike: Map<Niche, List<Frozen<Cause>>>,
   niches: [Niche],
   causes: [Frozen<Cause>],
@@ -412,28 +412,28 @@ proof fn niches_make_classes(
     }
   }
 
-  claim are_classes(alike.values(), are_related)
+  claim are_sets_by(alike.values(), are_related)
 
-  prove every key, group in alike {
-    every row, cause in causes { group.has(cause) == (niches[row] == key) }
+  prove every key, set in alike {
+    every row, cause in causes { set.has(cause) == (niches[row] == key) }
   }
 
-  prove every _, group in alike {
-    every one in group {
-      every other: Frozen<Cause> { group.has(other) == are_related(one, other) }
+  prove every _, set in alike {
+    every one in set {
+      every other: Frozen<Cause> { set.has(other) == are_related(one, other) }
     }
   }
 
-  prove every key, group in alike {
-    every other_key, other_group in alike {
-      every cause in group {
-        if other_group.has(cause) { key == other_key }
+  prove every key, set in alike {
+    every other_key, other_set in alike {
+      every cause in set {
+        if other_set.has(cause) { key == other_key }
       }
     }
   }
 }
 
-proof fn grouping_finds_alike(
+proof fn niches_show_swaps(
   alike: Map<Niche, List<Frozen<Cause>>>,
   niches: [Niche],
   all: Set<List<Size>>,
@@ -446,7 +446,7 @@ proof fn grouping_finds_alike(
   require are_numbered(explanations, roster, index, faults, evidence)
   require is_by_niche(alike, niches, roster.causes), niches.size == roster.causes.size
   require every row, niche in niches { is_niche(niche, row, roster.groups, all.keys(), index) }
-  claim are_classes(alike.values(), (one, other) => can_swap(one, other, explanations))
+  claim are_sets_by(alike.values(), (one, other) => can_swap(one, other, explanations))
 
   prove every row, niche in niches {
     every its_row, its_niche in niches {
@@ -468,10 +468,5 @@ proof fn grouping_finds_alike(
     if is_named(cause, explanations) { roster.causes.has(cause) }
   }
 
-  niches_make_classes(
-    alike,
-    niches,
-    roster.causes,
-    (one, other) => can_swap(one, other, explanations),
-  )
+  niches_make_sets(alike, niches, roster.causes, (one, other) => can_swap(one, other, explanations))
 }

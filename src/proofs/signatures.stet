@@ -28,15 +28,15 @@ spec fn is_signature(effects: [Effect], cause: Frozen<Cause>, evidence: Evidence
 
 // Each cause is listed once, under its signature.
 spec fn is_by_signature(
-  groups: Map<List<Effect>, List<Frozen<Cause>>>,
+  sets: Map<List<Effect>, List<Frozen<Cause>>>,
   causes: [Frozen<Cause>],
   evidence: Evidence,
 ) -> Bool {
   (every cause in causes {
-    any _, group in groups { group.has(cause) }
+    any _, set in sets { set.has(cause) }
   })
-    and every signature, group in groups {
-      not group.is_empty() and group.all_distinct(cause => cause.name) and every cause in group {
+    and every signature, set in sets {
+      not set.is_empty() and set.all_distinct(cause => cause.name) and every cause in set {
         causes.has(cause) and is_signature(signature, cause, evidence)
       }
     }
@@ -46,7 +46,7 @@ spec fn has_extra(one: [Effect], other: [Effect], symptom: Str) -> Bool {
   any effect in one { effect.symptom == symptom and not other.has(effect) }
 }
 
-spec fn is_disputed(symptom: Str, signatures: [List<Effect>]) -> Bool {
+spec fn some_differ_on(symptom: Str, signatures: [List<Effect>]) -> Bool {
   any one in signatures {
     any other in signatures { has_extra(one, other, symptom) }
   }
@@ -65,7 +65,7 @@ proof fn effects_show_difference(
     == (has_extra(effects, its_effects, symptom) or has_extra(its_effects, effects, symptom))
 }
 
-proof fn twins_share_signature(
+proof fn inseparable_share_signature(
   effects: [Effect],
   one: Frozen<Cause>,
   its_effects: [Effect],
@@ -82,15 +82,15 @@ proof fn twins_share_signature(
 
 proof fn signatures_show_differences(
   symptoms: [Text],
-  groups: Map<List<Effect>, List<Frozen<Cause>>>,
+  sets: Map<List<Effect>, List<Frozen<Cause>>>,
   causes: [Frozen<Cause>],
   evidence: Evidence,
 ) {
-  require is_by_signature(groups, causes, evidence),
+  require is_by_signature(sets, causes, evidence),
     symptoms.strictly_sorted((one, other) => one < other)
   require every symptom: Text {
     symptoms.has(symptom)
-      == (evidence.status(symptom) == :unchecked and is_disputed(symptom, groups.keys()))
+      == (evidence.status(symptom) == :unchecked and some_differ_on(symptom, sets.keys()))
   }
 
   claim are_differences(symptoms, causes, evidence)
@@ -100,25 +100,25 @@ proof fn signatures_show_differences(
       any other in causes { differ_on(one, other, symptom, evidence) }
     }
   } by {
-    dispute_is_difference(symptom, groups, causes, evidence)
+    signatures_show_difference_on(symptom, sets, causes, evidence)
   }
 }
 
-proof fn dispute_is_difference(
+proof fn signatures_show_difference_on(
   symptom: Text,
-  groups: Map<List<Effect>, List<Frozen<Cause>>>,
+  sets: Map<List<Effect>, List<Frozen<Cause>>>,
   causes: [Frozen<Cause>],
   evidence: Evidence,
 ) {
-  require is_by_signature(groups, causes, evidence)
-  claim is_disputed(symptom, groups.keys()) == any one in causes {
+  require is_by_signature(sets, causes, evidence)
+  claim some_differ_on(symptom, sets.keys()) == any one in causes {
     any other in causes { treat_differently(one, other, symptom, evidence) }
   }
 
-  prove every effects, group in groups {
-    every its_effects, its_group in groups {
-      every one in group {
-        every other in its_group {
+  prove every effects, set in sets {
+    every its_effects, its_set in sets {
+      every one in set {
+        every other in its_set {
           treat_differently(one, other, symptom, evidence)
             == (has_extra(effects, its_effects, symptom)
               or has_extra(its_effects, effects, symptom))
@@ -130,99 +130,99 @@ proof fn dispute_is_difference(
   }
 }
 
-proof fn twins_share_group(
-  groups: Map<List<Effect>, List<Frozen<Cause>>>,
+proof fn inseparable_share_set(
+  sets: Map<List<Effect>, List<Frozen<Cause>>>,
   causes: [Frozen<Cause>],
   evidence: Evidence,
 ) {
-  require is_by_signature(groups, causes, evidence)
-  claim every effects, group in groups {
-    every its_effects, its_group in groups {
-      every one in group {
-        every other in its_group {
+  require is_by_signature(sets, causes, evidence)
+  claim every effects, set in sets {
+    every its_effects, its_set in sets {
+      every one in set {
+        every other in its_set {
           are_inseparable(one, other, evidence) == (effects == its_effects)
         }
       }
     }
   } by {
-    twins_share_signature(effects, one, its_effects, other, evidence)
+    inseparable_share_signature(effects, one, its_effects, other, evidence)
   }
 }
 
-proof fn signatures_show_twins(
-  families: [List<Text>],
-  groups: Map<List<Effect>, List<Frozen<Cause>>>,
+proof fn signatures_show_inseparable(
+  name_sets: [List<Text>],
+  sets: Map<List<Effect>, List<Frozen<Cause>>>,
   causes: [Frozen<Cause>],
   evidence: Evidence,
 ) {
-  require is_by_signature(groups, causes, evidence), causes.all_distinct(cause => cause.name)
-  require families
-    == groups.values().filter(twins => twins.size > 1).map(twins => twins.map(cause => cause.name))
-  claim are_twins(families, causes, evidence)
+  require is_by_signature(sets, causes, evidence), causes.all_distinct(cause => cause.name)
+  require name_sets
+    == sets.values().filter(set => set.size > 1).map(set => set.map(cause => cause.name))
+  claim are_inseparable_sets(name_sets, causes, evidence)
 
-  twins_share_group(groups, causes, evidence)
+  inseparable_share_set(sets, causes, evidence)
   prove every cause in causes { are_inseparable(cause, cause, evidence) }
 
-  larger = groups.values().filter(twins => twins.size > 1)
-  filter_keeps_apart(groups.values())
+  larger = sets.values().filter(set => set.size > 1)
+  filter_keeps_apart(sets.values())
 
-  prove every at, names in families {
+  prove every at, names in name_sets {
     every cause in causes { names.has(cause.name) == larger[at].has(cause) }
   }
 
-  prove are_families(families, causes)
+  prove are_name_sets(name_sets, causes)
 
   prove every one in causes {
     every other in causes {
       if one != other {
-        (any group in larger { group.has(one) and group.has(other) })
+        (any set in larger { set.has(one) and set.has(other) })
           == are_inseparable(one, other, evidence)
       }
     }
   }
 }
 
-proof fn signatures_make_classes(
-  groups: Map<List<Effect>, List<Frozen<Cause>>>,
+proof fn signatures_make_sets(
+  sets: Map<List<Effect>, List<Frozen<Cause>>>,
   causes: [Frozen<Cause>],
   evidence: Evidence,
 ) {
-  require is_by_signature(groups, causes, evidence)
-  claim are_classes(
-    groups.values(),
+  require is_by_signature(sets, causes, evidence)
+  claim are_sets_by(
+    sets.values(),
     (one, other) => causes.has(one) and causes.has(other) and are_inseparable(one, other, evidence),
   )
 
-  twins_share_group(groups, causes, evidence)
+  inseparable_share_set(sets, causes, evidence)
   prove every cause in causes { are_inseparable(cause, cause, evidence) }
-  prove are_apart(groups.values())
+  prove are_apart(sets.values())
 }
 
-spec fn are_apart(groups: [List<Frozen<Cause>>]) -> Bool {
-  every at, group in groups {
-    every earlier in groups[..at] {
-      every cause in group { not earlier.has(cause) }
+spec fn are_apart(sets: [List<Frozen<Cause>>]) -> Bool {
+  every at, set in sets {
+    every earlier in sets[..at] {
+      every cause in set { not earlier.has(cause) }
     }
   }
 }
 
-proof fn filter_keeps_apart(groups: [List<Frozen<Cause>>]) {
-  require are_apart(groups)
-  claim are_apart(groups.filter(twins => twins.size > 1))
+proof fn filter_keeps_apart(sets: [List<Frozen<Cause>>]) {
+  require are_apart(sets)
+  claim are_apart(sets.filter(set => set.size > 1))
 }
 
 proof fn order_is_ignored(
-  set: Lookalikes,
+  alike: Lookalikes,
   causes: [Frozen<Cause>],
   faults: Table,
   evidence: Evidence,
 ) {
-  spec named = faults.causes.filter(cause => set.causes.has(cause.name))
+  spec named = faults.causes.filter(cause => alike.causes.has(cause.name))
 
-  require describes(set, causes, evidence), set.causes == causes.map(cause => cause.name)
+  require describes(alike, causes, evidence), alike.causes == causes.map(cause => cause.name)
   require every cause in causes { faults.causes.has(cause) }
 
-  claim describes(set, named, evidence)
+  claim describes(alike, named, evidence)
 
   prove have_same_causes(causes, named)
 }
