@@ -78,6 +78,12 @@ pub spec fn is_in_table_order(group: [Frozen<Cause>], faults: Table) -> Bool {
   group == faults.causes.filter(cause => group.has(cause))
 }
 
+// The explanations all come from this table, and differ.
+pub spec fn are_from(explanations: [Explanation], faults: Table) -> Bool {
+  repeats_none(explanations)
+    and every found in explanations { is_in_table_order(found.causes, faults) }
+}
+
 // Some group of up to this size respects the findings, with no cause ruled out.
 pub spec fn fits_in(faults: Table, evidence: Evidence, max_size: Int) -> Bool {
   any group: List<Frozen<Cause>> { is_eligible(group, faults, evidence, max_size) }

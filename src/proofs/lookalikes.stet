@@ -2,24 +2,6 @@
 
 part of lookalikes
 
-// Each cause that's related to itself is in one set, along with just those that it's related to.
-spec fn are_sets_by(
-  sets: [List<Frozen<Cause>>],
-  are_related: fn(Frozen<Cause>, Frozen<Cause>) -> Bool,
-) -> Bool {
-  are_apart(sets)
-    and (every one: Frozen<Cause> {
-      if are_related(one, one) {
-        any set in sets { set.has(one) }
-      }
-    })
-    and every set in sets {
-      set.all_distinct(cause => cause) and every one in set {
-        every other: Frozen<Cause> { set.has(other) == are_related(one, other) }
-      }
-    }
-}
-
 spec fn are_alike_sets(
   sets: [List<Frozen<Cause>>],
   explanations: [Explanation],
@@ -105,7 +87,7 @@ proof fn size_shows_loners(swappable: [List<Frozen<Cause>>], explanations: [Expl
 proof fn inseparable_complete_sets(
   sets: [List<Frozen<Cause>>],
   swappable: [List<Frozen<Cause>>],
-  inseparable: Map<List<Effect>, List<Frozen<Cause>>>,
+  inseparable: [List<Frozen<Cause>>],
   loners: [Frozen<Cause>],
   explanations: [Explanation],
   evidence: Evidence,
@@ -115,15 +97,17 @@ proof fn inseparable_complete_sets(
     loners.has(cause) == is_unconfirmed_loner(cause, explanations, evidence)
   }
 
-  require is_by_signature(inseparable, loners, evidence)
-  require sets == swappable.filter(causes => causes.size > 1) + inseparable.values()
+  require are_sets_by(
+    inseparable,
+    (one, other) => loners.has(one) and loners.has(other) and are_inseparable(one, other, evidence),
+  )
+  require sets == swappable.filter(causes => causes.size > 1) + inseparable
   claim are_sets_by(sets, (one, other) => look_alike(one, other, explanations, evidence))
 
   size_shows_loners(swappable, explanations)
-  signatures_make_sets(inseparable, loners, evidence)
   singles_can_form_sets(
     swappable,
-    inseparable.values(),
+    inseparable,
     cause => is_loner(cause, explanations),
     (one, other) => can_swap(one, other, explanations),
     (one, other) => loners.has(one) and loners.has(other) and are_inseparable(one, other, evidence),
@@ -240,4 +224,20 @@ proof fn swapped_is_unconfirmed(
 
   prove faults.causes.has(cause)
   prove any found in explanations { not found.causes.has(cause) }
+}
+
+proof fn order_is_ignored(
+  alike: Lookalikes,
+  causes: [Frozen<Cause>],
+  faults: Table,
+  evidence: Evidence,
+) {
+  spec named = faults.causes.filter(cause => alike.causes.has(cause.name))
+
+  require describes(alike, causes, evidence), alike.causes == causes.map(cause => cause.name)
+  require every cause in causes { faults.causes.has(cause) }
+
+  claim describes(alike, named, evidence)
+
+  prove have_same_causes(causes, named)
 }

@@ -1,6 +1,6 @@
 // Why comparing signatures shows what a check could tell apart.
 
-part of lookalikes
+part of signatures
 
 spec fn has_effect(cause: Frozen<Cause>, effect: Effect, evidence: Evidence) -> Bool {
   status = evidence.status(effect.symptom)
@@ -196,33 +196,4 @@ proof fn signatures_make_sets(
   inseparable_share_set(sets, causes, evidence)
   prove every cause in causes { are_inseparable(cause, cause, evidence) }
   prove are_apart(sets.values())
-}
-
-spec fn are_apart(sets: [List<Frozen<Cause>>]) -> Bool {
-  every at, set in sets {
-    every earlier in sets[..at] {
-      every cause in set { not earlier.has(cause) }
-    }
-  }
-}
-
-proof fn filter_keeps_apart(sets: [List<Frozen<Cause>>]) {
-  require are_apart(sets)
-  claim are_apart(sets.filter(set => set.size > 1))
-}
-
-proof fn order_is_ignored(
-  alike: Lookalikes,
-  causes: [Frozen<Cause>],
-  faults: Table,
-  evidence: Evidence,
-) {
-  spec named = faults.causes.filter(cause => alike.causes.has(cause.name))
-
-  require describes(alike, causes, evidence), alike.causes == causes.map(cause => cause.name)
-  require every cause in causes { faults.causes.has(cause) }
-
-  claim describes(alike, named, evidence)
-
-  prove have_same_causes(causes, named)
 }

@@ -1,6 +1,6 @@
 // Why causes that have the same niche are just those that can swap.
 
-part of lookalikes
+part of swaps
 
 spec fn others_in(rows: [Size], row: Size) -> [Size] { rows.filter(other => other != row) }
 
