@@ -43,7 +43,7 @@ pub fn answers(take index: Index, possible: [Bool], max_size: Size) -> List<List
     var found = List<List<Size>>()
     spec start = search
     search.explore(goal, edit found)
-    proof round_is_decisive(start, found, goal)
+    proof goal_is_settled(start, found, goal)
     if not found.is_empty() { return found.sorted() }
   }
 
@@ -101,81 +101,108 @@ fn Search.new(take index: Index, possible: [Bool], confirmed: [Size], max_size: 
 // Finds the ways to add free causes to the chosen ones so that `goal` symptoms are explained, and
 // no cause is ruled out or could be spared. It leaves the search as it was.
 fn Search.explore(edit self, goal: Size, edit found: List<List<Size>>) {
-  decreases @max_size - @chosen.size
+  decreases (@max_size - @chosen.size, 2)
   proved require @is_fresh(found) and @respects_findings()
   claim terminates
-  claim @chosen == old @chosen and @is_free == old @is_free
-  claim @max_size == old @max_size and identical(@index, old @index)
-  claim found.all_distinct(rows => rows)
-  claim @has_added(old found, found, goal)
-  claim @misses_nothing(found, goal)
+  claim @is_unchanged(old self) and @has_explored(old found, found, goal)
 
-  if @chosen.any(row => @is_idle(row)) {
+  if @has_idle_cause() {
     proof idle_is_dead_end(self, goal)
     return
   }
 
   unmasked = @index.unmasked_symptoms(@chosen)
   if unmasked.is_empty() and @explained >= goal {
-    rows = @chosen.sorted()
-    proof chosen_meets(self, rows, goal)
-    proof more_is_needless(self, rows, goal)
-    if needs_every_cause(@index, rows) { found.push(rows) }
-    return
-  }
-
-  if @chosen.size >= @max_size {
+    @judge(goal, edit found)
+  } else if @chosen.size < @max_size {
+    @extend(unmasked, goal, edit found)
+  } else {
     proof full_is_dead_end(self, goal)
-    return
   }
+}
 
-  // Each round tries some causes, and leaves the groups that have none of them to the next.
+// Keeps a group that has met the goal, unless it has a cause to spare. Any larger group that's made
+// from it would have one.
+fn Search.judge(self, goal: Size, edit found: List<List<Size>>) {
+  proved require @is_fresh(found) and @respects_findings()
+  proved require @index.is_viable(@chosen) and @explained >= goal
+  claim @has_explored(old found, found, goal)
+
+  rows = @chosen.sorted()
+  proof chosen_meets(self, rows, goal)
+  proof more_is_needless(self, rows, goal)
+  if needs_every_cause(@index, rows) { found.push(rows) }
+}
+
+// Tries causes for the group's next place, a batch at a time. Each batch finds the groups that have
+// one of its causes, and leaves the rest to later batches.
+fn Search.extend(edit self, unmasked: [Size], goal: Size, edit found: List<List<Size>>) {
+  decreases (@max_size - @chosen.size, 1)
+  proved require @is_fresh(found) and @respects_findings() and @is_unfinished(unmasked, goal)
+  claim terminates
+  claim @is_unchanged(old self) and @has_explored(old found, found, goal)
+
   var set_aside = List<Size>()
   loop {
-    decreases @is_free.count(is_free => is_free)
+    decreases @free_count()
     invariant @is_as_before(old self, set_aside)
     invariant @is_fresh(found) and (old self).has_added(old found, found, goal)
     invariant @has_lost_nothing(old self, found, goal)
 
     open = @open_symptoms()
-    options = @most_useful(@options(unmasked, open, goal), unmasked)
-    if options.is_empty() { break }
+    batch = @next_batch(unmasked, open, goal)
+    if batch.is_empty() { break }
 
-    later_gain = @best_total_gain(@max_size - @chosen.size - 1, open)
-    proof gains_bound_coverage(self, later_gain)
-    spec free_count = @is_free.count(is_free => is_free)
-    for at, row in options {
-      invariant @is_as_before(old self, set_aside)
-      invariant @is_fresh(found) and (old self).has_added(old found, found, goal)
-      invariant @has_lost_nothing(old self, found, goal) and @bounds_coverage(later_gain)
-      invariant every later in options[at..] { @is_free[later] }
-      invariant @is_free.count(is_free => is_free) == free_count - at
-
-      spec before = self
-      @is_free[row] = false
-      set_aside.push(row)
-
-      // Setting a cause aside can only lower what the rest can gain.
-      proof bound_still_holds(self, before, row, later_gain)
-      if @explained + @gain(row) + later_gain < goal { continue }
-      @choose(row)
-
-      // The groups that have this cause are dealt with now, and those that lack it are left.
-      prove @reaches_part_of(before, row, having: true)
-
-      // allow(deep-input): each level chooses another of the table's causes, up to max_size.
-      @explore(goal, edit found)
-      @undo_choice()
-      prove @reaches_part_of(before, row, having: false)
-
-      // And the search comes back from the choice as it was.
-      proof bound_still_holds(self, before, row, later_gain)
-    }
-
-    if @has_room_to_mix() { set_aside += @set_aside_dependents(options) }
+    @try_batch(batch, open, goal, edit found)
+    set_aside.extend(batch)
+    if @has_room_to_mix() { set_aside += @set_aside_dependents(batch) }
   }
 
   @free_again(set_aside)
+}
+
+// Explores the groups that have each cause in turn, and leaves them all set aside.
+fn Search.try_batch(
+  edit self,
+  batch: [Size],
+  open: [Size],
+  goal: Size,
+  edit found: List<List<Size>>,
+) {
+  decreases (@max_size - @chosen.size, 0)
+  proved require @is_fresh(found) and @respects_findings() and @chosen.size < @max_size
+  proved require @are_options(batch, goal) and @are_open(open)
+  claim terminates
+  claim @is_as_before(old self, batch) and @free_count() == (old self).free_count() - batch.size
+  claim @is_fresh(found) and (old self).has_added(old found, found, goal)
+  claim @has_lost_nothing(old self, found, goal)
+
+  later_gain = @best_total_gain(@max_size - @chosen.size - 1, open)
+  proof gains_bound_coverage(self, later_gain)
+  for at, row in batch {
+    invariant @is_as_before(old self, batch[..at]) and @free_count() == (old self).free_count() - at
+    invariant @is_fresh(found) and (old self).has_added(old found, found, goal)
+    invariant @has_lost_nothing(old self, found, goal) and @bounds_coverage(later_gain)
+
+    spec before = self
+    @is_free[row] = false
+
+    // Setting a cause aside can only lower what the rest can gain.
+    proof bound_still_holds(self, before, row, later_gain)
+    if @falls_short(row, later_gain, goal) { continue }
+    @choose(row)
+
+    // The groups that have this cause are dealt with now, and those that lack it are left.
+    prove @reaches_part_of(before, row, having: true)
+
+    // allow(deep-input): each level chooses another of the table's causes, up to max_size.
+    @explore(goal, edit found)
+    @undo_choice()
+    prove @reaches_part_of(before, row, having: false)
+
+    // And the search comes back from the choice as it was.
+    proof bound_still_holds(self, before, row, later_gain)
+  }
 }
 
 // Sets aside the causes that can't do without the lost ones as hiders, at any remove, and returns
@@ -186,7 +213,7 @@ fn Search.set_aside_dependents(edit self, take lost: List<Size>) -> List<Size> {
 
   var dependents = List<Size>()
   while not lost.is_empty() {
-    decreases @is_free.count(is_free => is_free) + lost.size
+    decreases @free_count() + lost.size
 
     var exposed = Set<Size>()
     for row in lost { exposed.extend(@index.suspects[row].hides) }
@@ -194,8 +221,7 @@ fn Search.set_aside_dependents(edit self, take lost: List<Size>) -> List<Size> {
     spec before = self
     for symptom in exposed {
       invariant @is_as_before(before, lost) and @reaches_viable_groups_of(before)
-      invariant @is_free.count(is_free => is_free) + lost.size
-        == before.is_free.count(is_free => is_free)
+      invariant @free_count() + lost.size == before.free_count()
 
       lost += @set_aside_ruled_out(symptom)
     }
@@ -210,7 +236,7 @@ fn Search.set_aside_dependents(edit self, take lost: List<Size>) -> List<Size> {
 // them.
 fn Search.set_aside_ruled_out(edit self, symptom: Size) -> List<Size> {
   claim @is_as_before(old self, result) and @reaches_viable_groups_of(old self)
-  claim @is_free.count(is_free => is_free) + result.size == (old @is_free).count(is_free => is_free)
+  claim @free_count() + result.size == (old self).free_count()
 
   if @index.hiders[symptom].any(row => @is_free[row] or @chosen.has(row)) { return [] }
 
@@ -226,12 +252,22 @@ fn Search.free_again(edit self, rows: [Size]) {
   for row in rows { @is_free[row] = true }
 }
 
+fn Search.has_idle_cause(self) -> Bool { @chosen.any(row => @is_idle(row)) }
+
 // Whether a chosen cause isn't confirmed, adds nothing, and can't come to be needed as a hider.
 fn Search.is_idle(self, row: Size) -> Bool {
   suspect = @index.suspects[row]
   suspect.finding != :confirmed
     and suspect.hides.is_empty()
     and suspect.explains.all(symptom => @source_counts[symptom] > 1)
+}
+
+// Whether the goal is out of reach with this cause next, if those after it gain at most
+// `later_gain`.
+fn Search.falls_short(self, row: Size, later_gain: Int, goal: Size) -> Bool {
+  proved require row < @is_free.size
+
+  @explained + @gain(row) + later_gain < goal
 }
 
 // Returns false if the group is sure to need more hiders than fit.
@@ -272,17 +308,22 @@ fn Search.fewest_hiders(self, unmasked: [Size]) -> Int {
   count
 }
 
+// Returns the free causes to try next. There are none only if nothing is left to find from here.
+fn Search.next_batch(self, unmasked: [Size], open: [Size], goal: Size) -> List<Size> {
+  proved require @are_open(open) and @is_unfinished(unmasked, goal)
+  claim @are_options(result, goal)
+
+  if not unmasked.is_empty() and not @has_room_for(@chosen) { return [] }
+  @most_useful(@options(unmasked, open, goal), unmasked)
+}
+
 // Returns the free causes that can meet the next need, which is the one that the fewest can meet.
 fn Search.options(self, unmasked: [Size], open: [Size], goal: Size) -> List<Size> {
-  proved require @are_open(open) and @chosen.size < @max_size
-  proved require every symptom in unmasked { @needs_hider(symptom) }
-  proved require not unmasked.is_empty() or @explained < goal
+  proved require @are_open(open) and @is_unfinished(unmasked, goal)
   claim @are_options(result, goal)
 
   symptom =
     unmasked.min_by(each => @count_free(@index.hiders[each])) else return @sources(open, goal)
-  if not @has_room_for(@chosen) { return [] }
-
   hiders = @free_among(@index.hiders[symptom])
   proof hiders_are_options(self, hiders, symptom, goal)
   if @explained >= goal { return hiders }
@@ -303,7 +344,7 @@ fn Search.options(self, unmasked: [Size], open: [Size], goal: Size) -> List<Size
 fn Search.has_room_to_mix(self) -> Bool { @max_size - @chosen.size > 2 }
 
 // Returns the options to try first. While a broad cause is free, any mix of narrow ones seems able
-// to meet the goal with its help, so they wait for a round in which it has been set aside.
+// to meet the goal with its help, so they wait for a later batch, when it has been set aside.
 fn Search.most_useful(self, take rows: List<Size>, unmasked: [Size]) -> List<Size> {
   proved require are_numbers(rows, @is_free.size)
   claim are_numbers(result, @is_free.size) and is_subset(result, old rows)
@@ -343,7 +384,7 @@ fn Search.sources(self, open: [Size], goal: Size) -> List<Size> {
   producers = @free_among(@index.producers[scarcest])
   if spare == 0 { return producers }
 
-  // But each symptom that may be left unexplained means another round of them.
+  // But each symptom that may be left unexplained means another batch of them.
   strong = @strong_causes(goal)
   if strong.size <= producers.size * (spare + 1) { strong } else { producers }
 }

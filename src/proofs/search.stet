@@ -2,6 +2,15 @@
 
 part of search
 
+spec fn Search.is_unchanged(self, before: Search) -> Bool {
+  @chosen == before.chosen
+    and @is_free == before.is_free
+    and @max_size == before.max_size
+    and identical(@index, before.index)
+}
+
+spec fn Search.free_count(self) -> Int { @is_free.count(is_free => is_free) }
+
 // Nothing has changed, except that some causes that were free have been set aside.
 spec fn Search.is_as_before(self, before: Search, set_aside: [Size]) -> Bool {
   @chosen == before.chosen
@@ -106,6 +115,14 @@ spec fn Search.is_at_start(self, index: Index, max_size: Int) -> Bool {
 
 spec fn Search.needs_hider(self, symptom: Size) -> Bool { @index.rules_out(@chosen, symptom) }
 
+// The group has room for another cause, and needs one, either to hide a symptom or to meet the
+// goal.
+spec fn Search.is_unfinished(self, unmasked: [Size], goal: Int) -> Bool {
+  @chosen.size < @max_size
+    and (every symptom in unmasked { @needs_hider(symptom) })
+    and (not unmasked.is_empty() or @explained < goal)
+}
+
 // The group can be reached from here, and just meets the goal.
 spec fn Search.should_find(self, rows: [Size], goal: Int) -> Bool {
   @can_reach(rows) and @index.just_meets(rows, goal, @max_size)
@@ -115,6 +132,13 @@ spec fn Search.misses_nothing(self, found: [List<Size>], goal: Int) -> Bool {
   every rows: List<Size> {
     if @should_find(rows, goal) { found.has(rows) }
   }
+}
+
+// Every group that should be found from here has been added, once, and nothing else has.
+spec fn Search.has_explored(self, before: [List<Size>], found: [List<Size>], goal: Int) -> Bool {
+  found.all_distinct(rows => rows)
+    and @has_added(before, found, goal)
+    and @misses_nothing(found, goal)
 }
 
 spec fn Search.is_dead_end(self, goal: Int) -> Bool {
@@ -197,8 +221,8 @@ proof fn full_is_dead_end(search: Search, goal: Int) {
   }
 }
 
-// Once every higher goal is out of reach, a round either finds the answers or rules this goal out.
-proof fn round_is_decisive(start: Search, found: [List<Size>], goal: Int) {
+// Once every higher goal is out of reach, exploring this one finds the answers or rules it out.
+proof fn goal_is_settled(start: Search, found: [List<Size>], goal: Int) {
   spec index = start.index
   spec max_size = start.max_size
 
