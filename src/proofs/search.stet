@@ -9,7 +9,7 @@ spec fn Search.is_unchanged(self, before: Search) -> Bool {
     and identical(@index, before.index)
 }
 
-spec fn Search.free_count(self) -> Int { @is_free.count(is_free => is_free) }
+spec fn Search.total_free(self) -> Int { @is_free.count(is_free => is_free) }
 
 // Nothing has changed, except that some causes that were free have been set aside.
 spec fn Search.is_as_before(self, before: Search, set_aside: [Size]) -> Bool {
