@@ -1,4 +1,5 @@
-// Why the search's bounds never understate what a group can explain.
+// Why the search's bounds never understate what a group can explain, or overstate the hiders that
+// it needs.
 
 part of search
 
@@ -286,61 +287,71 @@ proof fn count_either(
   claim items.count(test) <= items.count(one) + items.count(other)
 }
 
-// Every viable group from here has this many causes or more.
-spec fn Search.needs_at_least(self, size: Int) -> Bool {
+// The group has every chosen cause, and none twice.
+spec fn Search.builds_on_chosen(self, group: [Size]) -> Bool {
+  are_numbers(group, @is_free.size) and is_subset(@chosen, group)
+}
+
+// The rows are a viable group that can be reached from here, and that has all of this one.
+spec fn Search.completes(self, rows: [Size], group: [Size]) -> Bool {
+  @can_reach(rows) and @index.is_viable(rows) and is_subset(group, rows)
+}
+
+// Every way to complete the group has this many causes or more.
+spec fn Search.needs_at_least(self, group: [Size], size: Int) -> Bool {
   every rows: List<Size> {
-    if @can_reach(rows) and @index.is_viable(rows) { size <= rows.size }
+    if @completes(rows, group) { size <= rows.size }
   }
 }
 
-// Every viable group from here adds at least `count` of these causes.
-spec fn Search.needs_some_of(self, causes: Set<Size>, count: Int) -> Bool {
+// Every way to complete the group adds at least `count` of these causes.
+spec fn Search.needs_some_of(self, group: [Size], causes: Set<Size>, count: Int) -> Bool {
   every rows: List<Size> {
-    if @can_reach(rows) and @index.is_viable(rows) { @added_count(rows, causes) >= count }
+    if @completes(rows, group) { added_count(rows, group, causes) >= count }
   }
 }
 
-spec fn Search.added_count(self, rows: [Size], causes: Set<Size>) -> Int {
-  rows.count(row => causes.has(row) and not @chosen.has(row))
+spec fn added_count(rows: [Size], group: [Size], causes: Set<Size>) -> Int {
+  rows.count(row => causes.has(row) and not group.has(row))
 }
 
 proof fn needs_one_more(
   search: Search,
+  group: [Size],
   before: Set<Size>,
   causes: Set<Size>,
   count: Int,
   symptom: Size,
 ) {
-  require search.needs_some_of(before, count), (every row in before { causes.has(row) })
-  require search.needs_hider(symptom), symptom < search.index.hiders.size
+  require search.builds_on_chosen(group), search.needs_some_of(group, before, count)
+  require every row in before { causes.has(row) }
+  require search.index.rules_out(group, symptom), symptom < search.index.hiders.size
   require every row in search.index.hiders[symptom] {
     if search.is_free[row] { causes.has(row) and not before.has(row) }
   }
 
-  claim search.needs_some_of(causes, count + 1)
+  claim search.needs_some_of(group, causes, count + 1)
 
   prove every rows: List<Size> {
-    if search.can_reach(rows) and search.index.is_viable(rows) {
-      search.added_count(rows, causes) > search.added_count(rows, before)
+    if search.completes(rows, group) {
+      added_count(rows, group, causes) > added_count(rows, group, before)
     }
   } by {
     prove any row in rows {
-      not search.chosen.has(row) and search.index.suspects[row].hides.has(symptom)
+      not group.has(row) and search.index.suspects[row].hides.has(symptom)
     }
 
     prove any row in rows {
-      not search.chosen.has(row) and causes.has(row) and not before.has(row)
+      not group.has(row) and causes.has(row) and not before.has(row)
     }
   }
 }
 
-proof fn needed_take_room(search: Search, causes: Set<Size>, count: Int) {
-  require search.needs_some_of(causes, count)
+proof fn needed_take_room(search: Search, group: [Size], causes: Set<Size>, count: Int) {
+  require search.builds_on_chosen(group), search.needs_some_of(group, causes, count)
   claim every rows: List<Size> {
-    if search.can_reach(rows) and search.index.is_viable(rows) {
-      search.chosen.size + count <= rows.size
-    }
+    if search.completes(rows, group) { group.size + count <= rows.size }
   } by {
-    pigeonhole(search.chosen, row => row, rows.filter(row => search.chosen.has(row)))
+    pigeonhole(group, row => row, rows.filter(row => group.has(row)))
   }
 }

@@ -221,13 +221,19 @@ proof fn full_is_dead_end(search: Search, goal: Int) {
   }
 }
 
+// A lemma's lists may be of any length, but `every rows: List<Size>` only covers those that a
+// program could hold, which have at most 2^48 items. So a lemma needs this before it can apply such
+// a claim to a list that it was given. It's no limit of the package's, since every real list meets
+// it.
+spec fn fits_in_a_list(rows: [Size]) -> Bool { rows.size <= 1 << 48 }
+
 // Once every higher goal is out of reach, exploring this one finds the answers or rules it out.
 proof fn goal_is_settled(start: Search, found: [List<Size>], goal: Int) {
   spec index = start.index
   spec max_size = start.max_size
 
   require start.is_at_start(index, max_size), goal >= 0, index.is_out_of_reach(goal + 1, max_size)
-  require every rows in found { rows.size <= 1 << 48 }
+  require every rows in found { fits_in_a_list(rows) }
   require found.all_distinct(rows => rows),
     start.has_added([], found, goal),
     start.misses_nothing(found, goal)
@@ -256,7 +262,7 @@ proof fn highest_goal_gives_answers(index: Index, found: [List<Size>], goal: Int
   require goal >= 0, index.is_out_of_reach(goal + 1, max_size)
   require not found.is_empty(), found.all_distinct(rows => rows)
   require every rows in found {
-    rows.size <= 1 << 48 and index.meets(rows, goal, max_size) and index.is_minimal(rows)
+    fits_in_a_list(rows) and index.meets(rows, goal, max_size) and index.is_minimal(rows)
   }
 
   require every rows: List<Size> {
@@ -284,7 +290,7 @@ proof fn highest_goal_gives_answers(index: Index, found: [List<Size>], goal: Int
 }
 
 proof fn some_part_just_meets(index: Index, rows: [Size], goal: Int, max_size: Int) {
-  require index.meets(rows, goal, max_size), rows.size <= 1 << 48
+  require index.meets(rows, goal, max_size), fits_in_a_list(rows)
   decreases rows.size
   claim any part: List<Size> { index.just_meets(part, goal, max_size) }
 

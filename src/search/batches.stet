@@ -35,6 +35,8 @@ fn Search.options(self, unmasked: [Size], open: [Size], goal: Size) -> List<Size
 // If no source has room for its hiders, trying the sources first shows that at once. Otherwise it
 // would be found out again under each mix of these hiders with those of other symptoms.
 fn Search.are_hopeless(self, sources: [Size], hiders: [Size]) -> Bool {
+  proved require every row in sources { row < @is_free.size and @is_free[row] }
+
   // Looking costs a test for each source, so it only pays if there are more mixes than sources.
   // These hiders are the scarcest, so their number squared is a low guess at the mixes of two.
   has_many_mixes = @has_room_to_mix() and hiders.size * hiders.size > sources.size

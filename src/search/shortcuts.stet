@@ -13,41 +13,37 @@ fn Search.is_idle(self, row: Size) -> Bool {
     and suspect.explains.all(symptom => @source_counts[symptom] > 1)
 }
 
-// Returns false if the group is sure to need more hiders than fit.
+// Returns false if the group is sure to need more hiders than fit. It has the chosen causes, and
+// may have others that are being considered.
 fn Search.has_room_for(self, group: [Size]) -> Bool {
-  claim if group == @chosen and not result { @needs_at_least(@max_size + 1) }
+  proved require @builds_on_chosen(group)
+  claim if not result { @needs_at_least(group, @max_size + 1) }
 
   unmasked = @index.unmasked_symptoms(group)
   room = @max_size - group.size
-  unmasked.size <= room or @fewest_hiders(unmasked) <= room
+  unmasked.size <= room or @fewest_hiders(unmasked, proof_only(group)) <= room
 }
 
-// It takes at least this many free causes to hide the symptoms, since those that share no hider
-// need one each.
-fn Search.fewest_hiders(self, unmasked: [Size]) -> Int {
-  spec are_needs = every symptom in unmasked { @needs_hider(symptom) }
-
-  claim if are_needs { @needs_at_least(@chosen.size + result) }
+// It takes at least this many free causes to hide the group's unmasked symptoms, since those that
+// share no hider need one each.
+fn Search.fewest_hiders(self, unmasked: [Size], group: ProofOnly<[Size]>) -> Int {
+  proved require @builds_on_chosen(group)
+  proved require every symptom in unmasked { @index.rules_out(group, symptom) }
+  claim @needs_at_least(group, group.size + result)
 
   var counted = Set<Size>(), count = 0
   for symptom in unmasked.sorted_by(each => @count_free(@index.hiders[each])) {
-    invariant if are_needs { @needs_some_of(counted, count) }
+    invariant @needs_some_of(group, counted, count)
 
     hiders = @free_among(@index.hiders[symptom])
     if hiders.any(row => counted.has(row)) { continue }
     spec before = counted
     counted.extend(hiders)
-    prove if are_needs { @needs_some_of(counted, count + 1) } by {
-      needs_one_more(self, before, counted, count, symptom)
-    }
-
+    proof needs_one_more(self, group, before, counted, count, symptom)
     count += 1
   }
 
-  prove if are_needs { @needs_at_least(@chosen.size + count) } by {
-    needed_take_room(self, counted, count)
-  }
-
+  proof needed_take_room(self, group, counted, count)
   count
 }
 
