@@ -71,8 +71,10 @@ pub fn Selection.add_all(edit self, symptoms: [Text]) {
     @has(symptom) == ((old self).has(symptom) or symptoms.has(symptom))
   }
 
+  // Naming the set saves fetching it again after each flag is written.
+  among = @among
   for symptom in symptoms {
-    if @among.position(symptom) is some(number) { @flags[number] = true }
+    if among.position(symptom) is some(number) { @flags[number] = true }
   }
 }
 
