@@ -60,7 +60,6 @@ pub fn Table.new(causes: [Cause], other_symptoms: [Text] = []) -> Table fails Ta
   var names = Set<Text>(), symptoms = Set<Text>()
   for at, cause in causes {
     invariant names.keys() == causes[..at].map(earlier => earlier.name)
-    invariant causes[..at].all_distinct(earlier => earlier.name)
     invariant every symptom: Text { symptoms.has(symptom) == is_mentioned(symptom, causes[..at]) }
 
     if not names.add(cause.name) { fail :repeated_cause(cause.name) }

@@ -109,7 +109,6 @@ fn Explanation.masked_by(self, hider: Frozen<Cause>) -> List<Text> {
   var hidden = Selection(absent), due = Selection(absent)
   hidden.add_all(hider.hides)
   for at, other in @causes {
-    invariant identical(due.among, absent)
     invariant every symptom in absent.keys() {
       due.has(symptom)
         == any each in @causes[..at] { each.name != hider.name and each.always.has(symptom) }

@@ -193,6 +193,8 @@ fn Search.try_batch(
   for at, row in batch {
     invariant @is_as_before(old self, batch[..at]) and @total_free() == (old self).total_free() - at
     invariant @is_fresh(found) and (old self).has_added(old found, found, goal)
+
+    // Each answer has been found or can still be reached, and the bound holds for the whole batch.
     invariant @has_lost_nothing(old self, found, goal) and @bounds_coverage(later_gain)
 
     spec before = self

@@ -299,10 +299,5 @@ pub proof fn narrowing_keeps_order(fewer: Table, faults: Table) {
     if is_in_table_order(group, fewer) { is_in_table_order(group, faults) }
   } by {
     filter_twice(faults.causes, cause => fewer.causes.has(cause), cause => group.has(cause))
-    filter_same(
-      faults.causes,
-      cause => fewer.causes.has(cause) and group.has(cause),
-      cause => group.has(cause),
-    )
   }
 }

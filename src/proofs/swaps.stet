@@ -122,14 +122,6 @@ spec fn can_replace_row(out: Size, substitute: Size, groups: [List<Size>], index
   }
 }
 
-proof fn cover_splits(rows: [Size], row: Size, index: Index) {
-  require rows.has(row)
-  claim every symptom: Size {
-    index.covers(rows, symptom)
-      == (index.explains(row, symptom) or index.covers(others_in(rows, row), symptom))
-  }
-}
-
 // Beside the same others, two causes can only make a difference to what those don't explain.
 proof fn sharing_allows_replacing(out: Size, substitute: Size, groups: [List<Size>], index: Index) {
   require share_niche(out, substitute, groups, index)
@@ -144,17 +136,11 @@ proof fn sharing_allows_replacing(out: Size, substitute: Size, groups: [List<Siz
       }
     }
   } by {
-    cover_splits(swapped, substitute, index)
-
     // If one cause explains such a symptom, it's in their niche, so the other explains it too.
     prove every symptom: Size {
       if not index.covers(others_in(rows, out), symptom) {
         index.explains(out, symptom) == index.explains(substitute, symptom)
       }
-    } by {
-      prove is_only_source(out, symptom, groups, index) == index.explains(out, symptom)
-      prove is_only_source(substitute, symptom, groups, index)
-        == index.explains(substitute, symptom)
     }
   }
 }
@@ -165,13 +151,6 @@ proof fn replacing_takes_over(out: Size, substitute: Size, groups: [List<Size>],
   claim every symptom: Size {
     if is_only_source(out, symptom, groups, index) {
       is_only_source(substitute, symptom, groups, index)
-    }
-  } by {
-    if groups.first_where(rows => rows.has(out) and not index.covers(others_in(rows, out), symptom))
-          is some(rows)
-        and groups.first_where(each => is_row_swap(rows, out, each, substitute, index))
-          is some(swapped) {
-      cover_splits(swapped, substitute, index)
     }
   }
 }

@@ -118,7 +118,6 @@ fn Search.set_aside_dependents(edit self, take lost: List<Size>) -> List<Size> {
     spec before = self
     for symptom in exposed {
       invariant @is_as_before(before, lost) and @reaches_viable_groups_of(before)
-      invariant @total_free() + lost.size == before.total_free()
 
       lost += @set_aside_ruled_out(symptom)
     }
