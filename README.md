@@ -29,7 +29,7 @@ spill
 leak + dead bulb
 ```
 
-A cause's *signature* is the symptoms that it `always` produces, `sometimes` produces, or `hides`, which means that it can keep them from showing. A leak always lights the lamp, so the dark lamp rules it out, unless the dead bulb is there too. The bulb is then the leak's *hider*.
+A cause's *signature* is the symptoms that it `always` produces, `sometimes` produces, or `hides`, which means that it can keep them from showing. A cause is *ruled out* when a symptom that it always produces is absent, unless another cause in the same group hides that symptom. Here the dark lamp rules out a leak, unless it has the dead bulb as its *hider*.
 
 A symptom is `:unchecked` until you report it, and that never counts as absent. A later report replaces an earlier one, so reporting it unchecked takes it back.
 
@@ -123,7 +123,7 @@ These five kinds of job stay quick, in whatever order you list the causes or rep
 - There are many explanations (161,700), and each leaves many symptoms unexplained (97).
 - A cause with a long signature (2,000 present symptoms) is in many explanations (40,000).
 - One hider does the work of 600 others, and another symptom's causes all need it anyway.
-- A cause needs more hiders than `max_size` has room for, with 200 to choose from for each symptom.
+- A cause needs a separate hider for each of five symptoms, with 200 to choose from for each, and there's only room for four.
 
 **A large answer can fill your memory.** There's no cap on explanations or on work, and no way to ask for just the leaders.
 - Thin evidence leaves many explanations. Finding 258,000, with their checks and lookalikes, takes 0.4 s and 70 MB.
@@ -142,12 +142,12 @@ A few other calls add up on large jobs:
 
 ## What's proved
 The compiler proves these for every table and all evidence, whenever a call returns. `stet prove --list-claims` prints the claims, whose longer proofs are in src/proofs/.
-- **Tables and evidence keep what you give them.** `Table` refuses only as described, keeps your causes unchanged, and knows just their symptoms and `other_symptoms`. Each symptom has its latest report, and each cause has its latest finding.
+- **Tables and evidence keep what you give them.** `Table` refuses only as described, keeps your causes unchanged, and knows just their symptoms and `other_symptoms`. A symptom is unchecked until it's reported, and a cause is uninspected until it has a finding. Each then keeps just its own latest.
 - **Every explanation is sound.** It has at most `max_size` of your causes, each once and in the table's order, with every confirmed cause and no cleared one. None is ruled out, and it couldn't do without any of its unconfirmed causes, singly or together. No group that fits the size and your findings, with no cause ruled out, explains more.
 - **None is missed or repeated.** There's at least one, they're in order of size and then rarity, and the leaders are just the smallest.
 - **What an explanation says is exact.** That covers its roles and unexplained symptoms, their order, its predictions and its possible symptoms.
 - **The checks and inspections are exactly those described,** with the right counts and in the right order.
-- **The lookalikes are exactly those described,** as are `differ_on` and which signatures count as `inseparable`. Every set has two or more causes, and no cause is in two sets.
+- **The lookalikes are exactly those described,** as are `differ_on` and which signatures count as `inseparable`. Every set has two or more causes, and no cause is in two sets. That no check can separate inseparable causes is only tested.
 - **A diagnosis is refused exactly when the table above says,** with the first failure that applies. An unknown name really is unknown, and a contradiction names the cause and the symptom described.
 - **With a rarity limit, all of this holds of the kept causes.** Only an unconfirmed cause above the limit is skipped. If no cause is above it, the call succeeds exactly when `diagnose` does, with the same diagnosis.
 - **Finding the explanations never runs forever.**
